@@ -1,0 +1,24 @@
+// The stored data, and the rules that every change to it has to pass.
+import time { Date }
+import server/saved_state { Tx }
+import server/store
+import ./access { Role }
+import ./tax { Category, Percent }
+
+pub type State {
+  // By category and first day. A rate is in force until the category's next one begins.
+  pub rates: store.Table<(Text, Date), Percent> = store.Table(),
+}
+
+pub State is store.Tables
+
+pub const database = saved_state.Database<State>.new()
+
+pub State is saved_state.Stored {
+  fn rules(before: State, after: State, edit tx: Tx) {
+    State { rates } = after  // A new table won't compile until it's listed here.
+
+    same_terms = rates.all_changes(before.rates, (_, _, _) => false)
+    tx.guard_rule("only the customs clerk sets terms", same_terms or Role.customs.made(tx))
+  }
+}

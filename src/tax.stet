@@ -1,0 +1,11 @@
+// Tax rates.
+
+// A kind of goods that has a rate of its own, such as "spirits".
+pub type Category = Text
+  where 1 <= it.size <= 40 and it.bytes.all(b => b is 'a'..='z' | '0'..='9' | '-' | '_'),
+    "must be 1 to 40 lower-case letters, digits, hyphens or underscores"
+
+pub type Thousandths = Decimal(3)
+
+// The duty on tobacco can be several times its price.
+pub type Percent = Thousandths where 0 <= it <= 1_000

@@ -1,0 +1,38 @@
+// The terms that the customs clerk sets.
+import json { Json }
+import time { Date }
+import server/http { Request, Response, SignedIn }
+import server/verbs { Verbs }
+import ./access { Clerk }
+import ./paging { Page, Wanted }
+import ./state { database }
+import ./tax { Category, Percent }
+
+pub fn add_routes(edit router: http.Router<Text>) {
+  router.write("PUT /rates/:category/:from", set_rate)
+  router.read("GET /rates", list_rates)
+}
+
+data NewRate is Json { percent: Percent }
+data RateView is Json { category: Text, from: Date, percent: Percent }
+
+fn set_rate(
+  clerk: Clerk,
+  request: Request,
+  category: Category,
+  from: Date,
+  new: NewRate,
+) -> Response {
+  database.write(request, clerk.caller, (state, _) => {
+    state.rates.put((category, from), new.percent)
+    http.json_of(200, RateView { category, from, percent: new.percent })
+  })
+}
+
+fn list_rates(_: SignedIn<Text>, request: Request, wanted: Wanted) -> Page<RateView> {
+  database.read(request, state => {
+    Page.of(state.rates.all().page(wanted.cursor, wanted.limit, ((category, from), percent) => {
+      RateView { category, from, percent }
+    }))
+  })
+}
