@@ -32,10 +32,20 @@ test "a rate that makes no sense is refused" {
   })
 }
 
+test "the clerk sets how many days a proof may take" {
+  with_server(() => {
+    expect clerk().put("/deadlines/2027-01-01", `{"days":-1}`).status() == 400
+    expect clerk().put("/deadlines/2027-01-01", `{"days":30}`).status() == 200
+    expect till().get("/deadlines").json_at("items") == `[{"from":"2027-01-01","days":30}]`
+  })
+}
+
 // Each route, and the callers who may use it.
 const who_may_call: List<(Str, Str, Str)> = [
   ("PUT", "/rates/wine/2027-01-01", "clerk"),
   ("GET", "/rates", "till operations clerk"),
+  ("PUT", "/deadlines/2027-01-01", "clerk"),
+  ("GET", "/deadlines", "till operations clerk"),
 ]
 
 test "each route is only for its roles" {

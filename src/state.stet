@@ -3,22 +3,33 @@ import time { Date }
 import server/saved_state { Tx }
 import server/store
 import ./access { Role }
-import ./tax { Category, Percent }
+import ./tax { Percent, ProofDays }
 
 pub type State {
   // By category and first day. A rate is in force until the category's next one begins.
   pub rates: store.Table<(Text, Date), Percent> = store.Table(),
+  // By first day, in the same way.
+  pub deadlines: store.Table<Date, ProofDays> = store.Table(),
 }
 
 pub State is store.Tables
 
 pub const database = saved_state.Database<State>.new()
 
+pub fn State.rate_on(self, category: Str, day: Date) -> Percent? {
+  @rates.all().under(category).through((category, day)).reversed().limit(1).values().first()
+}
+
+pub fn State.proof_days_on(self, day: Date) -> ProofDays? {
+  @deadlines.all().through(day).reversed().limit(1).values().first()
+}
+
 pub State is saved_state.Stored {
   fn rules(before: State, after: State, edit tx: Tx) {
-    State { rates } = after  // A new table won't compile until it's listed here.
+    State { rates, deadlines } = after  // A new table won't compile until it's listed here.
 
     same_terms = rates.all_changes(before.rates, (_, _, _) => false)
+      and deadlines.all_changes(before.deadlines, (_, _, _) => false)
     tx.guard_rule("only the customs clerk sets terms", same_terms or Role.customs.made(tx))
   }
 }

@@ -15,4 +15,23 @@ test "only the customs clerk sets terms" {
   role = each(Role.all)
   expected = if role is :customs { "" } else { "only the customs clerk sets terms" }
   expect broken_rule(State {}, role, state => state.rates.put(("wine", march_1), 19)) == expected
+  expect broken_rule(State {}, role, state => state.deadlines.put(march_1, 30)) == expected
+}
+
+fn march(day: Int) -> Date { Date.of(2027, 3, day) else panic("that's not in March") }
+
+test "terms are in force from their first day until the next ones begin" {
+  var state = State {}
+  state.rates.put(("beer", march(1)), 5)
+  state.rates.put(("wine", march(20)), 21)
+  state.rates.put(("wine", march(10)), 19)
+  state.rates.put(("wine-glasses", march(1)), 7)
+  expect state.rate_on("wine", march(9)) is none and state.rate_on("win", march(31)) is none
+  expect state.rate_on("wine", march(10)) == 19 and state.rate_on("wine", march(19)) == 19
+  expect state.rate_on("wine", march(20)) == 21 and state.rate_on("beer", march(31)) == 5
+
+  state.deadlines.put(march(10), 30)
+  state.deadlines.put(march(20), 7)
+  expect state.proof_days_on(march(9)) is none and state.proof_days_on(march(10)) == 30
+  expect state.proof_days_on(march(19)) == 30 and state.proof_days_on(march(20)) == 7
 }

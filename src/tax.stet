@@ -1,4 +1,4 @@
-// Tax rates.
+// Tax rates, and the time allowed for proof.
 
 // A kind of goods that has a rate of its own, such as "spirits".
 pub type Category = Text
@@ -9,3 +9,6 @@ pub type Thousandths = Decimal(3)
 
 // The duty on tobacco can be several times its price.
 pub type Percent = Thousandths where 0 <= it <= 1_000
+
+// How many days after the day of a sale its proof may arrive. With 0, it's needed that same day.
+pub type ProofDays = Int where 0 <= it <= 3_650

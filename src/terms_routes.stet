@@ -6,11 +6,13 @@ import server/verbs { Verbs }
 import ./access { Clerk }
 import ./paging { Page, Wanted }
 import ./state { database }
-import ./tax { Category, Percent }
+import ./tax { Category, Percent, ProofDays }
 
 pub fn add_routes(edit router: http.Router<Text>) {
   router.write("PUT /rates/:category/:from", set_rate)
   router.read("GET /rates", list_rates)
+  router.write("PUT /deadlines/:from", set_deadline)
+  router.read("GET /deadlines", list_deadlines)
 }
 
 data NewRate is Json { percent: Percent }
@@ -34,5 +36,22 @@ fn list_rates(_: SignedIn<Text>, request: Request, wanted: Wanted) -> Page<RateV
     Page.of(state.rates.all().page(wanted.cursor, wanted.limit, ((category, from), percent) => {
       RateView { category, from, percent }
     }))
+  })
+}
+
+data NewDeadline is Json { days: ProofDays }
+data DeadlineView is Json { from: Date, days: Int }
+
+fn set_deadline(clerk: Clerk, request: Request, from: Date, new: NewDeadline) -> Response {
+  database.write(request, clerk.caller, (state, _) => {
+    state.deadlines.put(from, new.days)
+    http.json_of(200, DeadlineView { from, days: new.days })
+  })
+}
+
+fn list_deadlines(_: SignedIn<Text>, request: Request, wanted: Wanted) -> Page<DeadlineView> {
+  database.read(request, state => {
+    Page.of(state.deadlines.all()
+      .page(wanted.cursor, wanted.limit, (from, days) => { DeadlineView { from, days } }))
   })
 }
