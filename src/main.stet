@@ -8,6 +8,7 @@ import server/config
 import server/http
 import server/saved_state
 import ./access
+import ./airport
 import ./state { database }
 import ./terms_routes
 
@@ -21,11 +22,12 @@ fn main() {
   host = settings.host("HOST") else "127.0.0.1"
   port = settings.port("PORT") else 8080
   tokens = access.tokens_from_settings()
+  home = airport.from_settings()
   http_config = http.Config { max_body: 65_536, logged_params: ["category", "from"] }
 
   // Check the settings first, since opening the data may upgrade it, and that can't be undone.
   http_config.validate(host)
-  with saved_state.Store = database.open() {
+  with saved_state.Store = database.open(), settings.Given = settings.give(home) {
     cores.each(config.core_count(port), _ => {
       http.serve(
         host,

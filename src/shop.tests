@@ -1,11 +1,13 @@
 // The callers and settings that the scenes share. A scene starts on 2027-03-01, just after 09:00
-// UTC.
+// UTC, which is 10:00 at the airport.
 import server/scenarios { TestClient, as_user }
 
 pub const shop_settings: List<Str> = [
   "REGISTER_TOKENS=till-1:till-1-0123456789abcdef,till-2:till-2-0123456789abcdef",
   "OPERATIONS_TOKENS=olga:olga-0123456789abcdef",
   "CUSTOMS_TOKENS=carl:carl-0123456789abcdef",
+  "COUNTRY=DE",
+  "TIME_ZONE=Europe/Berlin",
 ]
 
 fn client(name: Str) -> TestClient {

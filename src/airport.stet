@@ -1,0 +1,18 @@
+// Where the shop is. Days and months are those of the airport's own clock.
+import settings
+import time { Date }
+import tzdata
+import zone { Zone }
+import ./country { Country }
+
+pub data Airport { country: Country, zone: Zone }
+
+pub fn from_settings() -> Airport {
+  country = settings.parsed("COUNTRY", text => Country.of(text), "an ISO 3166 code, such as DE")
+    else fail settings.invalid("COUNTRY", "is required")
+  time_zone = settings.parsed("TIME_ZONE", tzdata.load, "a time zone, such as Europe/Berlin")
+    else fail settings.invalid("TIME_ZONE", "is required")
+  Airport { country, zone: time_zone }
+}
+
+pub fn Airport.day_of(self, moment: Moment) -> Date { @zone.to_local(moment).date }

@@ -1,0 +1,34 @@
+// Flights.
+import json { Json }
+import time { Date }
+
+// A flight number in its one spelling, so that a register's "lh 0400" meets operations' "LH400".
+pub type FlightNumber { spelling: Text }
+
+pub FlightNumber is Shown {
+  fn text(self) -> Text { @spelling }
+}
+
+pub FlightNumber is FromText {
+  misfit = "must be a flight number, such as LH400"
+
+  // An airline's code, up to four digits, and perhaps a letter.
+  fn read(text: Str) -> FlightNumber? {
+    if not text.is_ascii() { return none }
+    compact = text.replace(" ", "").upper_ascii()
+    if compact.size < 3 { return none }
+    airline = compact[..if compact.bytes[..3].all(b => b.is_letter()) { 3 } else { 2 }]
+    if not airline.bytes.all(b => b.is_letter() or b.is_digit()) { return none }
+    if airline.bytes.all(b => b.is_digit()) { return none }
+
+    end = if compact[compact.size - 1].is_letter() { compact.size - 1 } else { compact.size }
+    if not 1 <= end - airline.size <= 4 { return none }
+    number = try compact[airline.size..end].to_u64()
+    FlightNumber { spelling: "{airline}{number}{compact[end..]}" }
+  }
+}
+
+// A number is flown every day, so a flight also has the date that it's scheduled to leave on.
+pub data Flight is Json { number: FlightNumber, date: Date }
+
+pub fn Flight.key(self) -> (Date, Text) { (@date, @number.spelling) }
