@@ -53,6 +53,16 @@ fn permit(caller: SignedIn<Text>, roles: [Role]) {
   if not roles.any(role => role.number == caller.role) { fail error.forbidden(code: "wrong_role") }
 }
 
+pub check Register { pub readonly caller: SignedIn<Text> }
+
+pub Register is verbs.Caller<Text> {
+  checks = ["register"]
+  fn admit(take by: SignedIn<Text>, _given: (), edit _tx: verbs.NoDatabase) -> Register {
+    permit(by, [:register])
+    Register { caller: by }
+  }
+}
+
 pub check Clerk { pub readonly caller: SignedIn<Text> }
 
 pub Clerk is verbs.Caller<Text> {

@@ -9,11 +9,13 @@ import server/http
 import server/saved_state
 import ./access
 import ./airport
+import ./sale_routes
 import ./state { database }
 import ./terms_routes
 
 fn add_routes(edit router: http.Router<Text>) {
   terms_routes.add_routes(edit router)
+  sale_routes.add_routes(edit router)
   router.health("/healthz", () => true)
 }
 
@@ -23,7 +25,7 @@ fn main() {
   port = settings.port("PORT") else 8080
   tokens = access.tokens_from_settings()
   home = airport.from_settings()
-  http_config = http.Config { max_body: 65_536, logged_params: ["category", "from"] }
+  http_config = http.Config { max_body: 500_000, logged_params: ["category", "from", "receipt"] }
 
   // Check the settings first, since opening the data may upgrade it, and that can't be undone.
   http_config.validate(host)

@@ -46,6 +46,8 @@ const who_may_call: List<(Str, Str, Str)> = [
   ("GET", "/rates", "till operations clerk"),
   ("PUT", "/deadlines/2027-01-01", "clerk"),
   ("GET", "/deadlines", "till operations clerk"),
+  ("PUT", "/sales/r1", "till"),
+  ("GET", "/sales/r1", "till operations clerk"),
 ]
 
 test "each route is only for its roles" {

@@ -1,6 +1,7 @@
 // The callers and settings that the scenes share. A scene starts on 2027-03-01, just after 09:00
 // UTC, which is 10:00 at the airport.
-import server/scenarios { TestClient, as_user }
+import server/scenarios { Reply, TestClient, as_user }
+import ./main
 
 pub const shop_settings: List<Str> = [
   "REGISTER_TOKENS=till-1:till-1-0123456789abcdef,till-2:till-2-0123456789abcdef",
@@ -18,3 +19,40 @@ pub fn till() -> TestClient { client("till-1") }
 pub fn other_till() -> TestClient { client("till-2") }
 pub fn operations() -> TestClient { client("olga") }
 pub fn clerk() -> TestClient { client("carl") }
+
+// Wine is taxed at 19% and tobacco at 150%, and proof may take ten days.
+pub fn set_terms() {
+  expect clerk().put("/rates/wine/2027-01-01", `{"percent":19}`).status() == 200
+  expect clerk().put("/rates/tobacco/2027-01-01", `{"percent":150}`).status() == 200
+  expect clerk().put("/deadlines/2027-01-01", `{"days":10}`).status() == 200
+}
+
+// Runs a scene on a new server that has those terms.
+pub fn with_shop(scene: fn()) {
+  scenarios.run(main.main, settings: shop_settings, () => {
+    set_terms()
+    scene()
+  })
+}
+
+// Three bottles of wine at 10.00, whose tax is 5.70, and two cigars at 4.00, whose tax is 12.00.
+pub const basket = `
+  [{"item":"Riesling","category":"wine","quantity":3,"unit_price":10.00},
+  {"item":"Cigar","category":"tobacco","quantity":2,"unit_price":4.00}]
+  `
+
+pub fn flight_json(number: Str) -> Text { "\{\"number\":\"{number}\",\"date\":\"2027-03-01\"}" }
+
+pub fn sale_json(number: Str, sold_at: Str = "2027-03-01T08:00:00Z", lines: Str = basket) -> Text {
+  "\{\"sold_at\":\"{sold_at}\",\"flight\":{flight_json(number)},\"lines\":{lines}}"
+}
+
+// Sells the basket for a flight of March 1.
+pub fn sell(receipt: Str, number: Str, sold_at: Str = "2027-03-01T08:00:00Z") -> Reply {
+  reply = till().put("/sales/{receipt}", sale_json(number, sold_at))
+  expect reply.status() == 201
+  reply
+}
+
+// The status and code of a refusal, as in "409 no_rate".
+pub fn refusal(reply: Reply) -> Text { "{reply.status()} {reply.text_at("error")}" }

@@ -3,6 +3,7 @@ import time { Date }
 import server/saved_state { Tx }
 import server/store
 import ./access { Role }
+import ./sale { Sale }
 import ./tax { Percent, ProofDays }
 
 pub type State {
@@ -10,6 +11,8 @@ pub type State {
   pub rates: store.Table<(Text, Date), Percent> = store.Table(),
   // By first day, in the same way.
   pub deadlines: store.Table<Date, ProofDays> = store.Table(),
+  // By receipt number.
+  pub sales: store.Table<Text, Sale> = store.Table(),
 }
 
 pub State is store.Tables
@@ -26,10 +29,21 @@ pub fn State.proof_days_on(self, day: Date) -> ProofDays? {
 
 pub State is saved_state.Stored {
   fn rules(before: State, after: State, edit tx: Tx) {
-    State { rates, deadlines } = after  // A new table won't compile until it's listed here.
+    State { rates, deadlines, sales } = after  // A new table won't compile until it's listed here.
 
     same_terms = rates.all_changes(before.rates, (_, _, _) => false)
       and deadlines.all_changes(before.deadlines, (_, _, _) => false)
     tx.guard_rule("only the customs clerk sets terms", same_terms or Role.customs.made(tx))
+
+    by_registers =
+      sales.all_changes(before.sales, (_, was, _) => { was is not none or Role.register.made(tx) })
+    tx.guard_rule("only a register enters a sale", by_registers)
+
+    sales_stand = sales.all_changes(before.sales, (_, was, now) => {
+      earlier = was else return true
+      now is some(later) and later.is_same_sale(earlier)
+    })
+
+    tx.guard_rule("what was sold, and on what terms, never changes", sales_stand)
   }
 }

@@ -1,11 +1,11 @@
 // These tests break each rule in `State.rules` on purpose. The routes never do, so nothing else
 // would notice if a rule were weakened or removed.
 
-const march_1 = Date { year: 2027, month: 3, day: 1 }
+import ./samples { march }
 
 // The name of the rule that stops `role` from making this edit to `before`, or "" if none does.
 fn broken_rule(before: State, role: Role, make_edit: fn(edit State)) -> Text {
-  var after = copy before, tx = saved_state.fake_tx("ann", march_1.start_of_day(), role.number)
+  var after = copy before, tx = saved_state.fake_tx("ann", march(1).start_of_day(), role.number)
   make_edit(edit after)
   saved_state.run_rules(before, after, edit tx)
   if tx.broken_rule is some(rule) { rule.text() } else { "" }
@@ -14,11 +14,9 @@ fn broken_rule(before: State, role: Role, make_edit: fn(edit State)) -> Text {
 test "only the customs clerk sets terms" {
   role = each(Role.all)
   expected = if role is :customs { "" } else { "only the customs clerk sets terms" }
-  expect broken_rule(State {}, role, state => state.rates.put(("wine", march_1), 19)) == expected
-  expect broken_rule(State {}, role, state => state.deadlines.put(march_1, 30)) == expected
+  expect broken_rule(State {}, role, state => state.rates.put(("wine", march(1)), 19)) == expected
+  expect broken_rule(State {}, role, state => state.deadlines.put(march(1), 30)) == expected
 }
-
-fn march(day: Int) -> Date { Date.of(2027, 3, day) else panic("that's not in March") }
 
 test "terms are in force from their first day until the next ones begin" {
   var state = State {}
@@ -34,4 +32,31 @@ test "terms are in force from their first day until the next ones begin" {
   state.deadlines.put(march(20), 7)
   expect state.proof_days_on(march(9)) is none and state.proof_days_on(march(10)) == 30
   expect state.proof_days_on(march(19)) == 30 and state.proof_days_on(march(20)) == 7
+}
+
+fn with_sale() -> State {
+  var state = State {}
+  state.sales.insert("r1", samples.sale())
+  state
+}
+
+fn edit_sale(edit state: State, change: fn(edit Sale)) { _ = state.sales.update("r1", change) }
+
+test "only a register enters a sale" {
+  role = each(Role.all)
+  expected = if role is :register { "" } else { "only a register enters a sale" }
+  expect broken_rule(State {}, role, state => state.sales.insert("r1", samples.sale())) == expected
+}
+
+test "what was sold, and on what terms, never changes" {
+  change = each(0..5)
+  rule = broken_rule(with_sale(), :register, state => match change {
+    0 => state.sales.remove("r1")
+    1 => edit_sale(edit state, sale => sale.lines[0].percent = 7)
+    2 => edit_sale(edit state, sale => sale.lines[0].goods.quantity = 9)
+    3 => edit_sale(edit state, sale => sale.sold_at -= 1h)
+    else => edit_sale(edit state, sale => sale.deadline = march(30))
+  })
+
+  expect rule == "what was sold, and on what terms, never changes"
 }

@@ -12,3 +12,9 @@ pub type Percent = Thousandths where 0 <= it <= 1_000
 
 // How many days after the day of a sale its proof may arrive. With 0, it's needed that same day.
 pub type ProofDays = Int where 0 <= it <= 3_650
+
+// An amount in the shop's one currency.
+pub type Money = Decimal(2)
+
+// What one unit, one line or one whole sale may be worth, before tax.
+pub type Price = Money where 0 <= it <= 1_000_000_000

@@ -1,0 +1,62 @@
+// The changes that routes and jobs make to sales. Each one fails if it's refused.
+import error
+import json { Json }
+import server/saved_state { Tx }
+import ./airport { Airport }
+import ./flight { Flight }
+import ./sale { Goods, Line, Sale }
+import ./state { State }
+import ./tax { Price }
+
+// Whether a request changed anything, or only repeated one that was already saved.
+pub type Outcome = saved | repeated
+
+// Callers' clocks may be a little ahead of ours.
+fn check_has_happened(moment: Moment, now: Moment) {
+  if moment > now + 5m {
+    fail error.bad_request("that time is in the future", code: "in_future")
+  }
+}
+
+pub type Basket = List<Goods> where 1 <= it.size <= 200, "must have 1 to 200 lines"
+pub data NewSale is Json { sold_at: Moment, flight: Flight, lines: Basket }
+
+pub fn sell(
+  edit state: State,
+  edit tx: Tx,
+  airport: Airport,
+  receipt: Str,
+  new: NewSale,
+) -> Outcome {
+  if state.sales.get(receipt) is some(earlier) {
+    if is_repeat(earlier, tx.user_id, new) { return :repeated }
+    fail error.conflict("another sale has that receipt number", code: "receipt_taken")
+  }
+
+  check_has_happened(new.sold_at, tx.now)
+  if Price.of(new.lines.sum(goods => goods.unit_price * goods.quantity)) is none {
+    fail error.bad_request("a sale can't be worth over 1,000,000,000", code: "too_valuable")
+  }
+
+  day = airport.day_of(new.sold_at)
+  proof_days = state.proof_days_on(day)
+    else fail error.conflict("no deadline is in force on the day of the sale", code: "no_deadline")
+  deadline = day.plus_days(proof_days) else panic("the year 9999 is far off")
+  var lines = List<Line>()
+  for goods in new.lines {
+    percent = state.rate_on(goods.category, day)
+      else fail error.conflict("a category has no rate on the day of the sale", code: "no_rate")
+    lines.push(Line { goods, percent })
+  }
+
+  sale = Sale { register: tx.user_id, sold_at: new.sold_at, sold_for: new.flight, deadline, lines }
+  state.sales.insert(receipt, sale)
+  :saved
+}
+
+fn is_repeat(earlier: Sale, register: Str, new: NewSale) -> Bool {
+  earlier.register == register
+    and earlier.sold_at == new.sold_at
+    and earlier.sold_for == new.flight
+    and earlier.lines.map(line => line.goods) == new.lines
+}
