@@ -4,7 +4,7 @@ import json { Json }
 import server/saved_state { Tx }
 import ./airport { Airport }
 import ./flight { Flight }
-import ./sale { Goods, Line, Sale }
+import ./sale { Goods, Line, Return, ReturnedLine, Sale }
 import ./state { State }
 import ./tax { Price }
 
@@ -59,4 +59,35 @@ fn is_repeat(earlier: Sale, register: Str, new: NewSale) -> Bool {
     and earlier.sold_at == new.sold_at
     and earlier.sold_for == new.flight
     and earlier.lines.map(line => line.goods) == new.lines
+}
+
+pub type ReturnedLines = List<ReturnedLine> where 1 <= it.size <= 200, "must have 1 to 200 lines"
+pub data NewReturn is Json { returned_at: Moment, lines: ReturnedLines }
+
+pub fn take_back(
+  edit state: State,
+  edit tx: Tx,
+  receipt: Str,
+  slip: Str,
+  new: NewReturn,
+) -> Outcome {
+  var sale = error.found(state.sales.get(receipt))
+  given = Return { register: tx.user_id, returned_at: new.returned_at, lines: new.lines }
+  if state.returns.get((receipt, slip)) is some(earlier) {
+    if earlier == given { return :repeated }
+    fail error.conflict("another return of that sale has that number", code: "slip_taken")
+  }
+
+  check_has_happened(new.returned_at, tx.now)
+  sale.take_back(given) catch refusal {
+    fail match refusal {
+      :before_sale => error.conflict("that time is before the sale", code: "before_sale")
+      :no_such_line => error.conflict("the sale has no such line", code: "no_such_line")
+      :too_many => error.conflict("the customer doesn't have that many", code: "too_many_units")
+    }
+  }
+
+  state.returns.insert((receipt, slip), given)
+  state.sales.put(receipt, sale)
+  :saved
 }

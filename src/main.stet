@@ -25,7 +25,10 @@ fn main() {
   port = settings.port("PORT") else 8080
   tokens = access.tokens_from_settings()
   home = airport.from_settings()
-  http_config = http.Config { max_body: 500_000, logged_params: ["category", "from", "receipt"] }
+  http_config = http.Config {
+    max_body: 500_000,
+    logged_params: ["category", "from", "receipt", "slip"],
+  }
 
   // Check the settings first, since opening the data may upgrade it, and that can't be undone.
   http_config.validate(host)

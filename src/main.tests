@@ -48,6 +48,8 @@ const who_may_call: List<(Str, Str, Str)> = [
   ("GET", "/deadlines", "till operations clerk"),
   ("PUT", "/sales/r1", "till"),
   ("GET", "/sales/r1", "till operations clerk"),
+  ("PUT", "/sales/r1/returns/s1", "till"),
+  ("GET", "/sales/r1/returns", "till operations clerk"),
 ]
 
 test "each route is only for its roles" {

@@ -16,7 +16,11 @@ pub type Quantity = Int where 1 <= it <= 10_000
 pub data Goods is Json { item: ItemName, category: Category, quantity: Quantity, unit_price: Price }
 
 // `percent` is the rate that was in force on the day of the sale.
-pub data Line { goods: Goods, percent: Percent }
+pub data Line { goods: Goods, percent: Percent, returned: Int = 0 }
+  where 0 <= returned <= goods.quantity
+
+// The units that the customer still has.
+pub fn Line.kept(self) -> Int { @goods.quantity - @returned }
 
 pub data Sale {
   register: Text,
@@ -32,5 +36,35 @@ pub fn Sale.is_same_sale(self, other: Sale) -> Bool {
     and @sold_at == other.sold_at
     and @sold_for == other.sold_for
     and @deadline == other.deadline
-    and @lines == other.lines
+    and @lines.map(line => (line.goods, line.percent))
+      == other.lines.map(line => (line.goods, line.percent))
+}
+
+pub fn Sale.returned_counts(self) -> List<Int> { @lines.map(line => line.returned) }
+
+// Where a line's units stand.
+pub data Units is Json { returned: Int, pending: Int }
+
+pub fn Sale.units(self, line: Line) -> Units {
+  Units { returned: line.returned, pending: line.kept() }
+}
+
+// Lines are numbered from 1, in the order of the receipt.
+pub data ReturnedLine is Json { line: Int, quantity: Quantity }
+pub data Return { register: Text, returned_at: Moment, lines: List<ReturnedLine> }
+
+pub type ReturnRefusal = before_sale | no_such_line | too_many
+
+// If this fails, the sale is as it was.
+pub fn Sale.take_back(edit self, given: Return) {
+  if given.returned_at < @sold_at { fail ReturnRefusal.before_sale }
+  var lines = @lines
+  for returned in given.lines {
+    if not 1 <= returned.line <= lines.size { fail ReturnRefusal.no_such_line }
+    edit line = lines[returned.line - 1]
+    if returned.quantity > line.kept() { fail ReturnRefusal.too_many }
+    line.returned += returned.quantity
+  }
+
+  @lines = lines
 }

@@ -7,15 +7,18 @@ import server/http { Request, Response, SignedIn }
 import server/verbs { Verbs }
 import ./access { Register }
 import ./airport { Airport }
-import ./books { NewSale, Outcome }
+import ./books { NewReturn, NewSale, Outcome }
 import ./flight { Flight }
-import ./sale { Receipt }
+import ./paging { Page, Wanted }
+import ./sale { Receipt, ReturnedLine, Units }
 import ./state { database, State }
 import ./tax { Money, Percent }
 
 pub fn add_routes(edit router: http.Router<Text>) {
   router.write("PUT /sales/:receipt", submit)
   router.read("GET /sales/:receipt", show)
+  router.write("PUT /sales/:receipt/returns/:slip", take_back)
+  router.read("GET /sales/:receipt/returns", list_returns)
 }
 
 data LineView {
@@ -25,6 +28,7 @@ data LineView {
   quantity: Int,
   unit_price: Money,
   percent: Percent,
+  units: Units,
 }
 
 data SaleView is Json {
@@ -47,6 +51,7 @@ fn view(state: State, receipt: Str) -> SaleView {
       quantity: line.goods.quantity,
       unit_price: line.goods.unit_price,
       percent: line.percent,
+      units: sale.units(line),
     })
   }
 
@@ -75,4 +80,44 @@ fn submit(register: Register, request: Request, receipt: Receipt, new: NewSale) 
 
 fn show(_: SignedIn<Text>, request: Request, receipt: Receipt) -> SaleView {
   database.read(request, state => view(state, receipt))
+}
+
+fn take_back(
+  register: Register,
+  request: Request,
+  receipt: Receipt,
+  slip: Receipt,
+  new: NewReturn,
+) -> Response {
+  database.write(request, register.caller, (state, tx) => {
+    outcome = books.take_back(edit state, edit tx, receipt, slip, new)
+    http.json_of(status_of(outcome), view(state, receipt))
+  })
+}
+
+data ReturnView is Json {
+  slip: Text,
+  register: Text,
+  returned_at: Moment,
+  lines: List<ReturnedLine>,
+}
+
+fn list_returns(
+  _: SignedIn<Text>,
+  request: Request,
+  receipt: Receipt,
+  wanted: Wanted,
+) -> Page<ReturnView> {
+  database.read(request, state => {
+    if not state.sales.has(receipt) { fail error.not_found() }
+    returns = state.returns.all().under(receipt)
+    Page.of(returns.page(wanted.cursor, wanted.limit, ((_, slip), given) => {
+      ReturnView {
+        slip,
+        register: given.register,
+        returned_at: given.returned_at,
+        lines: given.lines,
+      }
+    }))
+  })
 }

@@ -1,5 +1,8 @@
+import tasks
 import server/scenarios
-import ./shop { basket, clerk, other_till, refusal, sale_json, sell, till, with_shop }
+import ./shop {
+  basket, clerk, give_back, other_till, refusal, sale_json, sell, till, wine_of, with_shop,
+}
 
 with scenarios
 
@@ -65,5 +68,50 @@ test "a sale is refused if it makes no sense or has no terms" {
 
     expect till().put("/sales/r1", sale_json("soon")).status() == 400
     expect till().get("/sales/r1").status() == 404
+  })
+}
+
+test "goods come back a few at a time, and a repeated return counts once" {
+  with_shop(() => {
+    _ = sell("r1", "LH400")
+    expect give_back("r1", "s1", [(1, 1)]).status() == 201
+    expect give_back("r1", "s1", [(1, 1)]).status() == 200
+    expect refusal(give_back("r1", "s1", [(1, 2)])) == "409 slip_taken"
+    expect wine_of("r1") == "1 returned, 2 pending"
+
+    expect give_back("r1", "s2", [(2, 1), (1, 2)]).int_at("lines.1.units.pending") == 1
+    expect wine_of("r1") == "3 returned"
+    expect till().get("/sales/r1/returns").int_at("items.size") == 2
+
+    // A late repeat of the sale doesn't undo its returns.
+    expect till().put("/sales/r1", sale_json("LH400")).int_at("lines.0.units.returned") == 3
+  })
+}
+
+test "a return is refused whole if any of it is wrong" {
+  with_shop(() => {
+    _ = sell("r1", "LH400")
+    expect refusal(give_back("r1", "s1", [(1, 1), (2, 3)])) == "409 too_many_units"
+    expect refusal(give_back("r1", "s1", [(1, 2), (1, 2)])) == "409 too_many_units"
+    for line in [Int.min_value(), 0, 3] {
+      expect refusal(give_back("r1", "s1", [(1, 1), (line, 1)])) == "409 no_such_line"
+    }
+
+    expect refusal(give_back("r1", "s1", [(1, 1)], at: "2027-03-01T07:59:59Z")) == "409 before_sale"
+    expect refusal(give_back("r1", "s1", [(1, 1)], at: "2027-03-02T00:00:00Z")) == "400 in_future"
+    expect give_back("r1", "s1", [(1, -1)]).status() == 400
+    expect give_back("r2", "s1", [(1, 1)]).status() == 404
+    expect wine_of("r1") == "3 pending"
+  })
+}
+
+test "returns that race can't take back more than was sold" {
+  with_shop(() => {
+    _ = sell("r1", "LH400")
+    statuses = simulate(only: [], () => {
+      tasks.map_index(3, i => give_back("r1", "s{i}", [(1, 2)]).status())
+    })
+
+    expect statuses.sorted() == [201, 409, 409] and wine_of("r1") == "2 returned, 1 pending"
   })
 }

@@ -1,7 +1,7 @@
 // Values for the tests that need no server.
 import time { Date }
 import ./flight { Flight, FlightNumber }
-import ./sale { Goods, Line, Sale }
+import ./sale { Goods, Line, Return, ReturnedLine, Sale }
 
 pub fn march(day: Int) -> Date { Date.of(2027, 3, day) else panic("that's not in March") }
 
@@ -19,4 +19,9 @@ pub fn sale() -> Sale {
     deadline: march(11),
     lines: [Line { goods, percent: 19 }],
   }
+}
+
+pub fn one_back() -> Return {
+  lines: List<ReturnedLine> = [ReturnedLine { line: 1, quantity: 1 }]
+  Return { register: "till-1", returned_at: march(2).start_of_day(), lines }
 }

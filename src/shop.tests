@@ -54,5 +54,28 @@ pub fn sell(receipt: Str, number: Str, sold_at: Str = "2027-03-01T08:00:00Z") ->
   reply
 }
 
+// Returns some of a sale's goods. Each of `lines` is a line's number and a quantity.
+pub fn give_back(
+  receipt: Str,
+  slip: Str,
+  lines: [(Int, Int)],
+  at: Str = "2027-03-01T08:10:00Z",
+) -> Reply {
+  items = lines.map(((line, quantity)) => "\{\"line\":{line},\"quantity\":{quantity}}").join(",")
+  till().put("/sales/{receipt}/returns/{slip}", "\{\"returned_at\":\"{at}\",\"lines\":[{items}]}")
+}
+
+// Where the units of a sale's first line stand, as in "1 returned, 2 pending".
+pub fn wine_of(receipt: Str) -> Text {
+  sale = till().get("/sales/{receipt}")
+  var parts = List<Text>()
+  for standing in ["returned", "pending"] {
+    count = sale.int_at("lines.0.units.{standing}")
+    if count != 0 { parts.push("{count} {standing}") }
+  }
+
+  parts.join(", ")
+}
+
 // The status and code of a refusal, as in "409 no_rate".
 pub fn refusal(reply: Reply) -> Text { "{reply.status()} {reply.text_at("error")}" }

@@ -3,7 +3,7 @@ import time { Date }
 import server/saved_state { Tx }
 import server/store
 import ./access { Role }
-import ./sale { Sale }
+import ./sale { Return, Sale }
 import ./tax { Percent, ProofDays }
 
 pub type State {
@@ -13,6 +13,8 @@ pub type State {
   pub deadlines: store.Table<Date, ProofDays> = store.Table(),
   // By receipt number.
   pub sales: store.Table<Text, Sale> = store.Table(),
+  // By the sale's receipt number and the return's own.
+  pub returns: store.Table<(Text, Text), Return> = store.Table(),
 }
 
 pub State is store.Tables
@@ -29,15 +31,21 @@ pub fn State.proof_days_on(self, day: Date) -> ProofDays? {
 
 pub State is saved_state.Stored {
   fn rules(before: State, after: State, edit tx: Tx) {
-    State { rates, deadlines, sales } = after  // A new table won't compile until it's listed here.
+    // A new table won't compile until it's listed here.
+    State { rates, deadlines, sales, returns } = after
 
     same_terms = rates.all_changes(before.rates, (_, _, _) => false)
       and deadlines.all_changes(before.deadlines, (_, _, _) => false)
     tx.guard_rule("only the customs clerk sets terms", same_terms or Role.customs.made(tx))
 
-    by_registers =
-      sales.all_changes(before.sales, (_, was, _) => { was is not none or Role.register.made(tx) })
-    tx.guard_rule("only a register enters a sale", by_registers)
+    same_trade = returns.all_changes(before.returns, (_, _, _) => false)
+      and sales.all_changes(before.sales, (_, was, now) => {
+        earlier = was else return false
+        later = now else return true
+        later.returned_counts() == earlier.returned_counts()
+      })
+
+    tx.guard_rule("only a register enters a sale or a return", same_trade or Role.register.made(tx))
 
     sales_stand = sales.all_changes(before.sales, (_, was, now) => {
       earlier = was else return true
@@ -45,5 +53,9 @@ pub State is saved_state.Stored {
     })
 
     tx.guard_rule("what was sold, and on what terms, never changes", sales_stand)
+    tx.guard_rule(
+      "a return is never edited or removed",
+      returns.all_old_rows(before.returns, _ => false),
+    )
   }
 }

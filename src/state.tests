@@ -42,10 +42,27 @@ fn with_sale() -> State {
 
 fn edit_sale(edit state: State, change: fn(edit Sale)) { _ = state.sales.update("r1", change) }
 
-test "only a register enters a sale" {
+test "only a register enters a sale or a return" {
   role = each(Role.all)
-  expected = if role is :register { "" } else { "only a register enters a sale" }
+  expected = if role is :register { "" } else { "only a register enters a sale or a return" }
   expect broken_rule(State {}, role, state => state.sales.insert("r1", samples.sale())) == expected
+  expect broken_rule(
+    with_sale(),
+    role,
+    state => state.returns.insert(("r1", "s1"), samples.one_back()),
+  ) == expected
+  expect broken_rule(
+    with_sale(),
+    role,
+    state => edit_sale(edit state, sale => sale.lines[0].returned = 1),
+  ) == expected
+}
+
+test "a return is never edited or removed" {
+  var before = with_sale()
+  before.returns.insert(("r1", "s1"), samples.one_back())
+  rule = broken_rule(before, :register, state => state.returns.remove(("r1", "s1")))
+  expect rule == "a return is never edited or removed"
 }
 
 test "what was sold, and on what terms, never changes" {
