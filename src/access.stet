@@ -63,6 +63,16 @@ pub Register is verbs.Caller<Text> {
   }
 }
 
+pub check Operations { pub readonly caller: SignedIn<Text> }
+
+pub Operations is verbs.Caller<Text> {
+  checks = ["operations"]
+  fn admit(take by: SignedIn<Text>, _given: (), edit _tx: verbs.NoDatabase) -> Operations {
+    permit(by, [:operations])
+    Operations { caller: by }
+  }
+}
+
 pub check Clerk { pub readonly caller: SignedIn<Text> }
 
 pub Clerk is verbs.Caller<Text> {

@@ -3,13 +3,20 @@ import error
 import json { Json }
 import server/saved_state { Tx }
 import ./airport { Airport }
-import ./flight { Flight }
+import ./flight { Flight, Report }
 import ./sale { Goods, Line, Return, ReturnedLine, Sale }
-import ./state { State }
+import ./state { FlightRow, State }
 import ./tax { Price }
 
 // Whether a request changed anything, or only repeated one that was already saved.
 pub type Outcome = saved | repeated
+
+// Saves a sale, after bringing it up to date with its flight. Every change to a sale ends here, so
+// the order in which news arrives makes no difference to where the sale stands.
+fn settle(edit state: State, receipt: Str, take sale: Sale) {
+  sale.proof = flight.proof_from(state.report_of(sale.sold_for), sale.sold_at)
+  state.sales.put(receipt, sale)
+}
 
 // Callers' clocks may be a little ahead of ours.
 fn check_has_happened(moment: Moment, now: Moment) {
@@ -50,7 +57,7 @@ pub fn sell(
   }
 
   sale = Sale { register: tx.user_id, sold_at: new.sold_at, sold_for: new.flight, deadline, lines }
-  state.sales.insert(receipt, sale)
+  settle(edit state, receipt, sale)
   :saved
 }
 
@@ -82,12 +89,32 @@ pub fn take_back(
   sale.take_back(given) catch refusal {
     fail match refusal {
       :before_sale => error.conflict("that time is before the sale", code: "before_sale")
+      :exported => error.conflict("the goods had left the country by then", code: "exported")
       :no_such_line => error.conflict("the sale has no such line", code: "no_such_line")
       :too_many => error.conflict("the customer doesn't have that many", code: "too_many_units")
     }
   }
 
   state.returns.insert((receipt, slip), given)
-  state.sales.put(receipt, sale)
+  settle(edit state, receipt, sale)
   :saved
+}
+
+// Replaces any earlier report of the flight, which is how a mistake is corrected.
+pub fn report_flight(edit state: State, edit tx: Tx, reported: Flight, report: Report) {
+  if report is :departed(departure) { check_has_happened(departure.at, tx.now) }
+  state.flights.put(reported.key(), FlightRow { report, by: tx.user_id, at: tx.now })
+  settle_sales_on(edit state, reported)
+}
+
+pub fn withdraw_report(edit state: State, reported: Flight) {
+  if not state.flights.has(reported.key()) { fail error.not_found() }
+  state.flights.remove(reported.key())
+  settle_sales_on(edit state, reported)
+}
+
+fn settle_sales_on(edit state: State, reported: Flight) {
+  for (receipt, sale) in state.sales.all_with_key(it => it.flight, reported.key()).to_list() {
+    settle(edit state, receipt, sale)
+  }
 }

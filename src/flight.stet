@@ -1,6 +1,7 @@
-// Flights.
+// Flights, and what their fate proves about a sale.
 import json { Json }
 import time { Date }
+import ./country { Country }
 
 // A flight number in its one spelling, so that a register's "lh 0400" meets operations' "LH400".
 pub type FlightNumber { spelling: Text }
@@ -32,3 +33,24 @@ pub FlightNumber is FromText {
 pub data Flight is Json { number: FlightNumber, date: Date }
 
 pub fn Flight.key(self) -> (Date, Text) { (@date, @number.spelling) }
+
+// `origin` is saved so that a later change to the COUNTRY setting can't alter what a flight proved.
+pub data Departure { at: Moment, origin: Country, destination: Country }
+
+// What operations staff say became of a flight.
+pub type Report = departed(Departure) | canceled
+
+// Why a sale has no proof.
+pub type Gap = awaiting_departure | canceled | domestic | left_before_sale
+
+pub type Proof = exported_at(Moment) | missing(Gap)
+
+pub fn proof_from(report: Report?, sold_at: Moment) -> Proof {
+  known = report else return :missing(:awaiting_departure)
+  match known {
+    :canceled => :missing(:canceled)
+    :departed(departure) if departure.destination == departure.origin => :missing(:domestic)
+    :departed(departure) if departure.at < sold_at => :missing(:left_before_sale)
+    :departed(departure) => :exported_at(departure.at)
+  }
+}

@@ -9,6 +9,7 @@ import server/http
 import server/saved_state
 import ./access
 import ./airport
+import ./flight_routes
 import ./sale_routes
 import ./state { database }
 import ./terms_routes
@@ -16,6 +17,7 @@ import ./terms_routes
 fn add_routes(edit router: http.Router<Text>) {
   terms_routes.add_routes(edit router)
   sale_routes.add_routes(edit router)
+  flight_routes.add_routes(edit router)
   router.health("/healthz", () => true)
 }
 
@@ -27,7 +29,7 @@ fn main() {
   home = airport.from_settings()
   http_config = http.Config {
     max_body: 500_000,
-    logged_params: ["category", "from", "receipt", "slip"],
+    logged_params: ["category", "from", "receipt", "slip", "date", "number"],
   }
 
   // Check the settings first, since opening the data may upgrade it, and that can't be undone.

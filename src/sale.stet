@@ -1,7 +1,7 @@
 // One sale, and what has become of its units.
 import json { Json }
 import time { Date }
-import ./flight { Flight }
+import ./flight { Flight, Gap, Proof }
 import ./tax { Category, Percent, Price }
 
 // The number on a receipt. No two of the shop's sales share one, whichever registers made them.
@@ -28,6 +28,7 @@ pub data Sale {
   sold_for: Flight,
   deadline: Date,  // The last day for proof.
   lines: List<Line>,
+  proof: Proof = :missing(:awaiting_departure),
 }
 
 // Whether the two agree on all that was fixed when the sale was submitted.
@@ -42,22 +43,41 @@ pub fn Sale.is_same_sale(self, other: Sale) -> Bool {
 
 pub fn Sale.returned_counts(self) -> List<Int> { @lines.map(line => line.returned) }
 
+// The units that the customer kept travel together, so they all have one standing.
+pub type Standing = exported | pending
+
+pub fn Sale.standing(self) -> Standing {
+  if @proof is :exported_at(_) { :exported } else { :pending }
+}
+
+// Why the sale is unproven. It's none if the goods have left, or have all come back.
+pub fn Sale.gap(self) -> Gap? {
+  if @proof is :missing(gap) and @lines.any(line => line.kept() > 0) { gap } else { none }
+}
+
 // Where a line's units stand.
-pub data Units is Json { returned: Int, pending: Int }
+pub data Units is Json { exported: Int = 0, returned: Int, pending: Int = 0 }
 
 pub fn Sale.units(self, line: Line) -> Units {
-  Units { returned: line.returned, pending: line.kept() }
+  match @standing() {
+    :exported => Units { returned: line.returned, exported: line.kept() }
+    :pending => Units { returned: line.returned, pending: line.kept() }
+  }
 }
 
 // Lines are numbered from 1, in the order of the receipt.
 pub data ReturnedLine is Json { line: Int, quantity: Quantity }
 pub data Return { register: Text, returned_at: Moment, lines: List<ReturnedLine> }
 
-pub type ReturnRefusal = before_sale | no_such_line | too_many
+pub type ReturnRefusal = before_sale | exported | no_such_line | too_many
 
 // If this fails, the sale is as it was.
 pub fn Sale.take_back(edit self, given: Return) {
   if given.returned_at < @sold_at { fail ReturnRefusal.before_sale }
+
+  // A register that was offline may send a return after the departure, if it happened before.
+  if @proof is :exported_at(left) and given.returned_at > left { fail ReturnRefusal.exported }
+
   var lines = @lines
   for returned in given.lines {
     if not 1 <= returned.line <= lines.size { fail ReturnRefusal.no_such_line }

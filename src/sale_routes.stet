@@ -8,7 +8,7 @@ import server/verbs { Verbs }
 import ./access { Register }
 import ./airport { Airport }
 import ./books { NewReturn, NewSale, Outcome }
-import ./flight { Flight }
+import ./flight { Flight, Gap }
 import ./paging { Page, Wanted }
 import ./sale { Receipt, ReturnedLine, Units }
 import ./state { database, State }
@@ -37,6 +37,8 @@ data SaleView is Json {
   sold_at: Moment,
   sold_for: Flight,
   deadline: Date,
+  exported_at: Moment?,
+  missing_proof: Gap?,
   lines: List<LineView>,
 }
 
@@ -61,6 +63,8 @@ fn view(state: State, receipt: Str) -> SaleView {
     sold_at: sale.sold_at,
     sold_for: sale.sold_for,
     deadline: sale.deadline,
+    exported_at: if sale.proof is :exported_at(left) { left } else { none },
+    missing_proof: sale.gap(),
     lines,
   }
 }

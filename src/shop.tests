@@ -1,5 +1,6 @@
 // The callers and settings that the scenes share. A scene starts on 2027-03-01, just after 09:00
 // UTC, which is 10:00 at the airport.
+import json
 import server/scenarios { Reply, TestClient, as_user }
 import ./main
 
@@ -65,11 +66,22 @@ pub fn give_back(
   till().put("/sales/{receipt}/returns/{slip}", "\{\"returned_at\":\"{at}\",\"lines\":[{items}]}")
 }
 
+pub fn depart(number: Str, destination: Str = "US", at: Str = "2027-03-01T08:30:00Z") -> Reply {
+  body = json.object().put("status", "departed").put("at", at).put("destination", destination)
+  operations().put("/flights/2027-03-01/{number}", body.finish())
+}
+
+pub fn cancel(number: Str) -> Reply {
+  operations().put("/flights/2027-03-01/{number}", `{"status":"canceled"}`)
+}
+
+pub fn gap_of(receipt: Str) -> Text { till().get("/sales/{receipt}").text_at("missing_proof") }
+
 // Where the units of a sale's first line stand, as in "1 returned, 2 pending".
 pub fn wine_of(receipt: Str) -> Text {
   sale = till().get("/sales/{receipt}")
   var parts = List<Text>()
-  for standing in ["returned", "pending"] {
+  for standing in ["exported", "returned", "pending"] {
     count = sale.int_at("lines.0.units.{standing}")
     if count != 0 { parts.push("{count} {standing}") }
   }

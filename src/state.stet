@@ -3,8 +3,18 @@ import time { Date }
 import server/saved_state { Tx }
 import server/store
 import ./access { Role }
+import ./flight { Flight, Report }
 import ./sale { Return, Sale }
 import ./tax { Percent, ProofDays }
+
+// The latest report of a flight, with who entered it and when.
+pub data FlightRow { report: Report, by: Text, at: Moment }
+
+pub data SaleIndexes { flight: store.Index<(Date, Text)> }
+
+pub SaleIndexes is store.Indexes<Text, Sale> {
+  fn add_keys(edit self, _receipt: Text, sale: Sale) { @flight.add(sale.sold_for.key()) }
+}
 
 pub type State {
   // By category and first day. A rate is in force until the category's next one begins.
@@ -12,9 +22,11 @@ pub type State {
   // By first day, in the same way.
   pub deadlines: store.Table<Date, ProofDays> = store.Table(),
   // By receipt number.
-  pub sales: store.Table<Text, Sale> = store.Table(),
+  pub sales: store.Table<Text, Sale, store.InMemory, SaleIndexes> = store.Table(),
   // By the sale's receipt number and the return's own.
   pub returns: store.Table<(Text, Text), Return> = store.Table(),
+  // By `Flight.key`. A flight that nobody has reported has no row.
+  pub flights: store.Table<(Date, Text), FlightRow> = store.Table(),
 }
 
 pub State is store.Tables
@@ -29,10 +41,20 @@ pub fn State.proof_days_on(self, day: Date) -> ProofDays? {
   @deadlines.all().through(day).reversed().limit(1).values().first()
 }
 
+pub fn State.report_of(self, wanted: Flight) -> Report? { @flights.get(wanted.key())?.report }
+
+// This doesn't call `flight.proof_from`, since it's the check on that.
+fn State.has_true_proof(self, sale: Sale) -> Bool {
+  has_left = @report_of(sale.sold_for) is some(:departed(departure))
+    and departure.destination != departure.origin
+    and departure.at >= sale.sold_at
+  has_left == (sale.proof is :exported_at(_))
+}
+
 pub State is saved_state.Stored {
   fn rules(before: State, after: State, edit tx: Tx) {
     // A new table won't compile until it's listed here.
-    State { rates, deadlines, sales, returns } = after
+    State { rates, deadlines, sales, returns, flights } = after
 
     same_terms = rates.all_changes(before.rates, (_, _, _) => false)
       and deadlines.all_changes(before.deadlines, (_, _, _) => false)
@@ -57,5 +79,18 @@ pub State is saved_state.Stored {
       "a return is never edited or removed",
       returns.all_old_rows(before.returns, _ => false),
     )
+
+    same_flights = flights.all_changes(before.flights, (_, _, _) => false)
+    tx.guard_rule("only operations staff report flights", same_flights or Role.operations.made(tx))
+
+    // This takes two rules, since either a sale or a flight may change.
+    true_proofs =
+      sales.all_changes(before.sales, (_, _, now) => after.has_true_proof(now else return true))
+    tx.guard_rule("a sale is cleared just if its flight left the country after it", true_proofs)
+    sales_follow = flights.all_changes(before.flights, (key, _, _) => {
+      sales.all_with_key(it => it.flight, key).all(row => after.has_true_proof(row.value()))
+    })
+
+    tx.guard_rule("a flight's report reaches all of its sales", sales_follow)
   }
 }

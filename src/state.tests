@@ -1,6 +1,8 @@
 // These tests break each rule in `State.rules` on purpose. The routes never do, so nothing else
 // would notice if a rule were weakened or removed.
 
+import ./country { Country }
+import ./flight { Departure }
 import ./samples { march }
 
 // The name of the rule that stops `role` from making this edit to `before`, or "" if none does.
@@ -76,4 +78,42 @@ test "what was sold, and on what terms, never changes" {
   })
 
   expect rule == "what was sold, and on what terms, never changes"
+}
+
+fn report(edit state: State, number: Str, given: Report) {
+  state.flights.put(samples.flight(number).key(), FlightRow {
+    report: given,
+    by: "olga",
+    at: Moment.epoch(),
+  })
+}
+
+fn departure(day: Date, destination: Country) -> Report {
+  :departed(Departure { at: day.start_of_day(), origin: "DE", destination })
+}
+
+test "only operations staff report flights" {
+  role = each(Role.all)
+  expected = if role is :operations { "" } else { "only operations staff report flights" }
+  expect broken_rule(State {}, role, state => report(edit state, "LH400", :canceled)) == expected
+}
+
+test "a sale is cleared just if its flight left the country after it" {
+  february = Date { year: 2027, month: 2, day: 28 }
+  given = each(Report.canceled, departure(march(2), "DE"), departure(february, "US"))
+  rule = broken_rule(with_sale(), :operations, state => {
+    report(edit state, "LH400", given)
+    edit_sale(edit state, sale => sale.proof = :exported_at(march(2).start_of_day()))
+  })
+
+  expect rule == "a sale is cleared just if its flight left the country after it"
+}
+
+test "a flight's report reaches all of its sales" {
+  rule = broken_rule(
+    with_sale(),
+    :operations,
+    state => report(edit state, "LH400", departure(march(2), "US")),
+  )
+  expect rule == "a flight's report reaches all of its sales"
 }

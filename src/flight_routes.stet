@@ -1,0 +1,74 @@
+// What operations staff report about flights.
+import error
+import json { Json }
+import settings
+import time { Date }
+import server/http { Request, Response, SignedIn }
+import server/verbs { Verbs }
+import ./access { Operations }
+import ./airport { Airport }
+import ./books
+import ./country { Country }
+import ./flight { Departure, Flight, FlightNumber, Report }
+import ./state { database, State }
+
+pub fn add_routes(edit router: http.Router<Text>) {
+  router.write("PUT /flights/:date/:number", report)
+  router.write("DELETE /flights/:date/:number", withdraw)
+  router.read("GET /flights/:date/:number", show)
+}
+
+data Departed { at: Moment, destination: Country }
+type Status = departed(Departed) | canceled
+Status is Json { tag = :member("status") }
+
+data FlightView is Json {
+  flight: Flight,
+  report: Status,
+  reported_by: Text,
+  reported_at: Moment,
+  sales: Int,
+}
+
+fn view(state: State, wanted: Flight) -> FlightView {
+  row = error.found(state.flights.get(wanted.key()))
+  status: Status = match row.report {
+    :departed(left) => :departed(Departed { at: left.at, destination: left.destination })
+    :canceled => :canceled
+  }
+
+  sales = state.sales.count_by(it => it.flight, wanted.key())
+  FlightView { flight: wanted, report: status, reported_by: row.by, reported_at: row.at, sales }
+}
+
+fn report(
+  staff: Operations,
+  request: Request,
+  date: Date,
+  number: FlightNumber,
+  status: Status,
+) -> Response {
+  airport = settings.Given<Airport>.get()
+  given: Report = match status {
+    :departed(left) =>
+      :departed(Departure { at: left.at, origin: airport.country, destination: left.destination })
+    :canceled => :canceled
+  }
+
+  reported = Flight { number, date }
+  database.write(request, staff.caller, (state, tx) => {
+    books.report_flight(edit state, edit tx, reported, given)
+    http.json_of(200, view(state, reported))
+  })
+}
+
+fn withdraw(staff: Operations, request: Request, date: Date, number: FlightNumber) -> Response {
+  database.write(request, staff.caller, (state, _) => {
+    books.withdraw_report(edit state, Flight { number, date })
+    http.empty(204)
+  })
+}
+
+fn show(_: SignedIn<Text>, request: Request, date: Date, number: FlightNumber) -> FlightView {
+  database.read(request, state => view(state, Flight { number, date }))
+}

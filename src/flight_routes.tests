@@ -1,0 +1,68 @@
+import server/scenarios
+import ./shop {
+  cancel, depart, gap_of, give_back, operations, refusal, sell, till, wine_of, with_shop,
+}
+
+with scenarios
+
+test "a flight abroad clears what its passengers kept, whichever is entered first" {
+  with_shop(() => {
+    _ = sell("r1", "lh 0400")
+    _ = sell("r2", "LH401")
+    expect give_back("r1", "s1", [(1, 1)]).status() == 201
+    expect depart("LH400").int_at("sales") == 1
+    expect wine_of("r1") == "2 exported, 1 returned"
+    expect wine_of("r2") == "3 pending" and gap_of("r2") == "awaiting_departure"
+
+    expect sell("r3", "LH400").text_at("exported_at") == "2027-03-01T08:30:00.000Z"
+    expect till().get("/flights/2027-03-01/lh0400").text_at("reported_by") == "olga"
+  })
+}
+
+test "a canceled, domestic or earlier flight clears nothing, and nor does another day's" {
+  with_shop(() => {
+    for number in 1..=4 { _ = sell("r{number}", "LH{number}") }
+    expect cancel("LH1").status() == 200
+    expect depart("LH2", "DE").status() == 200
+    expect depart("LH3", at: "2027-03-01T07:59:59Z").status() == 200
+    left = `{"status":"departed","at":"2027-03-01T08:30:00Z","destination":"US"}`
+    expect operations().put("/flights/2027-02-28/LH4", left).status() == 200
+
+    for at, gap in ["canceled", "domestic", "left_before_sale", "awaiting_departure"] {
+      expect wine_of("r{at + 1}") == "3 pending" and gap_of("r{at + 1}") == gap
+    }
+  })
+}
+
+test "a departure can't be in the future, or to a country that doesn't exist" {
+  with_shop(() => {
+    expect refusal(depart("LH400", at: "2027-03-01T10:00:00Z")) == "400 in_future"
+    for destination in ["de", "UK", "Germany", ""] {
+      expect depart("LH400", destination).status() == 400
+    }
+
+    expect till().get("/flights/2027-03-01/LH400").status() == 404
+  })
+}
+
+test "correcting or withdrawing a departure takes its proof away" {
+  with_shop(() => {
+    _ = sell("r1", "LH400")
+    expect depart("LH400").status() == 200 and wine_of("r1") == "3 exported"
+    expect cancel("LH400").status() == 200 and wine_of("r1") == "3 pending"
+    expect depart("LH400").status() == 200 and wine_of("r1") == "3 exported"
+    expect operations().delete("/flights/2027-03-01/LH400").status() == 204
+    expect gap_of("r1") == "awaiting_departure"
+    expect operations().delete("/flights/2027-03-01/LH400").status() == 404
+  })
+}
+
+test "exported goods can only have been returned before they left" {
+  with_shop(() => {
+    _ = sell("r1", "LH400")
+    expect depart("LH400").status() == 200
+    expect refusal(give_back("r1", "s1", [(1, 1)], at: "2027-03-01T08:30:01Z")) == "409 exported"
+    expect give_back("r1", "s1", [(1, 1)], at: "2027-03-01T08:29:00Z").status() == 201
+    expect wine_of("r1") == "2 exported, 1 returned"
+  })
+}
