@@ -4,7 +4,7 @@ import json { Json }
 import server/saved_state { Tx }
 import ./airport { Airport }
 import ./flight { Flight, Report }
-import ./sale { Goods, Line, Return, ReturnedLine, Sale }
+import ./sale { Goods, Line, Rebooking, Return, ReturnedLine, Sale }
 import ./state { FlightRow, State }
 import ./tax { Price }
 
@@ -14,7 +14,8 @@ pub type Outcome = saved | repeated
 // Saves a sale, after bringing it up to date with its flight. Every change to a sale ends here, so
 // the order in which news arrives makes no difference to where the sale stands.
 fn settle(edit state: State, receipt: Str, take sale: Sale) {
-  sale.proof = flight.proof_from(state.report_of(sale.sold_for), sale.sold_at)
+  sale.route = state.route_from(sale.booked())
+  sale.proof = flight.proof_from(state.report_of(sale.flight()), sale.sold_at)
   state.sales.put(receipt, sale)
 }
 
@@ -100,9 +101,27 @@ pub fn take_back(
   :saved
 }
 
+// Moves one passenger. That's allowed even after their flight has left, since they may have missed
+// it.
+pub fn rebook(edit state: State, edit tx: Tx, receipt: Str, to: Flight) -> Outcome {
+  var sale = error.found(state.sales.get(receipt))
+  if sale.booked() == to { return :repeated }
+  if sale.rebookings.size >= 100 {
+    fail error.conflict("a sale can be rebooked 100 times", code: "too_many_rebookings")
+  }
+
+  sale.rebookings.push(Rebooking { to, by: tx.user_id, at: tx.now })
+  settle(edit state, receipt, sale)
+  :saved
+}
+
 // Replaces any earlier report of the flight, which is how a mistake is corrected.
 pub fn report_flight(edit state: State, edit tx: Tx, reported: Flight, report: Report) {
   if report is :departed(departure) { check_has_happened(departure.at, tx.now) }
+  if report is :rebooked(next) and state.route_from(next).has(reported) {
+    fail error.conflict("that would move the passengers back to this flight", code: "circular")
+  }
+
   state.flights.put(reported.key(), FlightRow { report, by: tx.user_id, at: tx.now })
   settle_sales_on(edit state, reported)
 }

@@ -37,8 +37,9 @@ pub fn Flight.key(self) -> (Date, Text) { (@date, @number.spelling) }
 // `origin` is saved so that a later change to the COUNTRY setting can't alter what a flight proved.
 pub data Departure { at: Moment, origin: Country, destination: Country }
 
-// What operations staff say became of a flight.
-pub type Report = departed(Departure) | canceled
+// What operations staff say became of a flight. `rebooked` means that it was canceled, and that all
+// of its passengers were moved to another.
+pub type Report = departed(Departure) | canceled | rebooked(Flight)
 
 // Why a sale has no proof.
 pub type Gap = awaiting_departure | canceled | domestic | left_before_sale
@@ -48,7 +49,7 @@ pub type Proof = exported_at(Moment) | missing(Gap)
 pub fn proof_from(report: Report?, sold_at: Moment) -> Proof {
   known = report else return :missing(:awaiting_departure)
   match known {
-    :canceled => :missing(:canceled)
+    :canceled | :rebooked(_) => :missing(:canceled)
     :departed(departure) if departure.destination == departure.origin => :missing(:domestic)
     :departed(departure) if departure.at < sold_at => :missing(:left_before_sale)
     :departed(departure) => :exported_at(departure.at)

@@ -19,7 +19,8 @@ pub fn add_routes(edit router: http.Router<Text>) {
 }
 
 data Departed { at: Moment, destination: Country }
-type Status = departed(Departed) | canceled
+data Rebooked { to: Flight }
+type Status = departed(Departed) | canceled | rebooked(Rebooked)
 Status is Json { tag = :member("status") }
 
 data FlightView is Json {
@@ -35,6 +36,7 @@ fn view(state: State, wanted: Flight) -> FlightView {
   status: Status = match row.report {
     :departed(left) => :departed(Departed { at: left.at, destination: left.destination })
     :canceled => :canceled
+    :rebooked(to) => :rebooked(Rebooked { to })
   }
 
   sales = state.sales.count_by(it => it.flight, wanted.key())
@@ -53,6 +55,7 @@ fn report(
     :departed(left) =>
       :departed(Departure { at: left.at, origin: airport.country, destination: left.destination })
     :canceled => :canceled
+    :rebooked(moved) => :rebooked(moved.to)
   }
 
   reported = Flight { number, date }

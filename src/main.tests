@@ -50,6 +50,7 @@ const who_may_call: List<(Str, Str, Str)> = [
   ("GET", "/sales/r1", "till operations clerk"),
   ("PUT", "/sales/r1/returns/s1", "till"),
   ("GET", "/sales/r1/returns", "till operations clerk"),
+  ("POST", "/sales/r1/rebookings", "operations"),
   ("PUT", "/flights/2027-03-01/LH400", "operations"),
   ("DELETE", "/flights/2027-03-01/LH400", "operations"),
   ("GET", "/flights/2027-03-01/LH400", "till operations clerk"),

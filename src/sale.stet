@@ -22,12 +22,20 @@ pub data Line { goods: Goods, percent: Percent, returned: Int = 0 }
 // The units that the customer still has.
 pub fn Line.kept(self) -> Int { @goods.quantity - @returned }
 
+// One passenger's move to another flight, with who entered it and when.
+pub data Rebooking is Json { to: Flight, by: Text, at: Moment }
+
 pub data Sale {
   register: Text,
   sold_at: Moment,
   sold_for: Flight,
   deadline: Date,  // The last day for proof.
   lines: List<Line>,
+  rebookings: List<Rebooking> = [],
+
+  // These two are worked out from the flights' reports. `route` is the booked flight, and then each
+  // one that replaced it.
+  route: List<Flight> = [],
   proof: Proof = :missing(:awaiting_departure),
 }
 
@@ -40,6 +48,11 @@ pub fn Sale.is_same_sale(self, other: Sale) -> Bool {
     and @lines.map(line => (line.goods, line.percent))
       == other.lines.map(line => (line.goods, line.percent))
 }
+
+pub fn Sale.booked(self) -> Flight { @rebookings.last()?.to else @sold_for }
+
+// The flight that the goods should leave on.
+pub fn Sale.flight(self) -> Flight { @route.last() else @booked() }
 
 pub fn Sale.returned_counts(self) -> List<Int> { @lines.map(line => line.returned) }
 

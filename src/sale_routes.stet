@@ -5,12 +5,12 @@ import settings
 import time { Date }
 import server/http { Request, Response, SignedIn }
 import server/verbs { Verbs }
-import ./access { Register }
+import ./access { Operations, Register }
 import ./airport { Airport }
 import ./books { NewReturn, NewSale, Outcome }
 import ./flight { Flight, Gap }
 import ./paging { Page, Wanted }
-import ./sale { Receipt, ReturnedLine, Units }
+import ./sale { Rebooking, Receipt, ReturnedLine, Units }
 import ./state { database, State }
 import ./tax { Money, Percent }
 
@@ -19,6 +19,7 @@ pub fn add_routes(edit router: http.Router<Text>) {
   router.read("GET /sales/:receipt", show)
   router.write("PUT /sales/:receipt/returns/:slip", take_back)
   router.read("GET /sales/:receipt/returns", list_returns)
+  router.write("POST /sales/:receipt/rebookings", rebook)
 }
 
 data LineView {
@@ -36,6 +37,8 @@ data SaleView is Json {
   register: Text,
   sold_at: Moment,
   sold_for: Flight,
+  rebookings: List<Rebooking>,
+  route: List<Flight>,
   deadline: Date,
   exported_at: Moment?,
   missing_proof: Gap?,
@@ -62,6 +65,8 @@ fn view(state: State, receipt: Str) -> SaleView {
     register: sale.register,
     sold_at: sale.sold_at,
     sold_for: sale.sold_for,
+    rebookings: sale.rebookings,
+    route: sale.route,
     deadline: sale.deadline,
     exported_at: if sale.proof is :exported_at(left) { left } else { none },
     missing_proof: sale.gap(),
@@ -123,5 +128,14 @@ fn list_returns(
         lines: given.lines,
       }
     }))
+  })
+}
+
+data NewRebooking is Json { to: Flight }
+
+fn rebook(staff: Operations, request: Request, receipt: Receipt, new: NewRebooking) -> Response {
+  database.write(request, staff.caller, (state, tx) => {
+    outcome = books.rebook(edit state, edit tx, receipt, new.to)
+    http.json_of(status_of(outcome), view(state, receipt))
   })
 }

@@ -18,6 +18,7 @@ pub fn sale() -> Sale {
     sold_for: flight("LH400"),
     deadline: march(11),
     lines: [Line { goods, percent: 19 }],
+    route: [flight("LH400")],
   }
 }
 

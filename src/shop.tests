@@ -75,6 +75,15 @@ pub fn cancel(number: Str) -> Reply {
   operations().put("/flights/2027-03-01/{number}", `{"status":"canceled"}`)
 }
 
+pub fn rebook_flight(number: Str, to: Str) -> Reply {
+  body = "\{\"status\":\"rebooked\",\"to\":{flight_json(to)}}"
+  operations().put("/flights/2027-03-01/{number}", body)
+}
+
+pub fn rebook_sale(receipt: Str, to: Str) -> Reply {
+  operations().post("/sales/{receipt}/rebookings", "\{\"to\":{flight_json(to)}}")
+}
+
 pub fn gap_of(receipt: Str) -> Text { till().get("/sales/{receipt}").text_at("missing_proof") }
 
 // Where the units of a sale's first line stand, as in "1 returned, 2 pending".

@@ -13,7 +13,9 @@ pub data FlightRow { report: Report, by: Text, at: Moment }
 pub data SaleIndexes { flight: store.Index<(Date, Text)> }
 
 pub SaleIndexes is store.Indexes<Text, Sale> {
-  fn add_keys(edit self, _receipt: Text, sale: Sale) { @flight.add(sale.sold_for.key()) }
+  fn add_keys(edit self, _receipt: Text, sale: Sale) {
+    for leg in sale.route { @flight.add(leg.key()) }
+  }
 }
 
 pub type State {
@@ -43,12 +45,24 @@ pub fn State.proof_days_on(self, day: Date) -> ProofDays? {
 
 pub fn State.report_of(self, wanted: Flight) -> Report? { @flights.get(wanted.key())?.report }
 
+// `first`, and then each flight that its passengers were moved to.
+pub fn State.route_from(self, first: Flight) -> List<Flight> {
+  var route: List<Flight> = [first], last = first
+  while @report_of(last) is some(:rebooked(next)) {
+    if route.has(next) { panic("rebookings that go in a circle are refused") }
+    route.push(next)
+    last = next
+  }
+
+  route
+}
+
 // This doesn't call `flight.proof_from`, since it's the check on that.
 fn State.has_true_proof(self, sale: Sale) -> Bool {
-  has_left = @report_of(sale.sold_for) is some(:departed(departure))
+  has_left = @report_of(sale.flight()) is some(:departed(departure))
     and departure.destination != departure.origin
     and departure.at >= sale.sold_at
-  has_left == (sale.proof is :exported_at(_))
+  sale.route == @route_from(sale.booked()) and has_left == (sale.proof is :exported_at(_))
 }
 
 pub State is saved_state.Stored {
@@ -81,7 +95,19 @@ pub State is saved_state.Stored {
     )
 
     same_flights = flights.all_changes(before.flights, (_, _, _) => false)
-    tx.guard_rule("only operations staff report flights", same_flights or Role.operations.made(tx))
+      and sales.all_changes(before.sales, (_, was, now) => {
+        later = now else return true
+        if was is some(earlier) {
+          later.rebookings == earlier.rebookings
+        } else {
+          later.rebookings.is_empty()
+        }
+      })
+
+    tx.guard_rule(
+      "only operations staff enter flights and rebookings",
+      same_flights or Role.operations.made(tx),
+    )
 
     // This takes two rules, since either a sale or a flight may change.
     true_proofs =

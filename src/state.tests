@@ -3,6 +3,7 @@
 
 import ./country { Country }
 import ./flight { Departure }
+import ./sale { Rebooking }
 import ./samples { march }
 
 // The name of the rule that stops `role` from making this edit to `before`, or "" if none does.
@@ -92,10 +93,21 @@ fn departure(day: Date, destination: Country) -> Report {
   :departed(Departure { at: day.start_of_day(), origin: "DE", destination })
 }
 
-test "only operations staff report flights" {
+test "only operations staff enter flights and rebookings" {
   role = each(Role.all)
-  expected = if role is :operations { "" } else { "only operations staff report flights" }
+  expected = if role is :operations {
+    ""
+  } else {
+    "only operations staff enter flights and rebookings"
+  }
+
   expect broken_rule(State {}, role, state => report(edit state, "LH400", :canceled)) == expected
+  moved = Rebooking { to: samples.flight("LH400"), by: "olga", at: Moment.epoch() }
+  expect broken_rule(
+    with_sale(),
+    role,
+    state => edit_sale(edit state, sale => sale.rebookings.push(moved)),
+  ) == expected
 }
 
 test "a sale is cleared just if its flight left the country after it" {
@@ -110,10 +122,7 @@ test "a sale is cleared just if its flight left the country after it" {
 }
 
 test "a flight's report reaches all of its sales" {
-  rule = broken_rule(
-    with_sale(),
-    :operations,
-    state => report(edit state, "LH400", departure(march(2), "US")),
-  )
+  given = each(departure(march(2), "US"), Report.rebooked(samples.flight("LH402")))
+  rule = broken_rule(with_sale(), :operations, state => report(edit state, "LH400", given))
   expect rule == "a flight's report reaches all of its sales"
 }
