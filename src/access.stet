@@ -73,6 +73,17 @@ pub Operations is verbs.Caller<Text> {
   }
 }
 
+// Operations staff or the customs clerk.
+pub check BackOffice {}
+
+pub BackOffice is verbs.Caller<Text> {
+  checks = ["not a register"]
+  fn admit(take by: SignedIn<Text>, _given: (), edit _tx: verbs.NoDatabase) -> BackOffice {
+    permit(by, [:operations, :customs])
+    BackOffice {}
+  }
+}
+
 pub check Clerk { pub readonly caller: SignedIn<Text> }
 
 pub Clerk is verbs.Caller<Text> {

@@ -16,3 +16,7 @@ pub fn from_settings() -> Airport {
 }
 
 pub fn Airport.day_of(self, moment: Moment) -> Date { @zone.to_local(moment).date }
+
+pub fn Airport.end_of(self, day: Date) -> Moment {
+  @zone.start_of_day(day.plus_days(1) else panic("the year 9999 is far off"))
+}

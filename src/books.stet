@@ -11,11 +11,12 @@ import ./tax { Price }
 // Whether a request changed anything, or only repeated one that was already saved.
 pub type Outcome = saved | repeated
 
-// Saves a sale, after bringing it up to date with its flight. Every change to a sale ends here, so
-// the order in which news arrives makes no difference to where the sale stands.
-fn settle(edit state: State, receipt: Str, take sale: Sale) {
+// Saves a sale, after bringing it up to date with its flight and the clock. Every change to a sale
+// ends here, so the order in which news arrives makes no difference to where the sale stands.
+fn settle(edit state: State, edit tx: Tx, receipt: Str, take sale: Sale) {
   sale.route = state.route_from(sale.booked())
   sale.proof = flight.proof_from(state.report_of(sale.flight()), sale.sold_at)
+  if tx.now >= sale.due_at { sale.is_overdue = true }
   state.sales.put(receipt, sale)
 }
 
@@ -57,8 +58,16 @@ pub fn sell(
     lines.push(Line { goods, percent })
   }
 
-  sale = Sale { register: tx.user_id, sold_at: new.sold_at, sold_for: new.flight, deadline, lines }
-  settle(edit state, receipt, sale)
+  sale = Sale {
+    register: tx.user_id,
+    sold_at: new.sold_at,
+    sold_for: new.flight,
+    deadline,
+    due_at: airport.end_of(deadline),
+    lines,
+  }
+
+  settle(edit state, edit tx, receipt, sale)
   :saved
 }
 
@@ -97,7 +106,7 @@ pub fn take_back(
   }
 
   state.returns.insert((receipt, slip), given)
-  settle(edit state, receipt, sale)
+  settle(edit state, edit tx, receipt, sale)
   :saved
 }
 
@@ -111,7 +120,7 @@ pub fn rebook(edit state: State, edit tx: Tx, receipt: Str, to: Flight) -> Outco
   }
 
   sale.rebookings.push(Rebooking { to, by: tx.user_id, at: tx.now })
-  settle(edit state, receipt, sale)
+  settle(edit state, edit tx, receipt, sale)
   :saved
 }
 
@@ -123,17 +132,27 @@ pub fn report_flight(edit state: State, edit tx: Tx, reported: Flight, report: R
   }
 
   state.flights.put(reported.key(), FlightRow { report, by: tx.user_id, at: tx.now })
-  settle_sales_on(edit state, reported)
+  settle_sales_on(edit state, edit tx, reported)
 }
 
-pub fn withdraw_report(edit state: State, reported: Flight) {
+pub fn withdraw_report(edit state: State, edit tx: Tx, reported: Flight) {
   if not state.flights.has(reported.key()) { fail error.not_found() }
   state.flights.remove(reported.key())
-  settle_sales_on(edit state, reported)
+  settle_sales_on(edit state, edit tx, reported)
 }
 
-fn settle_sales_on(edit state: State, reported: Flight) {
+fn settle_sales_on(edit state: State, edit tx: Tx, reported: Flight) {
   for (receipt, sale) in state.sales.all_with_key(it => it.flight, reported.key()).to_list() {
-    settle(edit state, receipt, sale)
+    settle(edit state, edit tx, receipt, sale)
   }
+}
+
+// The job that runs when an unproven sale's deadline ends.
+pub fn fall_due(edit state: State, edit tx: Tx, receipt: Str) {
+  settle(
+    edit state,
+    edit tx,
+    receipt,
+    state.sales.get(receipt) else panic("a row that's due is there"),
+  )
 }

@@ -66,8 +66,8 @@ fn report(
 }
 
 fn withdraw(staff: Operations, request: Request, date: Date, number: FlightNumber) -> Response {
-  database.write(request, staff.caller, (state, _) => {
-    books.withdraw_report(edit state, Flight { number, date })
+  database.write(request, staff.caller, (state, tx) => {
+    books.withdraw_report(edit state, edit tx, Flight { number, date })
     http.empty(204)
   })
 }

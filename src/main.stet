@@ -6,10 +6,13 @@ import settings
 import system
 import server/config
 import server/http
+import server/jobs
 import server/saved_state
 import ./access
 import ./airport
+import ./books
 import ./flight_routes
+import ./missing_routes
 import ./sale_routes
 import ./state { database }
 import ./terms_routes
@@ -18,7 +21,11 @@ fn add_routes(edit router: http.Router<Text>) {
   terms_routes.add_routes(edit router)
   sale_routes.add_routes(edit router)
   flight_routes.add_routes(edit router)
+  missing_routes.add_routes(edit router)
   router.health("/healthz", () => true)
+  router.background(() => {
+    jobs.when_due(database, state => state.sales.times(it => it.falls_due), books.fall_due)
+  })
 }
 
 fn main() {

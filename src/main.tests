@@ -54,6 +54,7 @@ const who_may_call: List<(Str, Str, Str)> = [
   ("PUT", "/flights/2027-03-01/LH400", "operations"),
   ("DELETE", "/flights/2027-03-01/LH400", "operations"),
   ("GET", "/flights/2027-03-01/LH400", "till operations clerk"),
+  ("GET", "/missing-proofs", "operations clerk"),
 ]
 
 test "each route is only for its roles" {

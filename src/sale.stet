@@ -2,7 +2,7 @@
 import json { Json }
 import time { Date }
 import ./flight { Flight, Gap, Proof }
-import ./tax { Category, Percent, Price }
+import ./tax { Category, Count, Money, Percent, Price }
 
 // The number on a receipt. No two of the shop's sales share one, whichever registers made them.
 pub type Receipt = Text
@@ -10,7 +10,7 @@ pub type Receipt = Text
     "must be 1 to 64 letters, digits, hyphens or underscores"
 
 pub type ItemName = Text where 1 <= it.size <= 200
-pub type Quantity = Int where 1 <= it <= 10_000
+pub type Quantity = Count where it >= 1
 
 // A line of a receipt, as the register sent it.
 pub data Goods is Json { item: ItemName, category: Category, quantity: Quantity, unit_price: Price }
@@ -20,7 +20,7 @@ pub data Line { goods: Goods, percent: Percent, returned: Int = 0 }
   where 0 <= returned <= goods.quantity
 
 // The units that the customer still has.
-pub fn Line.kept(self) -> Int { @goods.quantity - @returned }
+pub fn Line.kept(self) -> Count { @goods.quantity - @returned }
 
 // One passenger's move to another flight, with who entered it and when.
 pub data Rebooking is Json { to: Flight, by: Text, at: Moment }
@@ -30,6 +30,7 @@ pub data Sale {
   sold_at: Moment,
   sold_for: Flight,
   deadline: Date,  // The last day for proof.
+  due_at: Moment,  // When that day ends at the airport.
   lines: List<Line>,
   rebookings: List<Rebooking> = [],
 
@@ -37,6 +38,9 @@ pub data Sale {
   // one that replaced it.
   route: List<Flight> = [],
   proof: Proof = :missing(:awaiting_departure),
+
+  // This is saved, and not read off the clock, so that setting the clock back can't undo it.
+  is_overdue: Bool = false,
 }
 
 // Whether the two agree on all that was fixed when the sale was submitted.
@@ -45,6 +49,7 @@ pub fn Sale.is_same_sale(self, other: Sale) -> Bool {
     and @sold_at == other.sold_at
     and @sold_for == other.sold_for
     and @deadline == other.deadline
+    and @due_at == other.due_at
     and @lines.map(line => (line.goods, line.percent))
       == other.lines.map(line => (line.goods, line.percent))
 }
@@ -57,10 +62,10 @@ pub fn Sale.flight(self) -> Flight { @route.last() else @booked() }
 pub fn Sale.returned_counts(self) -> List<Int> { @lines.map(line => line.returned) }
 
 // The units that the customer kept travel together, so they all have one standing.
-pub type Standing = exported | pending
+pub type Standing = exported | pending | taxable
 
 pub fn Sale.standing(self) -> Standing {
-  if @proof is :exported_at(_) { :exported } else { :pending }
+  if @proof is :exported_at(_) { :exported } else if @is_overdue { :taxable } else { :pending }
 }
 
 // Why the sale is unproven. It's none if the goods have left, or have all come back.
@@ -69,13 +74,22 @@ pub fn Sale.gap(self) -> Gap? {
 }
 
 // Where a line's units stand.
-pub data Units is Json { exported: Int = 0, returned: Int, pending: Int = 0 }
+pub data Units is Json { exported: Int = 0, returned: Int, pending: Int = 0, taxable: Int = 0 }
 
 pub fn Sale.units(self, line: Line) -> Units {
   match @standing() {
     :exported => Units { returned: line.returned, exported: line.kept() }
     :pending => Units { returned: line.returned, pending: line.kept() }
+    :taxable => Units { returned: line.returned, taxable: line.kept() }
   }
+}
+
+// The tax that a line's units would owe if they stayed unproven.
+pub fn Line.tax_at_stake(self) -> Money { tax.tax_on(@goods.unit_price, @kept(), @percent) }
+
+// The tax that's due on the sale.
+pub fn Sale.tax(self) -> Money {
+  if @standing() is :taxable { @lines.sum(line => line.tax_at_stake()) } else { 0 }
 }
 
 // Lines are numbered from 1, in the order of the receipt.

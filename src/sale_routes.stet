@@ -42,6 +42,7 @@ data SaleView is Json {
   deadline: Date,
   exported_at: Moment?,
   missing_proof: Gap?,
+  tax: Money,
   lines: List<LineView>,
 }
 
@@ -70,6 +71,7 @@ fn view(state: State, receipt: Str) -> SaleView {
     deadline: sale.deadline,
     exported_at: if sale.proof is :exported_at(left) { left } else { none },
     missing_proof: sale.gap(),
+    tax: sale.tax(),
     lines,
   }
 }

@@ -17,6 +17,7 @@ pub fn sale() -> Sale {
     sold_at: march(1).start_of_day(),
     sold_for: flight("LH400"),
     deadline: march(11),
+    due_at: march(12).start_of_day(),
     lines: [Line { goods, percent: 19 }],
     route: [flight("LH400")],
   }

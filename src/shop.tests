@@ -1,6 +1,7 @@
 // The callers and settings that the scenes share. A scene starts on 2027-03-01, just after 09:00
 // UTC, which is 10:00 at the airport.
 import json
+import time
 import server/scenarios { Reply, TestClient, as_user }
 import ./main
 
@@ -90,7 +91,7 @@ pub fn gap_of(receipt: Str) -> Text { till().get("/sales/{receipt}").text_at("mi
 pub fn wine_of(receipt: Str) -> Text {
   sale = till().get("/sales/{receipt}")
   var parts = List<Text>()
-  for standing in ["exported", "returned", "pending"] {
+  for standing in ["exported", "returned", "pending", "taxable"] {
     count = sale.int_at("lines.0.units.{standing}")
     if count != 0 { parts.push("{count} {standing}") }
   }
@@ -100,3 +101,11 @@ pub fn wine_of(receipt: Str) -> Text {
 
 // The status and code of a refusal, as in "409 no_rate".
 pub fn refusal(reply: Reply) -> Text { "{reply.status()} {reply.text_at("error")}" }
+
+// Sets the server's clock, and gives its jobs five seconds to notice.
+pub fn go_to(timestamp: Str) {
+  date_header = till().get("/rates").header("date")
+  now = time.parse_http(date_header, Moment.epoch()) else panic("the server sent no date")
+  scenarios.move_clock((time.parse(timestamp) else panic("that's not a time")) - now)
+  scenarios.wait(5s)
+}

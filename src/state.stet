@@ -10,11 +10,22 @@ import ./tax { Percent, ProofDays }
 // The latest report of a flight, with who entered it and when.
 pub data FlightRow { report: Report, by: Text, at: Moment }
 
-pub data SaleIndexes { flight: store.Index<(Date, Text)> }
+pub data SaleIndexes {
+  flight: store.Index<(Date, Text)>,
+  // Unproven sales by deadline, under their standing's name and again under `any_standing`.
+  unproven: store.Index<(Text, Date)>,
+  falls_due: store.Due,
+}
+
+pub const any_standing = ""
 
 pub SaleIndexes is store.Indexes<Text, Sale> {
   fn add_keys(edit self, _receipt: Text, sale: Sale) {
     for leg in sale.route { @flight.add(leg.key()) }
+    if sale.gap() is none { return }
+    @unproven.add((any_standing, sale.deadline))
+    @unproven.add((sale.standing().name, sale.deadline))
+    if not sale.is_overdue { @falls_due.add(sale.due_at) }
   }
 }
 
@@ -118,5 +129,12 @@ pub State is saved_state.Stored {
     })
 
     tx.guard_rule("a flight's report reaches all of its sales", sales_follow)
+
+    on_time = sales.all_changes(before.sales, (_, was, now) => {
+      later = now else return true
+      later.is_overdue == (was?.is_overdue == true or tx.now >= later.due_at)
+    })
+
+    tx.guard_rule("a sale is overdue from the end of its deadline, and no sooner", on_time)
   }
 }

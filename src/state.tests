@@ -126,3 +126,12 @@ test "a flight's report reaches all of its sales" {
   rule = broken_rule(with_sale(), :operations, state => report(edit state, "LH400", given))
   expect rule == "a flight's report reaches all of its sales"
 }
+
+test "a sale isn't overdue before its deadline ends" {
+  rule = broken_rule(
+    with_sale(),
+    :customs,
+    state => edit_sale(edit state, sale => sale.is_overdue = true),
+  )
+  expect rule == "a sale is overdue from the end of its deadline, and no sooner"
+}

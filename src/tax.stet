@@ -18,3 +18,16 @@ pub type Money = Decimal(2)
 
 // What one unit, one line or one whole sale may be worth, before tax.
 pub type Price = Money where 0 <= it <= 1_000_000_000
+
+// How many units of one line are meant.
+pub type Count = Int where 0 <= it <= 10_000
+
+// The tax on `count` units. It's rounded once, to the nearest cent, and half a cent goes up.
+pub fn tax_on(price: Price, count: Count, percent: Percent) -> Money {
+  (price * count).mul_div(percent.units, 100_000, :half_up)
+    else panic("the types' ranges make it fit")
+}
+
+expect tax_on(10, 3, 19) == 5.70 and tax_on(10, 0, 19) == 0 and tax_on(4, 2, 150) == 12
+expect tax_on(0.05, 1, 10) == 0.01 and tax_on(0.04, 1, 10) == 0 and tax_on(0.04, 10, 10) == 0.04
+expect tax_on(1_000_000_000, 10_000, 1_000) == 100_000_000_000_000

@@ -1,0 +1,72 @@
+import server/scenarios { kill, start }
+import ./shop { cancel, clerk, depart, give_back, go_to, sell, till, wine_of, with_shop }
+
+with scenarios
+
+fn missing(query: Str = "") -> List<Text> {
+  reply = clerk().get("/missing-proofs{query}")
+  List.filled_by(reply.int_at("items.size"), i => reply.text_at("items.{i}.receipt"))
+}
+
+test "unproven units become taxable when their deadline ends at the airport" {
+  with_shop(() => {
+    _ = sell("r1", "LH400")
+    expect give_back("r1", "s1", [(1, 1)]).status() == 201
+    go_to("2027-03-11T22:59:50Z")
+    expect wine_of("r1") == "1 returned, 2 pending"
+      and till().get("/sales/r1").json_at("tax") == "0.00"
+    scenarios.wait(8s)
+    expect wine_of("r1") == "1 returned, 2 taxable"
+      and till().get("/sales/r1").json_at("tax") == "15.80"
+
+    go_to("2027-03-05T12:00:00Z")
+    expect cancel("LH400").status() == 200 and wine_of("r1") == "1 returned, 2 taxable"
+  })
+}
+
+test "a deadline that ends while the server is down isn't missed" {
+  with_shop(() => {
+    _ = sell("r1", "LH400")
+    kill()
+    scenarios.wait(20 * scenarios.day)
+    start([])
+    scenarios.wait(5s)
+    expect wine_of("r1") == "3 taxable"
+  })
+}
+
+test "late proof and late returns end the tax, and losing a proof late brings it at once" {
+  with_shop(() => {
+    _ = sell("r1", "LH1")
+    _ = sell("r2", "LH2")
+    expect depart("LH2").status() == 200
+    go_to("2027-03-20T12:00:00Z")
+    expect wine_of("r1") == "3 taxable" and wine_of("r2") == "3 exported"
+
+    expect give_back("r1", "s1", [(1, 1)], at: "2027-03-19T08:00:00Z").json_at("tax") == "15.80"
+    expect depart("LH1", at: "2027-03-20T08:00:00Z").status() == 200
+    expect wine_of("r1") == "2 exported, 1 returned"
+    expect cancel("LH2").status() == 200 and wine_of("r2") == "3 taxable"
+    expect sell("r3", "LH3").json_at("tax") == "17.70"
+  })
+}
+
+test "missing proofs are listed by deadline, without what has left or come back" {
+  with_shop(() => {
+    _ = sell("recent", "LH1")
+    _ = sell("stale", "LH2", sold_at: "2027-02-01T08:00:00Z")
+    _ = sell("gone", "LH3")
+    _ = sell("back", "LH1")
+    expect cancel("LH2").status() == 200 and depart("LH3").status() == 200
+    expect give_back("back", "s1", [(1, 3), (2, 2)]).status() == 201
+    expect give_back("stale", "s1", [(1, 3)]).status() == 201
+
+    expect missing() == ["stale", "recent"]
+    expect missing("?standing=pending") == ["recent"] and missing("?standing=taxable") == ["stale"]
+    first = clerk().get("/missing-proofs?limit=1")
+    expect first.json_at("items.0")
+      == `{"receipt":"stale","flight":{"number":"LH2","date":"2027-03-01"},`
+        + `"reason":"canceled","deadline":"2027-02-11","standing":"taxable","units":2,"tax_at_stake":12.00}`
+    expect missing("?cursor={first.text_at("next")}") == ["recent"]
+  })
+}
