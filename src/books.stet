@@ -4,6 +4,7 @@ import json { Json }
 import server/saved_state { Tx }
 import ./airport { Airport }
 import ./flight { Flight, Report }
+import ./ledger { Cause, Entry }
 import ./sale { Goods, Line, Rebooking, Return, ReturnedLine, Sale }
 import ./state { FlightRow, State }
 import ./tax { Price }
@@ -13,10 +14,17 @@ pub type Outcome = saved | repeated
 
 // Saves a sale, after bringing it up to date with its flight and the clock. Every change to a sale
 // ends here, so the order in which news arrives makes no difference to where the sale stands.
-fn settle(edit state: State, edit tx: Tx, receipt: Str, take sale: Sale) {
+fn settle(edit state: State, edit tx: Tx, cause: Cause, receipt: Str, take sale: Sale) {
   sale.route = state.route_from(sale.booked())
   sale.proof = flight.proof_from(state.report_of(sale.flight()), sale.sold_at)
   if tx.now >= sale.due_at { sale.is_overdue = true }
+
+  lines = ledger.difference(state.sales.get(receipt), sale)
+  if not lines.is_empty() {
+    entry = Entry { receipt, due_in: sale.due_in(), cause, by: tx.user_id, at: tx.now, lines }
+    state.entries.insert((entry.due_in, tx.new_id()), entry)
+  }
+
   state.sales.put(receipt, sale)
 }
 
@@ -67,7 +75,7 @@ pub fn sell(
     lines,
   }
 
-  settle(edit state, edit tx, receipt, sale)
+  settle(edit state, edit tx, :sale, receipt, sale)
   :saved
 }
 
@@ -106,7 +114,7 @@ pub fn take_back(
   }
 
   state.returns.insert((receipt, slip), given)
-  settle(edit state, edit tx, receipt, sale)
+  settle(edit state, edit tx, :goods_returned, receipt, sale)
   :saved
 }
 
@@ -120,7 +128,7 @@ pub fn rebook(edit state: State, edit tx: Tx, receipt: Str, to: Flight) -> Outco
   }
 
   sale.rebookings.push(Rebooking { to, by: tx.user_id, at: tx.now })
-  settle(edit state, edit tx, receipt, sale)
+  settle(edit state, edit tx, :rebooking, receipt, sale)
   :saved
 }
 
@@ -143,16 +151,12 @@ pub fn withdraw_report(edit state: State, edit tx: Tx, reported: Flight) {
 
 fn settle_sales_on(edit state: State, edit tx: Tx, reported: Flight) {
   for (receipt, sale) in state.sales.all_with_key(it => it.flight, reported.key()).to_list() {
-    settle(edit state, edit tx, receipt, sale)
+    settle(edit state, edit tx, :flight_report, receipt, sale)
   }
 }
 
 // The job that runs when an unproven sale's deadline ends.
 pub fn fall_due(edit state: State, edit tx: Tx, receipt: Str) {
-  settle(
-    edit state,
-    edit tx,
-    receipt,
-    state.sales.get(receipt) else panic("a row that's due is there"),
-  )
+  sale = state.sales.get(receipt) else panic("a row that's due is there")
+  settle(edit state, edit tx, :deadline, receipt, sale)
 }

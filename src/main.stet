@@ -15,6 +15,7 @@ import ./flight_routes
 import ./missing_routes
 import ./sale_routes
 import ./state { database }
+import ./statement_routes
 import ./terms_routes
 
 fn add_routes(edit router: http.Router<Text>) {
@@ -22,6 +23,7 @@ fn add_routes(edit router: http.Router<Text>) {
   sale_routes.add_routes(edit router)
   flight_routes.add_routes(edit router)
   missing_routes.add_routes(edit router)
+  statement_routes.add_routes(edit router)
   router.health("/healthz", () => true)
   router.background(() => {
     jobs.when_due(database, state => state.sales.times(it => it.falls_due), books.fall_due)

@@ -55,6 +55,8 @@ const who_may_call: List<(Str, Str, Str)> = [
   ("DELETE", "/flights/2027-03-01/LH400", "operations"),
   ("GET", "/flights/2027-03-01/LH400", "till operations clerk"),
   ("GET", "/missing-proofs", "operations clerk"),
+  ("GET", "/statements/2027-02", "clerk"),
+  ("GET", "/statements/2027-02/entries", "clerk"),
 ]
 
 test "each route is only for its roles" {

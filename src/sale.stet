@@ -1,6 +1,6 @@
 // One sale, and what has become of its units.
 import json { Json }
-import time { Date }
+import time { Date, YearMonth }
 import ./flight { Flight, Gap, Proof }
 import ./tax { Category, Count, Money, Percent, Price }
 
@@ -86,6 +86,11 @@ pub fn Sale.units(self, line: Line) -> Units {
 
 // The tax that a line's units would owe if they stayed unproven.
 pub fn Line.tax_at_stake(self) -> Money { tax.tax_on(@goods.unit_price, @kept(), @percent) }
+
+// Tax falls due on the day after the deadline.
+pub fn Sale.due_in(self) -> YearMonth {
+  (@deadline.plus_days(1) else panic("the year 9999 is far off")).year_month()
+}
 
 // The tax that's due on the sale.
 pub fn Sale.tax(self) -> Money {

@@ -109,3 +109,5 @@ pub fn go_to(timestamp: Str) {
   scenarios.move_clock((time.parse(timestamp) else panic("that's not a time")) - now)
   scenarios.wait(5s)
 }
+
+pub fn owed(month: Str) -> Text { clerk().get("/statements/{month}").json_at("tax_owed") }

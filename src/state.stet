@@ -1,9 +1,10 @@
 // The stored data, and the rules that every change to it has to pass.
-import time { Date }
+import time { Date, YearMonth }
 import server/saved_state { Tx }
 import server/store
 import ./access { Role }
 import ./flight { Flight, Report }
+import ./ledger { Entry }
 import ./sale { Return, Sale }
 import ./tax { Percent, ProofDays }
 
@@ -40,6 +41,8 @@ pub type State {
   pub returns: store.Table<(Text, Text), Return> = store.Table(),
   // By `Flight.key`. A flight that nobody has reported has no row.
   pub flights: store.Table<(Date, Text), FlightRow> = store.Table(),
+  // By the month whose statement they're on, and then in the order that they were made.
+  pub entries: store.Table<(YearMonth, Text), Entry> = store.Table(),
 }
 
 pub State is store.Tables
@@ -79,7 +82,7 @@ fn State.has_true_proof(self, sale: Sale) -> Bool {
 pub State is saved_state.Stored {
   fn rules(before: State, after: State, edit tx: Tx) {
     // A new table won't compile until it's listed here.
-    State { rates, deadlines, sales, returns, flights } = after
+    State { rates, deadlines, sales, returns, flights, entries } = after
 
     same_terms = rates.all_changes(before.rates, (_, _, _) => false)
       and deadlines.all_changes(before.deadlines, (_, _, _) => false)
@@ -136,5 +139,19 @@ pub State is saved_state.Stored {
     })
 
     tx.guard_rule("a sale is overdue from the end of its deadline, and no sooner", on_time)
+
+    tx.guard_rule(
+      "an entry is never edited or removed",
+      entries.all_old_rows(before.entries, _ => false),
+    )
+    adds_up = entries.totals_match(
+      before.entries,
+      key: entry => entry.receipt,
+      amount: entry => entry.tax().units,
+      totals: sales,
+      totals_before: before.sales,
+      total: sale => sale.tax().units,
+    )
+    tx.guard_rule("a sale's entries add up to its tax", adds_up)
   }
 }

@@ -135,3 +135,42 @@ test "a sale isn't overdue before its deadline ends" {
   )
   expect rule == "a sale is overdue from the end of its deadline, and no sooner"
 }
+
+// An entry that charges the sample sale in full.
+fn charge() -> Entry {
+  overdue = Sale { ..samples.sale(), is_overdue: true }
+  lines = ledger.difference(none, overdue)
+  Entry {
+    receipt: "r1",
+    due_in: overdue.due_in(),
+    cause: :deadline,
+    by: "",
+    at: Moment.epoch(),
+    lines,
+  }
+}
+
+fn with_taxed_sale() -> State {
+  var state = State {}
+  state.sales.insert("r1", Sale { ..samples.sale(), is_overdue: true })
+  state.entries.insert((charge().due_in, "e1"), charge())
+  state
+}
+
+test "a sale's entries add up to its tax" {
+  change = each(0..2)
+  rule = broken_rule(with_taxed_sale(), :register, state => match change {
+    0 => state.entries.insert((charge().due_in, "e2"), charge())
+    else => edit_sale(edit state, sale => sale.lines[0].returned = 1)
+  })
+
+  expect rule == "a sale's entries add up to its tax"
+}
+
+test "an entry is never edited or removed" {
+  rule = broken_rule(with_taxed_sale(), :customs, state => {
+    state.entries.put((charge().due_in, "e1"), Entry { ..charge(), by: "carl" })
+  })
+
+  expect rule == "an entry is never edited or removed"
+}

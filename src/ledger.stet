@@ -1,0 +1,85 @@
+// The tax ledger. Whenever a sale's taxable units change, the difference is written down as an
+// entry, and a month's statement is the sum of that month's entries.
+import json { Json }
+import time { YearMonth }
+import ./sale { Line, Sale }
+import ./tax { Money, Percent }
+
+// Goods that became taxable, or with negative numbers, that stopped being taxable.
+pub data Amounts is Json { units: Int = 0, value: Money = 0, tax: Money = 0 }
+
+fn Amounts.plus(self, other: Amounts) -> Amounts {
+  Amounts { units: @units + other.units, value: @value + other.value, tax: @tax + other.tax }
+}
+
+fn Amounts.minus(self, other: Amounts) -> Amounts {
+  Amounts { units: @units - other.units, value: @value - other.value, tax: @tax - other.tax }
+}
+
+pub data EntryLine is Json { line: Int, category: Text, percent: Percent, amounts: Amounts }
+
+pub type Cause = sale | deadline | goods_returned | flight_report | rebooking
+
+pub data Entry {
+  receipt: Text,
+  due_in: YearMonth,  // The month in which the sale's tax fell due.
+  cause: Cause,
+  by: Text,  // It's "" for a deadline.
+  at: Moment,
+  lines: List<EntryLine>,
+}
+
+pub fn Entry.tax(self) -> Money { @lines.sum(line => line.amounts.tax) }
+
+fn taxable(sale: Sale, line: Line) -> Amounts {
+  if sale.standing() is not :taxable { return Amounts {} }
+  Amounts {
+    units: line.kept(),
+    value: line.goods.unit_price * line.kept(),
+    tax: line.tax_at_stake(),
+  }
+}
+
+// How a sale's taxable goods have changed. Each line's tax is worked out afresh and the old figure
+// is subtracted, so rounding never builds up over several returns.
+pub fn difference(was: Sale?, now: Sale) -> List<EntryLine> {
+  var lines = List<EntryLine>()
+  for at, line in now.lines {
+    before = if was is some(earlier) { taxable(earlier, earlier.lines[at]) } else { Amounts {} }
+    amounts = taxable(now, line).minus(before)
+    if amounts != Amounts {} {
+      lines.push(EntryLine {
+        line: at + 1,
+        category: line.goods.category,
+        percent: line.percent,
+        amounts,
+      })
+    }
+  }
+
+  lines
+}
+
+// A month's entries, added up for each category and rate.
+pub type Totals { amounts: Map<(Text, Percent), Amounts> = Map() }
+
+pub fn Totals.new() -> Totals { Totals {} }
+
+pub fn Totals.add(edit self, entry: Entry) {
+  for line in entry.lines {
+    edit total = @amounts.get_or_insert((line.category, line.percent), Amounts {})
+    total = total.plus(line.amounts)
+  }
+}
+
+pub data Total is Json { category: Text, percent: Percent, amounts: Amounts }
+
+// Leaves out whatever has come to nothing.
+pub fn Totals.list(self) -> List<Total> {
+  var totals = List<Total>()
+  for (category, percent), amounts in @amounts {
+    if amounts != Amounts {} { totals.push(Total { category, percent, amounts }) }
+  }
+
+  totals.sorted_by(total => (total.category[..], total.percent))
+}
