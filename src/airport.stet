@@ -1,6 +1,6 @@
 // Where the shop is. Days and months are those of the airport's own clock.
 import settings
-import time { Date }
+import time { Date, YearMonth }
 import tzdata
 import zone { Zone }
 import ./country { Country }
@@ -16,6 +16,8 @@ pub fn from_settings() -> Airport {
 }
 
 pub fn Airport.day_of(self, moment: Moment) -> Date { @zone.to_local(moment).date }
+
+pub fn Airport.month_of(self, moment: Moment) -> YearMonth { @day_of(moment).year_month() }
 
 pub fn Airport.end_of(self, day: Date) -> Moment {
   @zone.start_of_day(day.plus_days(1) else panic("the year 9999 is far off"))

@@ -1,11 +1,13 @@
-// The changes that routes and jobs make to sales. Each one fails if it's refused.
+// The changes that routes and jobs make to the books. Each one fails if it's refused.
 import error
 import json { Json }
+import settings
+import time { YearMonth }
 import server/saved_state { Tx }
 import ./airport { Airport }
 import ./flight { Flight, Report }
 import ./ledger { Cause, Entry }
-import ./sale { Goods, Line, Rebooking, Return, ReturnedLine, Sale }
+import ./sale { Goods, Line, Rebooking, Return, ReturnedLine, Sale, Standing }
 import ./state { FlightRow, State }
 import ./tax { Price }
 
@@ -22,7 +24,9 @@ fn settle(edit state: State, edit tx: Tx, cause: Cause, receipt: Str, take sale:
   lines = ledger.difference(state.sales.get(receipt), sale)
   if not lines.is_empty() {
     entry = Entry { receipt, due_in: sale.due_in(), cause, by: tx.user_id, at: tx.now, lines }
-    state.entries.insert((entry.due_in, tx.new_id()), entry)
+    this_month = settings.Given<Airport>.get().month_of(tx.now)
+    month = ledger.month_for(entry.due_in, state.closed_through, this_month)
+    state.entries.insert((month, tx.new_id()), entry)
   }
 
   state.sales.put(receipt, sale)
@@ -38,13 +42,7 @@ fn check_has_happened(moment: Moment, now: Moment) {
 pub type Basket = List<Goods> where 1 <= it.size <= 200, "must have 1 to 200 lines"
 pub data NewSale is Json { sold_at: Moment, flight: Flight, lines: Basket }
 
-pub fn sell(
-  edit state: State,
-  edit tx: Tx,
-  airport: Airport,
-  receipt: Str,
-  new: NewSale,
-) -> Outcome {
+pub fn sell(edit state: State, edit tx: Tx, receipt: Str, new: NewSale) -> Outcome {
   if state.sales.get(receipt) is some(earlier) {
     if is_repeat(earlier, tx.user_id, new) { return :repeated }
     fail error.conflict("another sale has that receipt number", code: "receipt_taken")
@@ -55,6 +53,7 @@ pub fn sell(
     fail error.bad_request("a sale can't be worth over 1,000,000,000", code: "too_valuable")
   }
 
+  airport = settings.Given<Airport>.get()
   day = airport.day_of(new.sold_at)
   proof_days = state.proof_days_on(day)
     else fail error.conflict("no deadline is in force on the day of the sale", code: "no_deadline")
@@ -159,4 +158,27 @@ fn settle_sales_on(edit state: State, edit tx: Tx, reported: Flight) {
 pub fn fall_due(edit state: State, edit tx: Tx, receipt: Str) {
   sale = state.sales.get(receipt) else panic("a row that's due is there")
   settle(edit state, edit tx, :deadline, receipt, sale)
+}
+
+// Closing a month also closes any empty ones before it.
+pub fn close_month(edit state: State, edit tx: Tx, month: YearMonth) {
+  if ledger.is_closed(month, state.closed_through) { return }
+  if month >= settings.Given<Airport>.get().month_of(tx.now) {
+    fail error.conflict("that month hasn't ended", code: "not_ended")
+  }
+
+  // After an outage, the job may not have reached all that fell due in the month.
+  pending = Standing.pending.name
+  waiting = state.sales.all_by(it => it.unproven).under(pending).before((pending, month.last_day()))
+  if waiting.limit(1).count() > 0 {
+    fail error.conflict("that month's tax is still being worked out", code: "catching_up")
+  }
+
+  var earlier = state.entries.all().before(month)
+  if state.closed_through is some(last) { earlier = earlier.after(last) }
+  if earlier.limit(1).keys().first() is some((open, _)) {
+    fail error.conflict("close month {open.month} of {open.year} first", code: "earlier_month_open")
+  }
+
+  state.closed_through = month
 }

@@ -60,12 +60,33 @@ pub fn difference(was: Sale?, now: Sale) -> List<EntryLine> {
   lines
 }
 
+// Months close in order, so the latest one says which are closed.
+pub fn is_closed(month: YearMonth, closed_through: YearMonth?) -> Bool {
+  closed_through is some(last) and month <= last
+}
+
+// The month whose statement gets an entry for tax that fell due in `due_in`. If that's any other
+// month, the entry is an adjustment.
+pub fn month_for(
+  due_in: YearMonth,
+  closed_through: YearMonth?,
+  this_month: YearMonth,
+) -> YearMonth {
+  last = closed_through else return due_in
+  if due_in > last { return due_in }
+  if this_month > last { return this_month }
+
+  // Only a month that had ended was closed, so the clock has been set back.
+  last.plus_months(1) else panic("the year 9999 is far off")
+}
+
 // A month's entries, added up for each category and rate.
-pub type Totals { amounts: Map<(Text, Percent), Amounts> = Map() }
+pub type Totals { amounts: Map<(Text, Percent), Amounts> = Map(), pub readonly tax: Money = 0 }
 
 pub fn Totals.new() -> Totals { Totals {} }
 
 pub fn Totals.add(edit self, entry: Entry) {
+  @tax += entry.tax()
   for line in entry.lines {
     edit total = @amounts.get_or_insert((line.category, line.percent), Amounts {})
     total = total.plus(line.amounts)

@@ -38,7 +38,7 @@ fn main() {
   home = airport.from_settings()
   http_config = http.Config {
     max_body: 500_000,
-    logged_params: ["category", "from", "receipt", "slip", "date", "number"],
+    logged_params: ["category", "from", "receipt", "slip", "date", "number", "month"],
   }
 
   // Check the settings first, since opening the data may upgrade it, and that can't be undone.

@@ -57,6 +57,7 @@ const who_may_call: List<(Str, Str, Str)> = [
   ("GET", "/missing-proofs", "operations clerk"),
   ("GET", "/statements/2027-02", "clerk"),
   ("GET", "/statements/2027-02/entries", "clerk"),
+  ("POST", "/statements/2027-02/close", "clerk"),
 ]
 
 test "each route is only for its roles" {

@@ -1,12 +1,10 @@
 // Sales, as registers submit them and everyone sees them.
 import error
 import json { Json }
-import settings
 import time { Date }
 import server/http { Request, Response, SignedIn }
 import server/verbs { Verbs }
 import ./access { Operations, Register }
-import ./airport { Airport }
 import ./books { NewReturn, NewSale, Outcome }
 import ./flight { Flight, Gap }
 import ./paging { Page, Wanted }
@@ -82,9 +80,8 @@ table status_of(outcome: Outcome) -> u16 {
 }
 
 fn submit(register: Register, request: Request, receipt: Receipt, new: NewSale) -> Response {
-  airport = settings.Given<Airport>.get()
   database.write(request, register.caller, (state, tx) => {
-    outcome = books.sell(edit state, edit tx, airport, receipt, new)
+    outcome = books.sell(edit state, edit tx, receipt, new)
     http.json_of(status_of(outcome), view(state, receipt))
   })
 }

@@ -111,3 +111,5 @@ pub fn go_to(timestamp: Str) {
 }
 
 pub fn owed(month: Str) -> Text { clerk().get("/statements/{month}").json_at("tax_owed") }
+
+pub fn close(month: Str) -> Reply { clerk().post("/statements/{month}/close", "") }

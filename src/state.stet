@@ -43,6 +43,8 @@ pub type State {
   pub flights: store.Table<(Date, Text), FlightRow> = store.Table(),
   // By the month whose statement they're on, and then in the order that they were made.
   pub entries: store.Table<(YearMonth, Text), Entry> = store.Table(),
+  // This month and all before it are closed.
+  pub closed_through: YearMonth? = none,
 }
 
 pub State is store.Tables
@@ -82,7 +84,7 @@ fn State.has_true_proof(self, sale: Sale) -> Bool {
 pub State is saved_state.Stored {
   fn rules(before: State, after: State, edit tx: Tx) {
     // A new table won't compile until it's listed here.
-    State { rates, deadlines, sales, returns, flights, entries } = after
+    State { rates, deadlines, sales, returns, flights, entries, closed_through } = after
 
     same_terms = rates.all_changes(before.rates, (_, _, _) => false)
       and deadlines.all_changes(before.deadlines, (_, _, _) => false)
@@ -153,5 +155,16 @@ pub State is saved_state.Stored {
       total: sale => sale.tax().units,
     )
     tx.guard_rule("a sale's entries add up to its tax", adds_up)
+
+    closed_stays = entries.all_changes(before.entries, ((month, _), _, _) => {
+      not ledger.is_closed(month, before.closed_through)
+    })
+
+    tx.guard_rule("a closed month's statement never changes", closed_stays)
+    stays_closed = before.closed_through is none
+      or (before.closed_through is some(last) and ledger.is_closed(last, closed_through))
+    tx.guard_rule("a closed month never reopens", stays_closed)
+    same_months = closed_through == before.closed_through
+    tx.guard_rule("only the customs clerk closes a month", same_months or Role.customs.made(tx))
   }
 }

@@ -174,3 +174,29 @@ test "an entry is never edited or removed" {
 
   expect rule == "an entry is never edited or removed"
 }
+
+test "a closed month's statement never changes" {
+  var before = with_taxed_sale()
+  before.closed_through = charge().due_in
+  refund = Entry { ..charge(), lines: ledger.difference(before.sales.get("r1"), samples.sale()) }
+  rule = broken_rule(before, :register, state => {
+    state.entries.insert((refund.due_in, "e2"), refund)
+    edit_sale(edit state, sale => sale.lines[0].returned = 3)
+  })
+
+  expect rule == "a closed month's statement never changes"
+}
+
+test "a closed month never reopens" {
+  before = State { closed_through: march(1).year_month() }
+  earlier = each(none, some(YearMonth { year: 2027, month: 2 }))
+  expect broken_rule(before, :customs, state => state.closed_through = earlier)
+    == "a closed month never reopens"
+}
+
+test "only the customs clerk closes a month" {
+  role = each(Role.all)
+  expected = if role is :customs { "" } else { "only the customs clerk closes a month" }
+  expect broken_rule(State {}, role, state => state.closed_through = march(1).year_month())
+    == expected
+}

@@ -1,9 +1,10 @@
 // Monthly statements of the tax that's owed.
 import json { Json }
 import time { YearMonth }
-import server/http { Request }
+import server/http { Request, Response }
 import server/verbs { Verbs }
 import ./access { Clerk }
+import ./books
 import ./ledger { Cause, EntryLine, Total, Totals }
 import ./paging { Page, Wanted }
 import ./state { database, State }
@@ -12,19 +13,45 @@ import ./tax { Money }
 pub fn add_routes(edit router: http.Router<Text>) {
   router.read("GET /statements/:month", show)
   router.read("GET /statements/:month/entries", list_entries)
+  router.write("POST /statements/:month/close", close)
 }
 
-data Statement is Json { month: YearMonth, due: List<Total>, tax_owed: Money }
+data Statement is Json {
+  month: YearMonth,
+  is_closed: Bool,
+  due: List<Total>,
+  adjustments: List<Total>,
+  tax_due: Money,
+  tax_adjusted: Money,
+  tax_owed: Money,  // It's negative if the adjustments give back more than fell due.
+}
 
 fn statement(state: State, month: YearMonth) -> Statement {
-  var due = Totals(), tax_owed: Money = 0
+  var due = Totals(), adjustments = Totals()
   for row in state.entries.all().under(month) {
     entry = row.value()
-    due.add(entry)
-    tax_owed += entry.tax()
+    if entry.due_in == month { due.add(entry) } else { adjustments.add(entry) }
   }
 
-  Statement { month, due: due.list(), tax_owed }
+  Statement {
+    month,
+    is_closed: ledger.is_closed(month, state.closed_through),
+    due: due.list(),
+    adjustments: adjustments.list(),
+    tax_due: due.tax,
+    tax_adjusted: adjustments.tax,
+    tax_owed: due.tax + adjustments.tax,
+  }
+}
+
+// The statement is read after the change, so that other writers don't wait while it's added up.
+fn close(clerk: Clerk, request: Request, month: YearMonth) -> Statement {
+  _ = database.write(request, clerk.caller, (state, tx) => {
+    books.close_month(edit state, edit tx, month)
+    http.empty(204)
+  })
+
+  database.read(request, state => statement(state, month))
 }
 
 fn show(_: Clerk, request: Request, month: YearMonth) -> Statement {

@@ -1,5 +1,7 @@
 import server/scenarios
-import ./shop { basket, clerk, depart, give_back, go_to, owed, sale_json, sell, till, with_shop }
+import ./shop {
+  basket, cancel, clerk, depart, give_back, go_to, owed, refusal, sale_json, sell, till, with_shop,
+}
 
 with scenarios
 
@@ -49,5 +51,64 @@ test "rounding leaves nothing behind when goods come back one at a time" {
     for at, left in ["12.01", "12.01", "12.00"] {
       expect give_back("r1", "s{at}", [(1, 1)]).status() == 201 and owed("2027-02") == left
     }
+  })
+}
+
+test "proof that arrives after its month is closed is an adjustment in the current month" {
+  with_shop(() => {
+    _ = sell("r1", "LH1")
+    go_to("2027-04-02T12:00:00Z")
+    march = shop.close("2027-03")
+    expect march.json_at("tax_owed") == "17.70" and march.json_at("is_closed") == "true"
+
+    // It's May at the airport, and April is still open.
+    go_to("2027-04-30T22:30:00Z")
+    expect depart("LH1").status() == 200
+    may = clerk().get("/statements/2027-05")
+    expect may.json_at("tax_adjusted") == "-17.70" and may.json_at("tax_due") == "0.00"
+    expect may.json_at("adjustments.1.amounts") == `{"units":-3,"value":-30.00,"tax":-5.70}`
+    expect clerk().get("/statements/2027-05/entries").text_at("items.0.due_in") == "2027-03"
+    expect owed("2027-05") == "-17.70" and owed("2027-04") == "0.00"
+    expect clerk().get("/statements/2027-03").body == march.body
+    expect shop.close("2027-03").body == march.body
+  })
+}
+
+test "a late sale, a late return and a lost proof are adjustments too" {
+  with_shop(() => {
+    _ = sell("r1", "LH1")
+    expect depart("LH1").status() == 200
+    go_to("2027-04-02T12:00:00Z")
+    expect shop.close("2027-03").json_at("tax_owed") == "0.00"
+
+    expect cancel("LH1").status() == 200 and owed("2027-04") == "17.70"
+    _ = sell("r2", "LH2", sold_at: "2027-01-05T12:00:00Z")
+    expect give_back("r1", "s1", [(2, 2)]).status() == 201
+    expect clerk().get("/statements/2027-04").json_at("tax_adjusted") == "23.40"
+    expect owed("2027-01") == "0.00" and owed("2027-03") == "0.00"
+  })
+}
+
+test "months close in order, once they've ended" {
+  with_shop(() => {
+    _ = sell("r1", "LH1", sold_at: "2027-02-01T12:00:00Z")
+    _ = sell("r2", "LH1")
+    go_to("2027-03-31T21:59:00Z")
+    expect refusal(shop.close("2027-03")) == "409 not_ended"
+    expect refusal(shop.close("9999-12")) == "409 not_ended"
+    go_to("2027-03-31T22:00:00Z")
+    expect shop.close("2027-03").text_at("message") == "close month 2 of 2027 first"
+    expect shop.close("2027-02").status() == 200 and shop.close("2027-03").status() == 200
+  })
+}
+
+test "a closed month stays closed when the clock is set back into it" {
+  with_shop(() => {
+    _ = sell("r1", "LH1")
+    go_to("2027-04-02T12:00:00Z")
+    expect shop.close("2027-03").status() == 200
+    go_to("2027-03-25T12:00:00Z")
+    expect depart("LH1").status() == 200
+    expect owed("2027-03") == "17.70" and owed("2027-04") == "-17.70"
   })
 }
