@@ -1,6 +1,9 @@
 // These tests run the real server on a simulated network, disk and clock.
-import server/scenarios { anonymous, kill, start }
-import ./shop { clerk, operations, shop_settings, till }
+import tasks
+import server/access_test { Customer }
+import server/request_search
+import server/scenarios { Reply, anonymous, kill, start }
+import ./shop { clerk, operations, shop_settings, till, with_shop }
 
 with scenarios
 
@@ -88,5 +91,85 @@ test "the server won't start without a real country and time zone" {
   scenarios.run(main, autostart: false, settings: changed, () => {
     result = scenarios.run_command("")
     expect result.exit_code == 2 and result.stderr.contains(name)
+  })
+}
+
+// A sale that's already overdue, a return of part of it, and another flight's departure.
+fn send_news(i: Int) -> Reply {
+  match i {
+    0 => till().put("/sales/late", shop.sale_json("LH1", sold_at: "2027-02-01T08:00:00Z"))
+    1 => shop.give_back("r1", "s1", [(1, 1)])
+    else => shop.depart("LH2")
+  }
+}
+
+test "whatever fails, what was acknowledged is kept, and a retry doesn't count twice" {
+  with_shop(() => {
+    _ = shop.sell("r1", "LH1", sold_at: "2027-02-01T08:00:00Z")
+    _ = shop.sell("r2", "LH2", sold_at: "2027-02-01T08:00:00Z")
+    replies = simulate(() => tasks.map_index(3, send_news))
+    if replies[0].end is :status(201) { expect shop.wine_of("late") == "3 taxable" }
+    if replies[1].end is :status(201) { expect shop.wine_of("r1") == "1 returned, 2 taxable" }
+    if replies[2].end is :status(200) { expect shop.wine_of("r2") == "3 exported" }
+
+    expect tasks.map_index(3, send_news).all(reply => reply.status() is 200 | 201)
+    expect shop.owed("2027-02") == "33.50"
+    expect clerk().get("/statements/2027-02/entries").int_at("items.size") == 5
+  })
+}
+
+test "whatever fails as a deadline ends, each sale is taxed once" {
+  with_shop(() => {
+    for i in 0..3 { _ = shop.sell("r{i}", "LH1") }
+    shop.go_to("2027-03-11T22:59:50Z")
+    simulate(() => scenarios.wait(20s))
+    expect scenarios.becomes_true(5m, () => shop.owed("2027-03") == "53.10")
+    expect clerk().get("/statements/2027-03/entries").int_at("items.size") == 3
+  })
+}
+
+test "proof that races with a closing is counted in just one month" {
+  with_shop(() => {
+    _ = shop.sell("r1", "LH1", sold_at: "2027-02-01T08:00:00Z")
+    replies = simulate(only: [], () => {
+      tasks.map_index(2, i => if i == 0 { shop.close("2027-02") } else { shop.depart("LH1") })
+    })
+
+    owed = (shop.owed("2027-02"), shop.owed("2027-03"))
+    expect replies[0].json_at("tax_owed") == owed.0
+    expect owed == ("0.00", "0.00") or owed == ("17.70", "-17.70")
+  })
+}
+
+// Sends each route a request that works, for the search below to vary.
+fn use_every_route(name: Str) -> Customer {
+  _ = shop.sell(name, "LH1", sold_at: "2027-02-01T08:00:00Z")
+  _ = shop.sell("{name}-2", "LH2")
+  _ = shop.give_back(name, "s1", [(1, 1)], at: "2027-02-01T08:10:00Z")
+  _ = shop.close("2027-01")
+  _ = shop.rebook_flight("LH1", to: "LH3")
+  _ = shop.rebook_sale("{name}-2", to: "LH1")
+  _ = shop.depart("LH3")
+  _ = operations().delete("/flights/2027-03-01/LH3")
+  Customer { people: [clerk(), operations(), till()] }
+}
+
+// This sends thousands of generated requests, and fails if one breaks a rule in state.stet, causes
+// a panic or gets a 500.
+test "no sequence of requests breaks a rule" (seed: request_search.Seed) {
+  request_search.run(with_shop, seed, use_every_route)
+}
+
+test "times at the ends of the calendar are refused or handled" {
+  zone = each("TIME_ZONE=Pacific/Honolulu", "TIME_ZONE=Pacific/Auckland")
+  scenarios.run(main, settings: shop_settings[..4] + [zone], () => {
+    expect clerk().put("/deadlines/0000-01-01", `{"days":3650}`).status() == 200
+    for category in ["wine", "tobacco"] {
+      expect clerk().put("/rates/{category}/0000-01-01", `{"percent":1000}`).status() == 200
+    }
+
+    expect shop.sell("r1", "LH1", sold_at: "0000-01-01T00:00:00Z").json_at("tax") == "380.00"
+    expect shop.depart("LH1", at: "0000-01-01T00:00:00Z").status() == 200
+    expect shop.close("0000-01").status() == 200 and shop.owed("9999-12") == "0.00"
   })
 }
