@@ -47,6 +47,10 @@ pub type Gap = awaiting_departure | canceled | domestic | left_before_sale
 pub type Proof = exported_at(Moment) | missing(Gap)
 
 pub fn proof_from(report: Report?, sold_at: Moment) -> Proof {
+  claim (result is :exported_at(_))
+    == (report is some(:departed(left)) and left.destination != left.origin and left.at >= sold_at)
+  claim if result is :exported_at(moment) { report is some(:departed(left)) and left.at == moment }
+
   known = report else return :missing(:awaiting_departure)
   match known {
     :canceled | :rebooked(_) => :missing(:canceled)

@@ -40,11 +40,25 @@ fn taxable(sale: Sale, line: Line) -> Amounts {
   }
 }
 
+spec fn tax_of_first(count: Int, sale: Sale) -> Money {
+  if sale.standing() is :taxable {
+    sale.lines.first_items(count).sum(line => line.tax_at_stake())
+  } else {
+    0
+  }
+}
+
 // How a sale's taxable goods have changed. Each line's tax is worked out afresh and the old figure
 // is subtracted, so rounding never builds up over several returns.
 pub fn difference(was: Sale?, now: Sale) -> List<EntryLine> {
+  require was is none or was?.lines.size == now.lines.size
+  claim result.sum(line => line.amounts.tax) == now.tax() - (was?.tax() else 0)
+
   var lines = List<EntryLine>()
   for at, line in now.lines {
+    invariant lines.sum(each => each.amounts.tax)
+      == tax_of_first(at, now) - (if was is some(earlier) { tax_of_first(at, earlier) } else { 0 })
+
     before = if was is some(earlier) { taxable(earlier, earlier.lines[at]) } else { Amounts {} }
     amounts = taxable(now, line).minus(before)
     if amounts != Amounts {} {
@@ -57,6 +71,9 @@ pub fn difference(was: Sale?, now: Sale) -> List<EntryLine> {
     }
   }
 
+  prove now.lines.first_items(now.lines.size) == now.lines
+  prove tax_of_first(now.lines.size, now) == now.tax()
+  prove if was is some(earlier) { tax_of_first(now.lines.size, earlier) == earlier.tax() }
   lines
 }
 
@@ -72,6 +89,12 @@ pub fn month_for(
   closed_through: YearMonth?,
   this_month: YearMonth,
 ) -> YearMonth {
+  claim not is_closed(result, closed_through)
+  claim if not is_closed(due_in, closed_through) { result == due_in }
+  claim if is_closed(due_in, closed_through) and not is_closed(this_month, closed_through) {
+    result == this_month
+  }
+
   last = closed_through else return due_in
   if due_in > last { return due_in }
   if this_month > last { return this_month }

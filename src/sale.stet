@@ -77,6 +77,19 @@ pub fn Sale.gap(self) -> Gap? {
 pub data Units is Json { exported: Int = 0, returned: Int, pending: Int = 0, taxable: Int = 0 }
 
 pub fn Sale.units(self, line: Line) -> Units {
+  // Each unit is counted exactly once.
+  claim result.exported + result.returned + result.pending + result.taxable == line.goods.quantity
+  claim result.exported >= 0, result.pending >= 0, result.taxable >= 0
+  claim result.returned == line.returned
+
+  claim if @proof is :exported_at(_) {
+    result.pending + result.taxable == 0
+  } else {
+    result.exported == 0
+  }
+
+  claim if @is_overdue { result.pending == 0 } else { result.taxable == 0 }
+
   match @standing() {
     :exported => Units { returned: line.returned, exported: line.kept() }
     :pending => Units { returned: line.returned, pending: line.kept() }
@@ -94,6 +107,10 @@ pub fn Sale.due_in(self) -> YearMonth {
 
 // The tax that's due on the sale.
 pub fn Sale.tax(self) -> Money {
+  claim result >= 0
+  claim if @proof is :exported_at(_) or not @is_overdue { result == 0 }
+  claim if @lines.all(line => line.returned == line.goods.quantity) { result == 0 }
+
   if @standing() is :taxable { @lines.sum(line => line.tax_at_stake()) } else { 0 }
 }
 
@@ -103,8 +120,23 @@ pub data Return { register: Text, returned_at: Moment, lines: List<ReturnedLine>
 
 pub type ReturnRefusal = before_sale | exported | no_such_line | too_many
 
-// If this fails, the sale is as it was.
+spec fn quantity_of(returned: [ReturnedLine], line: Int) -> Int {
+  returned.sum(each => if each.line == line { each.quantity } else { 0 })
+}
+
 pub fn Sale.take_back(edit self, given: Return) {
+  claim if fails { self == old self }
+  claim self == Sale { ..old self, lines: @lines }, @lines.size == (old @lines).size
+  claim every at, line in @lines {
+    line.goods == (old @lines)[at].goods and line.percent == (old @lines)[at].percent
+  }
+
+  claim if succeeds {
+    every at, line in @lines {
+      line.returned == (old @lines)[at].returned + quantity_of(given.lines, at + 1)
+    }
+  }
+
   if given.returned_at < @sold_at { fail ReturnRefusal.before_sale }
 
   // A register that was offline may send a return after the departure, if it happened before.

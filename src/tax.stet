@@ -24,6 +24,10 @@ pub type Count = Int where 0 <= it <= 10_000
 
 // The tax on `count` units. It's rounded once, to the nearest cent, and half a cent goes up.
 pub fn tax_on(price: Price, count: Count, percent: Percent) -> Money {
+  claim never panics
+  claim result >= 0
+  claim -50_000 < result.units * 100_000 - price.units * count * percent.units <= 50_000
+
   (price * count).mul_div(percent.units, 100_000, :half_up)
     else panic("the types' ranges make it fit")
 }
@@ -31,3 +35,13 @@ pub fn tax_on(price: Price, count: Count, percent: Percent) -> Money {
 expect tax_on(10, 3, 19) == 5.70 and tax_on(10, 0, 19) == 0 and tax_on(4, 2, 150) == 12
 expect tax_on(0.05, 1, 10) == 0.01 and tax_on(0.04, 1, 10) == 0 and tax_on(0.04, 10, 10) == 0.04
 expect tax_on(1_000_000_000, 10_000, 1_000) == 100_000_000_000_000
+
+pub proof fn a_return_never_raises_the_tax(
+  price: Price,
+  fewer: Count,
+  more: Count,
+  percent: Percent,
+) {
+  require fewer <= more
+  claim tax_on(price, fewer, percent) <= tax_on(price, more, percent)
+}
