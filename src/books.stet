@@ -15,7 +15,7 @@ import ./tax { Price }
 pub type Outcome = saved | repeated
 
 // Saves a sale, after bringing it up to date with its flight and the clock. Every change to a sale
-// ends here, so the order in which news arrives makes no difference to where the sale stands.
+// ends here, so it doesn't matter whether a sale or its flight is entered first.
 fn settle(edit state: State, edit tx: Tx, cause: Cause, receipt: Str, take sale: Sale) {
   sale.route = state.route_from(sale.booked())
   sale.proof = flight.proof_from(state.report_of(sale.flight()), sale.sold_at)
@@ -150,6 +150,14 @@ pub fn withdraw_report(edit state: State, edit tx: Tx, reported: Flight) {
 
 fn settle_sales_on(edit state: State, edit tx: Tx, reported: Flight) {
   for (receipt, sale) in state.sales.all_with_key(it => it.flight, reported.key()).to_list() {
+    // The ledger only gains entries, and only in open months.
+    invariant state.closed_through == old state.closed_through
+    invariant every key: (YearMonth, Text) {
+      if (old state.entries).row(key) is not none or ledger.is_closed(key.0, state.closed_through) {
+        state.entries.row(key) == (old state.entries).row(key)
+      }
+    }
+
     settle(edit state, edit tx, :flight_report, receipt, sale)
   }
 }

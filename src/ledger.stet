@@ -79,6 +79,10 @@ pub fn difference(was: Sale?, now: Sale) -> List<EntryLine> {
 
 // Months close in order, so the latest one says which are closed.
 pub fn is_closed(month: YearMonth, closed_through: YearMonth?) -> Bool {
+  claim result
+    == (closed_through is some(last)
+      and month.year * 12 + month.month <= last.year * 12 + last.month)
+
   closed_through is some(last) and month <= last
 }
 

@@ -81,54 +81,62 @@ fn State.has_true_proof(self, sale: Sale) -> Bool {
   sale.route == @route_from(sale.booked()) and has_left == (sale.proof is :exported_at(_))
 }
 
+fn guard_roles(before: State, after: State, edit tx: Tx) {
+  same_terms = after.rates.all_changes(before.rates, (_, _, _) => false)
+    and after.deadlines.all_changes(before.deadlines, (_, _, _) => false)
+  tx.guard_rule("only the customs clerk sets terms", same_terms or Role.customs.made(tx))
+
+  same_months = after.closed_through == before.closed_through
+  tx.guard_rule("only the customs clerk closes a month", same_months or Role.customs.made(tx))
+
+  same_trade = after.returns.all_changes(before.returns, (_, _, _) => false)
+    and after.sales.all_changes(before.sales, (_, was, now) => {
+      earlier = was else return false
+      later = now else return true
+      later.returned_counts() == earlier.returned_counts()
+    })
+
+  tx.guard_rule("only a register enters a sale or a return", same_trade or Role.register.made(tx))
+
+  same_flights = after.flights.all_changes(before.flights, (_, _, _) => false)
+    and after.sales.all_changes(before.sales, (_, was, now) => {
+      later = now else return true
+      later.rebookings == (was?.rebookings else [])
+    })
+
+  tx.guard_rule(
+    "only operations staff enter flights and rebookings",
+    same_flights or Role.operations.made(tx),
+  )
+}
+
+// A `guard_rule` is checked on every change. A `keeps_rule` is too, and its `proved require` also
+// proves that no route or job can break it.
 pub State is saved_state.Stored {
   fn rules(before: State, after: State, edit tx: Tx) {
     // A new table won't compile until it's listed here.
-    State { rates, deadlines, sales, returns, flights, entries, closed_through } = after
-
-    same_terms = rates.all_changes(before.rates, (_, _, _) => false)
-      and deadlines.all_changes(before.deadlines, (_, _, _) => false)
-    tx.guard_rule("only the customs clerk sets terms", same_terms or Role.customs.made(tx))
-
-    same_trade = returns.all_changes(before.returns, (_, _, _) => false)
-      and sales.all_changes(before.sales, (_, was, now) => {
-        earlier = was else return false
-        later = now else return true
-        later.returned_counts() == earlier.returned_counts()
-      })
-
-    tx.guard_rule("only a register enters a sale or a return", same_trade or Role.register.made(tx))
+    State { rates: _, deadlines: _, sales, returns, flights, entries, closed_through } = after
+    guard_roles(before, after, edit tx)
 
     sales_stand = sales.all_changes(before.sales, (_, was, now) => {
       earlier = was else return true
       now is some(later) and later.is_same_sale(earlier)
     })
 
-    tx.guard_rule("what was sold, and on what terms, never changes", sales_stand)
-    tx.guard_rule(
-      "a return is never edited or removed",
-      returns.all_old_rows(before.returns, _ => false),
-    )
+    kept_sales = tx.keeps_rule("what was sold, and on what terms, never changes", sales_stand)
+    proved require kept_sales
 
-    same_flights = flights.all_changes(before.flights, (_, _, _) => false)
-      and sales.all_changes(before.sales, (_, was, now) => {
-        later = now else return true
-        if was is some(earlier) {
-          later.rebookings == earlier.rebookings
-        } else {
-          later.rebookings.is_empty()
-        }
-      })
-
-    tx.guard_rule(
-      "only operations staff enter flights and rebookings",
-      same_flights or Role.operations.made(tx),
-    )
+    returns_stand = returns.all_old_rows(before.returns, _ => false)
+    kept_returns = tx.keeps_rule("a return is never edited or removed", returns_stand)
+    proved require kept_returns
 
     // This takes two rules, since either a sale or a flight may change.
     true_proofs =
       sales.all_changes(before.sales, (_, _, now) => after.has_true_proof(now else return true))
-    tx.guard_rule("a sale is cleared just if its flight left the country after it", true_proofs)
+    kept_proofs =
+      tx.keeps_rule("a sale is cleared just if its flight left the country after it", true_proofs)
+    proved require kept_proofs
+
     sales_follow = flights.all_changes(before.flights, (key, _, _) => {
       sales.all_with_key(it => it.flight, key).all(row => after.has_true_proof(row.value()))
     })
@@ -140,12 +148,14 @@ pub State is saved_state.Stored {
       later.is_overdue == (was?.is_overdue == true or tx.now >= later.due_at)
     })
 
-    tx.guard_rule("a sale is overdue from the end of its deadline, and no sooner", on_time)
+    kept_time =
+      tx.keeps_rule("a sale is overdue from the end of its deadline, and no sooner", on_time)
+    proved require kept_time
 
-    tx.guard_rule(
-      "an entry is never edited or removed",
-      entries.all_old_rows(before.entries, _ => false),
-    )
+    entries_stand = entries.all_old_rows(before.entries, _ => false)
+    kept_entries = tx.keeps_rule("an entry is never edited or removed", entries_stand)
+    proved require kept_entries
+
     adds_up = entries.totals_match(
       before.entries,
       key: entry => entry.receipt,
@@ -156,15 +166,20 @@ pub State is saved_state.Stored {
     )
     tx.guard_rule("a sale's entries add up to its tax", adds_up)
 
-    closed_stays = entries.all_changes(before.entries, ((month, _), _, _) => {
+    only_open_months = entries.all_changes(before.entries, ((month, _), _, _) => {
       not ledger.is_closed(month, before.closed_through)
     })
 
-    tx.guard_rule("a closed month's statement never changes", closed_stays)
-    stays_closed = before.closed_through is none
-      or (before.closed_through is some(last) and ledger.is_closed(last, closed_through))
-    tx.guard_rule("a closed month never reopens", stays_closed)
-    same_months = closed_through == before.closed_through
-    tx.guard_rule("only the customs clerk closes a month", same_months or Role.customs.made(tx))
+    kept_statements = tx.keeps_rule("a closed month's statement never changes", only_open_months)
+    proved require kept_statements
+
+    stays_closed = if before.closed_through is some(last) {
+      ledger.is_closed(last, closed_through)
+    } else {
+      true
+    }
+
+    kept_closed = tx.keeps_rule("a closed month never reopens", stays_closed)
+    proved require kept_closed
   }
 }
