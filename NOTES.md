@@ -18,3 +18,20 @@ The spec is silent on these. Each line says what the service does today.
 5. A closed month's statement never changes. What arrives later is an adjustment in the current month.
 6. A sale or a return that is sent twice counts once, and nobody returns more than they bought.
 7. Only registers enter sales and returns, only operations staff enter flights and rebookings, and only the customs clerk sets terms and closes months.
+
+## Other rules
+- Days and months are those of `TIME_ZONE`. Proof is in time until the deadline's day ends, and the sale turns taxable a few seconds later.
+- A sale is refused if no deadline, or no rate for one of its categories, is in force on its day. The register can send it again once the clerk has set them.
+- Receipt numbers are unique across the shop, and a return's number within its sale. The same request from the same register again gets 200 and changes nothing. Anything else under a used number gets 409.
+- A sale, a return or a departure may be dated up to five minutes ahead of the server's clock. A return can't be dated before its sale.
+- A flight is its number and its scheduled date. Case, spaces and leading zeros in the number don't matter, but a codeshare or an airline's three-letter code is another flight. Operations can join the two by rebooking one to the other.
+- A destination is an ISO 3166 country code in capitals, so GB and not UK. A territory that has its own code counts as abroad.
+- A flight's rebooking also applies to its sales that are submitted later, and undoing it moves them back. Rebookings can't go in a circle.
+- A passenger can be rebooked after their flight has left, since they may have missed it. The sale then depends on the new flight alone.
+- A return that's dated after its sale's reported departure is refused, until operations rebook that passenger or correct the report. Returns that were accepted before the report stand.
+- Tax is worked out for each line of a receipt, and half a cent rounds up. There is one currency, with two decimal places.
+- Correcting a flight, a late return and a late sale make adjustments just as late proof does. A month's total can be negative.
+- A month can close once it has ended, all that fell due in it has been entered, and every earlier month that has entries is closed. That closes the empty months before it too.
+- If the clock is set back, overdue sales stay overdue, and adjustments go in the first open month.
+- A sale has at most 200 lines of up to 10,000 units, is worth at most 1,000,000,000, and can be rebooked 100 times. A rate is at most 1,000% with three decimal places, and a deadline at most 3,650 days.
+- A flight's report changes all of its sales in one step, so it may be refused as too slow if the flight has more than about 50,000.
