@@ -70,6 +70,10 @@ pub fn Sale.standing(self) -> Standing {
 
 // Why the sale is unproven. It's none if the goods have left, or have all come back.
 pub fn Sale.gap(self) -> Gap? {
+  claim (result is none)
+    == (@proof is :exported_at(_) or @lines.all(line => line.returned == line.goods.quantity))
+  claim if result is some(gap) { @proof == :missing(gap) }
+
   if @proof is :missing(gap) and @lines.any(line => line.kept() > 0) { gap } else { none }
 }
 
@@ -98,15 +102,33 @@ pub fn Sale.units(self, line: Line) -> Units {
 }
 
 // The tax that a line's units would owe if they stayed unproven.
-pub fn Line.tax_at_stake(self) -> Money { tax.tax_on(@goods.unit_price, @kept(), @percent) }
+pub fn Line.tax_at_stake(self) -> Money {
+  claim result.units == cents_at_stake(self)
+
+  tax.tax_on(@goods.unit_price, @kept(), @percent)
+}
+
+// The same in cents, written from the rule and not from the code: the price of the units that
+// weren't returned, times the line's own rate, and half a cent rounds up.
+pub spec fn cents_at_stake(line: Line) -> Int {
+  value = line.goods.unit_price.units * (line.goods.quantity - line.returned)
+  (value * line.percent.units + 50_000) / 100_000
+}
+
+// Tax is due on whatever is unproven past its deadline, and on nothing else.
+pub spec fn owes_tax(sale: Sale) -> Bool { sale.is_overdue and sale.proof is :missing(_) }
 
 // Tax falls due on the day after the deadline.
 pub fn Sale.due_in(self) -> YearMonth {
+  spec month = @deadline.year_month()
+  claim month.months_until(result) == if @deadline == month.last_day() { 1 } else { 0 }
+
   (@deadline.plus_days(1) else panic("the year 9999 is far off")).year_month()
 }
 
 // The tax that's due on the sale.
 pub fn Sale.tax(self) -> Money {
+  claim if owes_tax(self) { result.units == @lines.sum(line => cents_at_stake(line)) }
   claim result >= 0
   claim if @proof is :exported_at(_) or not @is_overdue { result == 0 }
   claim if @lines.all(line => line.returned == line.goods.quantity) { result == 0 }
