@@ -3,7 +3,7 @@
 
 import ./country { Country }
 import ./flight { Departure }
-import ./sale { Rebooking }
+import ./sale { Rebooking, ReturnedLine }
 import ./samples { march }
 
 // The name of the rule that stops `role` from making this edit to `before`, or "" if none does.
@@ -45,20 +45,62 @@ fn with_sale() -> State {
 
 fn edit_sale(edit state: State, change: fn(edit Sale)) { _ = state.sales.update("r1", change) }
 
+// Saves a return of one bottle, and adds it to the sale.
+fn return_one(edit state: State) {
+  state.returns.insert(("r1", "s1"), samples.one_back())
+  edit_sale(edit state, sale => sale.lines[0].returned += 1)
+}
+
 test "only a register enters a sale or a return" {
   role = each(Role.all)
   expected = if role is :register { "" } else { "only a register enters a sale or a return" }
   expect broken_rule(State {}, role, state => state.sales.insert("r1", samples.sale())) == expected
-  expect broken_rule(
-    with_sale(),
-    role,
-    state => state.returns.insert(("r1", "s1"), samples.one_back()),
-  ) == expected
-  expect broken_rule(
-    with_sale(),
-    role,
-    state => edit_sale(edit state, sale => sale.lines[0].returned = 1),
-  ) == expected
+  expect broken_rule(with_sale(), role, return_one) == expected
+
+  // Half of a return breaks another rule too, which is the one that stops a register.
+  is_slip = each(true, false)
+  rule = broken_rule(with_sale(), role, state => if is_slip {
+    state.returns.insert(("r1", "s1"), samples.one_back())
+  } else {
+    edit_sale(edit state, sale => sale.lines[0].returned = 1)
+  })
+
+  expect (rule == "only a register enters a sale or a return") == (role is not :register)
+}
+
+test "a return adds just its own units to its sale" {
+  change = each(0..5)
+  no_such_line = Return { ..samples.one_back(), lines: [ReturnedLine { line: 2, quantity: 1 }] }
+  rule = broken_rule(with_sale(), :register, state => {
+    return_one(edit state)
+    match change {
+      0 => edit_sale(edit state, sale => sale.lines[0].returned = 0)
+      1 => edit_sale(edit state, sale => sale.lines[0].returned = 2)
+      2 => state.returns.insert(("r1", "s2"), samples.one_back())
+      3 => state.returns.insert(("r2", "s1"), samples.one_back())
+      else => {
+        state.returns.put(("r1", "s1"), no_such_line)
+        edit_sale(edit state, sale => sale.lines[0].returned = 0)
+      }
+    }
+  })
+
+  expect rule == "a return adds just its own units to its sale"
+}
+
+test "units only come back by a saved return" {
+  var before = with_sale()
+  return_one(edit before)
+  returned = each(0, 2)
+  rule = broken_rule(before, :register, state => {
+    edit_sale(edit state, sale => sale.lines[0].returned = returned)
+  })
+
+  expect rule == "units only come back by a saved return"
+  expect broken_rule(State {}, :register, state => {
+    state.sales.insert("r1", samples.sale())
+    edit_sale(edit state, sale => sale.lines[0].returned = 1)
+  }) == rule
 }
 
 test "a return is never edited or removed" {
@@ -150,6 +192,14 @@ fn charge() -> Entry {
   }
 }
 
+// The entry that follows `charge` if one bottle comes back.
+fn refund() -> Entry {
+  overdue = Sale { ..samples.sale(), is_overdue: true }
+  var later = copy overdue
+  later.lines[0].returned = 1
+  Entry { ..charge(), cause: :goods_returned, lines: ledger.difference(overdue, later) }
+}
+
 fn with_taxed_sale() -> State {
   var state = State {}
   state.sales.insert("r1", Sale { ..samples.sale(), is_overdue: true })
@@ -161,7 +211,7 @@ test "a sale's entries add up to its tax" {
   change = each(0..2)
   rule = broken_rule(with_taxed_sale(), :register, state => match change {
     0 => state.entries.insert((charge().due_in, "e2"), charge())
-    else => edit_sale(edit state, sale => sale.lines[0].returned = 1)
+    else => return_one(edit state)
   })
 
   expect rule == "a sale's entries add up to its tax"
@@ -178,10 +228,9 @@ test "an entry is never edited or removed" {
 test "a closed month's statement never changes" {
   var before = with_taxed_sale()
   before.closed_through = charge().due_in
-  refund = Entry { ..charge(), lines: ledger.difference(before.sales.get("r1"), samples.sale()) }
   rule = broken_rule(before, :register, state => {
-    state.entries.insert((refund.due_in, "e2"), refund)
-    edit_sale(edit state, sale => sale.lines[0].returned = 3)
+    return_one(edit state)
+    state.entries.insert((refund().due_in, "e2"), refund())
   })
 
   expect rule == "a closed month's statement never changes"
