@@ -34,6 +34,10 @@ pub data Flight is Json { number: FlightNumber, date: Date }
 
 pub fn Flight.key(self) -> (Date, Text) { (@date, @number.spelling) }
 
+pub proof fn no_two_flights_share_a_key(a: Flight, b: Flight) {
+  claim (a.key() == b.key()) == (a == b)
+}
+
 // `origin` is saved so that a later change to the COUNTRY setting can't alter what a flight proved.
 pub data Departure { at: Moment, origin: Country, destination: Country }
 
@@ -50,6 +54,10 @@ pub fn proof_from(report: Report?, sold_at: Moment) -> Proof {
   claim (result is :exported_at(_))
     == (report is some(:departed(left)) and left.destination != left.origin and left.at >= sold_at)
   claim if result is :exported_at(moment) { report is some(:departed(left)) and left.at == moment }
+  claim (result is :missing(:awaiting_departure)) == (report is none)
+  claim (result is :missing(:canceled)) == (report is some(:canceled | :rebooked(_)))
+  claim (result is :missing(:domestic))
+    == (report is some(:departed(left)) and left.destination == left.origin)
 
   known = report else return :missing(:awaiting_departure)
   match known {

@@ -59,12 +59,22 @@ pub fn State.proof_days_on(self, day: Date) -> ProofDays? {
   @deadlines.all().through(day).reversed().limit(1).values().first()
 }
 
-pub fn State.report_of(self, wanted: Flight) -> Report? { @flights.get(wanted.key())?.report }
+pub fn State.report_of(self, wanted: Flight) -> Report? {
+  // The rules and the code both call this, so only this claim would notice a mistake in it.
+  claim result == @flights.row(wanted.key())?.report
+
+  @flights.get(wanted.key())?.report
+}
 
 // `first`, and then each flight that its passengers were moved to.
 pub fn State.route_from(self, first: Flight) -> List<Flight> {
+  claim @is_route(first, result)
+
   var route: List<Flight> = [first], last = first
   while @report_of(last) is some(:rebooked(next)) {
+    invariant route.first() == first and route.last() == last
+    invariant every at in 1..route.size { @report_of(route[at - 1]) == :rebooked(route[at]) }
+
     if route.has(next) { panic("rebookings that go in a circle are refused") }
     route.push(next)
     last = next
@@ -73,12 +83,27 @@ pub fn State.route_from(self, first: Flight) -> List<Flight> {
   route
 }
 
-// This doesn't call `flight.proof_from`, since it's the check on that.
+// Whether each flight was rebooked to the one after it, and the last one wasn't rebooked. This
+// doesn't call `route_from`, since it's the check on that.
+fn State.is_route(self, first: Flight, route: [Flight]) -> Bool {
+  route.first() == first and every at, leg in route {
+    route.get(at + 1) == if @report_of(leg) is some(:rebooked(next)) { some(next) } else { none }
+  }
+}
+
+// This finds the sale's flight for itself, and says what clears a sale without `flight.proof_from`,
+// since it's the check on both.
 fn State.has_true_proof(self, sale: Sale) -> Bool {
-  has_left = @report_of(sale.flight()) is some(:departed(departure))
+  moves = sale.rebookings
+  booked = if moves.is_empty() { sale.sold_for } else { moves[moves.size - 1].to }
+  if not @is_route(booked, sale.route) { return false }
+
+  report = @report_of(sale.route[sale.route.size - 1])
+  has_left = report is some(:departed(departure))
     and departure.destination != departure.origin
     and departure.at >= sale.sold_at
-  sale.route == @route_from(sale.booked()) and has_left == (sale.proof is :exported_at(_))
+  has_left == (sale.proof is :exported_at(_))
+    and sale.proof == flight.proof_from(report, sale.sold_at)
 }
 
 // Whether `later` is `earlier` with just the units of `given` returned. This doesn't call

@@ -163,6 +163,53 @@ test "a sale is cleared just if its flight left the country after it" {
   expect rule == "a sale is cleared just if its flight left the country after it"
 }
 
+// LH400's passengers were moved to LH401 and then to LH402, which left the country, as LH403 did.
+fn with_rebooked_flights() -> State {
+  var state = State {}
+  report(edit state, "LH400", :rebooked(samples.flight("LH401")))
+  report(edit state, "LH401", :rebooked(samples.flight("LH402")))
+  for number in ["LH402", "LH403"] { report(edit state, number, departure(march(2), "US")) }
+  state
+}
+
+fn rule_against_route(numbers: Str, proof: flight.Proof) -> Text {
+  route = numbers.words().map(number => samples.flight(number))
+  broken_rule(with_rebooked_flights(), :register, state => {
+    state.sales.insert("r1", Sale { ..samples.sale(), route, proof })
+  })
+}
+
+test "a sale's route follows each rebooking, from its booked flight to the end" {
+  left: flight.Proof = :exported_at(march(2).start_of_day())
+  expect rule_against_route("LH400 LH401 LH402", left) == ""
+
+  rule = "a sale is cleared just if its flight left the country after it"
+  for numbers in [
+    "",
+    "LH401 LH402",
+    "LH400 LH402",
+    "LH400 LH401 LH403",
+    "LH400 LH401 LH402 LH403",
+  ] {
+    expect rule_against_route(numbers, left) == rule
+  }
+
+  expect rule_against_route("LH400 LH401", :missing(:canceled)) == rule
+  expect rule_against_route("LH400 LH401 LH402", :exported_at(march(3).start_of_day())) == rule
+}
+
+test "a rebooked passenger isn't cleared by the flight that they were sold for" {
+  var before = State {}
+  report(edit before, "LH400", departure(march(2), "US"))
+  before.sales.insert("r1", Sale { ..samples.sale(), proof: :exported_at(march(2).start_of_day()) })
+  moved = Rebooking { to: samples.flight("LH401"), by: "olga", at: Moment.epoch() }
+  rule = broken_rule(before, :operations, state => {
+    edit_sale(edit state, sale => sale.rebookings.push(moved))
+  })
+
+  expect rule == "a sale is cleared just if its flight left the country after it"
+}
+
 test "a flight's report reaches all of its sales" {
   given = each(departure(march(2), "US"), Report.rebooked(samples.flight("LH402")))
   rule = broken_rule(with_sale(), :operations, state => report(edit state, "LH400", given))
