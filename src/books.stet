@@ -149,7 +149,27 @@ pub fn withdraw_report(edit state: State, edit tx: Tx, reported: Flight) {
 }
 
 fn settle_sales_on(edit state: State, edit tx: Tx, reported: Flight) {
-  for (receipt, sale) in state.sales.all_with_key(it => it.flight, reported.key()).to_list() {
+  // Each sale is brought up to date, unless it doesn't depend on this flight and is left alone.
+  claim every receipt: Text {
+    if state.sales.row(receipt) is some(sale) {
+      state.has_true_proof(sale)
+        or (old state.sales).row(receipt) == sale
+          and not sale.route.any(leg => leg.key() == reported.key())
+    }
+  }
+
+  affected = state.sales.all_with_key(it => it.flight, reported.key()).to_list()
+  for done, (receipt, sale) in affected {
+    invariant identical(state.flights, old state.flights)
+    invariant every at in 0..done {
+      state.sales.row(affected[at].0) is some(settled) and state.has_true_proof(settled)
+    }
+
+    invariant every other: Text {
+      state.sales.row(other) == (old state.sales).row(other)
+        or any at in 0..done { affected[at].0 == other }
+    }
+
     // The ledger only gains entries, and only in open months.
     invariant state.closed_through == old state.closed_through
     invariant every key: (YearMonth, Text) {

@@ -22,6 +22,10 @@ pub const any_standing = ""
 
 pub SaleIndexes is store.Indexes<Text, Sale> {
   fn add_keys(edit self, _receipt: Text, sale: Sale) {
+    claim every key: (Date, Text) {
+      @flight.has(key) == ((old @flight).has(key) or sale.route.any(leg => leg.key() == key))
+    }
+
     for leg in sale.route { @flight.add(leg.key()) }
     if sale.gap() is none { return }
     @unproven.add((any_standing, sale.deadline))
@@ -93,7 +97,7 @@ fn State.is_route(self, first: Flight, route: [Flight]) -> Bool {
 
 // This finds the sale's flight for itself, and says what clears a sale without `flight.proof_from`,
 // since it's the check on both.
-fn State.has_true_proof(self, sale: Sale) -> Bool {
+pub fn State.has_true_proof(self, sale: Sale) -> Bool {
   moves = sale.rebookings
   booked = if moves.is_empty() { sale.sold_for } else { moves[moves.size - 1].to }
   if not @is_route(booked, sale.route) { return false }
@@ -105,6 +109,15 @@ fn State.has_true_proof(self, sale: Sale) -> Bool {
   has_left == (sale.proof is :exported_at(_))
     and sale.proof == flight.proof_from(report, sale.sold_at)
 }
+
+// No sale is out of date with the flights' reports.
+pub spec fn State.has_true_proofs(self) -> Bool {
+  every receipt: Text {
+    if @sales.row(receipt) is some(sale) { @has_true_proof(sale) }
+  }
+}
+
+pub proof fn a_new_state_has_true_proofs() { claim State {}.has_true_proofs() }
 
 // Whether `later` is `earlier` with just the units of `given` returned. This doesn't call
 // `Sale.take_back`, since it's the check on that.
@@ -200,6 +213,12 @@ pub State is saved_state.Stored {
     })
 
     tx.guard_rule("a flight's report reaches all of its sales", sales_follow)
+
+    // That rule trusts the index to find the sales. This covers every sale, whatever its index
+    // says.
+    if not tx.skips_proof {
+      proved require if before.has_true_proofs() { after.has_true_proofs() }
+    }
 
     on_time = sales.all_changes(before.sales, (_, was, now) => {
       later = now else return true
