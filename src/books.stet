@@ -14,9 +14,18 @@ import ./tax { Price }
 // Whether a request changed anything, or only repeated one that was already saved.
 pub type Outcome = saved | repeated
 
+fn current_month(tx: Tx) -> YearMonth { settings.Given<Airport>.get().month_of(tx.now) }
+
 // Saves a sale, after bringing it up to date with its flight and the clock. Every change to a sale
 // ends here, so it doesn't matter whether a sale or its flight is entered first.
-fn settle(edit state: State, edit tx: Tx, cause: Cause, receipt: Str, take sale: Sale) {
+fn settle(
+  edit state: State,
+  edit tx: Tx,
+  this_month: YearMonth,
+  cause: Cause,
+  receipt: Str,
+  take sale: Sale,
+) {
   sale.route = state.route_from(sale.booked())
   sale.proof = flight.proof_from(state.report_of(sale.flight()), sale.sold_at)
   if tx.now >= sale.due_at { sale.is_overdue = true }
@@ -24,7 +33,6 @@ fn settle(edit state: State, edit tx: Tx, cause: Cause, receipt: Str, take sale:
   lines = ledger.difference(state.sales.get(receipt), sale)
   if not lines.is_empty() {
     entry = Entry { receipt, due_in: sale.due_in(), cause, by: tx.user_id, at: tx.now, lines }
-    this_month = settings.Given<Airport>.get().month_of(tx.now)
     month = ledger.month_for(entry.due_in, state.closed_through, this_month)
     state.entries.insert((month, tx.new_id()), entry)
   }
@@ -74,7 +82,7 @@ pub fn sell(edit state: State, edit tx: Tx, receipt: Str, new: NewSale) -> Outco
     lines,
   }
 
-  settle(edit state, edit tx, :sale, receipt, sale)
+  settle(edit state, edit tx, current_month(tx), :sale, receipt, sale)
   :saved
 }
 
@@ -113,7 +121,7 @@ pub fn take_back(
   }
 
   state.returns.insert((receipt, slip), given)
-  settle(edit state, edit tx, :goods_returned, receipt, sale)
+  settle(edit state, edit tx, current_month(tx), :goods_returned, receipt, sale)
   :saved
 }
 
@@ -127,7 +135,7 @@ pub fn rebook(edit state: State, edit tx: Tx, receipt: Str, to: Flight) -> Outco
   }
 
   sale.rebookings.push(Rebooking { to, by: tx.user_id, at: tx.now })
-  settle(edit state, edit tx, :rebooking, receipt, sale)
+  settle(edit state, edit tx, current_month(tx), :rebooking, receipt, sale)
   :saved
 }
 
@@ -158,6 +166,7 @@ fn settle_sales_on(edit state: State, edit tx: Tx, reported: Flight) {
     }
   }
 
+  this_month = current_month(tx)
   affected = state.sales.all_with_key(it => it.flight, reported.key()).to_list()
   for done, (receipt, sale) in affected {
     invariant identical(state.flights, old state.flights)
@@ -178,20 +187,29 @@ fn settle_sales_on(edit state: State, edit tx: Tx, reported: Flight) {
       }
     }
 
-    settle(edit state, edit tx, :flight_report, receipt, sale)
+    // Each new entry is in the month that `month_for` chooses for its sale.
+    invariant tx.now == old tx.now
+    invariant every key: (YearMonth, Text) {
+      if (old state.entries).row(key) is none and state.entries.row(key) is some(entry) {
+        entry.at == tx.now
+          and state.is_in_right_month(key.0, entry, state.closed_through, this_month)
+      }
+    }
+
+    settle(edit state, edit tx, this_month, :flight_report, receipt, sale)
   }
 }
 
 // The job that runs when an unproven sale's deadline ends.
 pub fn fall_due(edit state: State, edit tx: Tx, receipt: Str) {
   sale = state.sales.get(receipt) else panic("a row that's due is there")
-  settle(edit state, edit tx, :deadline, receipt, sale)
+  settle(edit state, edit tx, current_month(tx), :deadline, receipt, sale)
 }
 
 // Closing a month also closes any empty ones before it.
 pub fn close_month(edit state: State, edit tx: Tx, month: YearMonth) {
   if ledger.is_closed(month, state.closed_through) { return }
-  if month >= settings.Given<Airport>.get().month_of(tx.now) {
+  if month >= current_month(tx) {
     fail error.conflict("that month hasn't ended", code: "not_ended")
   }
 

@@ -99,6 +99,10 @@ pub fn month_for(
     result == this_month
   }
 
+  claim if is_closed(due_in, closed_through) and is_closed(this_month, closed_through) {
+    closed_through is some(last) and last.months_until(result) == 1
+  }
+
   last = closed_through else return due_in
   if due_in > last { return due_in }
   if this_month > last { return this_month }

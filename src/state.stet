@@ -1,8 +1,10 @@
 // The stored data, and the rules that every change to it has to pass.
+import settings
 import time { Date, YearMonth }
 import server/saved_state { Tx }
 import server/store
 import ./access { Role }
+import ./airport { Airport }
 import ./flight { Flight, Report }
 import ./ledger { Entry }
 import ./sale { Return, Sale }
@@ -130,6 +132,18 @@ fn has_taken_back(earlier: Sale, later: Sale, given: Return) -> Bool {
     }
 }
 
+// Whether an entry that's made in `this_month` belongs on the statement for `month`.
+pub fn State.is_in_right_month(
+  self,
+  month: YearMonth,
+  entry: Entry,
+  closed_through: YearMonth?,
+  this_month: YearMonth,
+) -> Bool {
+  @sales.get(entry.receipt)?.due_in() == entry.due_in
+    and month == ledger.month_for(entry.due_in, closed_through, this_month)
+}
+
 fn guard_roles(before: State, after: State, edit tx: Tx) {
   same_terms = after.rates.all_changes(before.rates, (_, _, _) => false)
     and after.deadlines.all_changes(before.deadlines, (_, _, _) => false)
@@ -249,6 +263,19 @@ pub State is saved_state.Stored {
 
     kept_statements = tx.keeps_rule("a closed month's statement never changes", only_open_months)
     proved require kept_statements
+
+    in_right_month = entries.all_changes(before.entries, ((month, _), _, now) => {
+      entry = now else return true
+      this_month = settings.Given<Airport>.get().month_of(tx.now)
+      entry.at == tx.now
+        and after.is_in_right_month(month, entry, before.closed_through, this_month)
+    })
+
+    kept_months = tx.keeps_rule(
+      "an entry is in the month that its tax fell due, or if that's closed, the current one",
+      in_right_month,
+    )
+    proved require kept_months
 
     stays_closed = if before.closed_through is some(last) {
       ledger.is_closed(last, closed_through)

@@ -1,14 +1,21 @@
 // These tests break each rule in `State.rules` on purpose. The routes never do, so nothing else
 // would notice if a rule were weakened or removed.
 
+import zone { Zone }
 import ./country { Country }
 import ./flight { Departure }
 import ./sale { Rebooking, ReturnedLine }
 import ./samples { march }
 
+with settings.Given = settings.give(Airport { country: "DE", zone: Zone.new_utc() })
+
 // The name of the rule that stops `role` from making this edit to `before`, or "" if none does.
 fn broken_rule(before: State, role: Role, make_edit: fn(edit State)) -> Text {
-  var after = copy before, tx = saved_state.fake_tx("ann", march(1).start_of_day(), role.number)
+  broken_rule_at(march(1).start_of_day(), before, role, make_edit)
+}
+
+fn broken_rule_at(now: Moment, before: State, role: Role, make_edit: fn(edit State)) -> Text {
+  var after = copy before, tx = saved_state.fake_tx("ann", now, role.number)
   make_edit(edit after)
   saved_state.run_rules(before, after, edit tx)
   if tx.broken_rule is some(rule) { rule.text() } else { "" }
@@ -281,6 +288,36 @@ test "a closed month's statement never changes" {
   })
 
   expect rule == "a closed month's statement never changes"
+}
+
+fn month(number: Int) -> YearMonth { YearMonth { year: 2027, month: number } }
+
+// On May 5, a bottle comes back from a sale whose tax fell due in March.
+const may_5 = Date { year: 2027, month: 5, day: 5 }.start_of_day()
+
+fn rule_against_refund(closed_through: Int, entered_in: Int, entry: Entry) -> Text {
+  before = State { ..with_taxed_sale(), closed_through: month(closed_through) }
+  broken_rule_at(may_5, before, :register, state => {
+    return_one(edit state)
+    state.entries.insert((month(entered_in), "e2"), entry)
+  })
+}
+
+test "an entry is in the month that its tax fell due, or if that's closed, the current one" {
+  rule = "an entry is in the month that its tax fell due, or if that's closed, the current one"
+  entry = Entry { ..refund(), at: may_5 }
+
+  // If May is closed, the clock has been set back.
+  for (closed_through, right_month) in [(1, 3), (3, 5), (4, 5), (5, 6)] {
+    for entered_in in closed_through + 1..=7 {
+      expect rule_against_refund(closed_through, entered_in, entry)
+        == if entered_in == right_month { "" } else { rule }
+    }
+  }
+
+  // It can't pass an adjustment off as tax that fell due in May, or be given another time.
+  expect rule_against_refund(3, 5, Entry { ..entry, due_in: month(5) }) == rule
+  expect rule_against_refund(3, 5, Entry { ..entry, at: may_5 - 1h }) == rule
 }
 
 test "a closed month never reopens" {
