@@ -196,6 +196,13 @@ fn settle_sales_on(edit state: State, edit tx: Tx, reported: Flight) {
       }
     }
 
+    invariant state.all_adds_up(old state)
+    invariant every key: (YearMonth, Text) {
+      if (old state.entries).row(key) is none and state.entries.row(key) is some(entry) {
+        state.sales.row(entry.receipt) is some(sold) and ledger.has_terms_of(sold, entry.lines)
+      }
+    }
+
     settle(edit state, edit tx, this_month, :flight_report, receipt, sale)
   }
 }

@@ -40,24 +40,69 @@ fn taxable(sale: Sale, line: Line) -> Amounts {
   }
 }
 
-spec fn tax_of_first(count: Int, sale: Sale) -> Money {
-  if sale.standing() is :taxable {
-    sale.lines.first_items(count).sum(line => line.tax_at_stake())
+// One of the numbers that the ledger keeps for a sale, such as the taxable value of its line 2.
+// With no `line`, it's for the whole sale.
+pub data Figure { line: Int?, measure: Measure }
+pub type Measure = units | value | tax
+
+pub spec fn Measure.of_amounts(self, amounts: Amounts) -> Int {
+  match self {
+    :units => amounts.units
+    :value => amounts.value.units
+    :tax => amounts.tax.units
+  }
+}
+
+// This doesn't call `taxable`, since it's the check on that.
+spec fn Measure.of_line(self, line: Line) -> Int {
+  match self {
+    :units => line.goods.quantity - line.returned
+    :value => line.goods.unit_price.units * (line.goods.quantity - line.returned)
+    :tax => sale.cents_at_stake(line)
+  }
+}
+
+spec fn Figure.of_first(self, count: Int, sold: Sale?) -> Int {
+  known = sold else return 0
+  if not sale.owes_tax(known) { return 0 }
+  lines = known.lines.first_items(count)
+  number = @line else return lines.sum(line => @measure.of_line(line))
+  if 1 <= number <= lines.size { @measure.of_line(lines[number - 1]) } else { 0 }
+}
+
+// How much of the figure is taxable.
+pub spec fn Figure.of_sale(self, sold: Sale?) -> Int { @of_first(sold?.lines.size else 0, sold) }
+
+pub proof fn the_whole_tax_is_a_figure(sold: Sale) {
+  claim if sold.tax() returns tax {
+    Figure { line: none, measure: :tax }.of_sale(sold) == tax.units
+  }
+}
+
+// How much an entry's lines add to the figure.
+pub spec fn Figure.of_entry(self, lines: [EntryLine]) -> Int {
+  lines.sum(each => if @line is none or @line == each.line {
+    @measure.of_amounts(each.amounts)
   } else {
     0
-  }
+  })
 }
 
 // How a sale's taxable goods have changed. Each line's tax is worked out afresh and the old figure
 // is subtracted, so rounding never builds up over several returns.
 pub fn difference(was: Sale?, now: Sale) -> List<EntryLine> {
   require was is none or was?.lines.size == now.lines.size
-  claim result.sum(line => line.amounts.tax) == now.tax() - (was?.tax() else 0)
+  claim every figure: Figure {
+    figure.of_entry(result) == figure.of_sale(now) - figure.of_sale(was)
+  }
+
+  claim has_terms_of(now, result)
 
   var lines = List<EntryLine>()
   for at, line in now.lines {
-    invariant lines.sum(each => each.amounts.tax)
-      == tax_of_first(at, now) - (if was is some(earlier) { tax_of_first(at, earlier) } else { 0 })
+    invariant every figure: Figure {
+      figure.of_entry(lines) == figure.of_first(at, now) - figure.of_first(at, was)
+    }
 
     before = if was is some(earlier) { taxable(earlier, earlier.lines[at]) } else { Amounts {} }
     amounts = taxable(now, line).minus(before)
@@ -71,10 +116,17 @@ pub fn difference(was: Sale?, now: Sale) -> List<EntryLine> {
     }
   }
 
-  prove now.lines.first_items(now.lines.size) == now.lines
-  prove tax_of_first(now.lines.size, now) == now.tax()
-  prove if was is some(earlier) { tax_of_first(now.lines.size, earlier) == earlier.tax() }
   lines
+}
+
+// Whether each of an entry's lines has the category and the rate of the sale's line that it's
+// about.
+pub fn has_terms_of(sold: Sale, lines: [EntryLine]) -> Bool {
+  lines.all(entered => {
+    1 <= entered.line <= sold.lines.size
+      and entered.category == sold.lines[entered.line - 1].goods.category
+      and entered.percent == sold.lines[entered.line - 1].percent
+  })
 }
 
 // Months close in order, so the latest one says which are closed.

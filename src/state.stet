@@ -6,7 +6,7 @@ import server/store
 import ./access { Role }
 import ./airport { Airport }
 import ./flight { Flight, Report }
-import ./ledger { Entry }
+import ./ledger { Entry, Figure }
 import ./sale { Return, Sale }
 import ./tax { Percent, ProofDays }
 
@@ -144,6 +144,23 @@ pub fn State.is_in_right_month(
     and month == ledger.month_for(entry.due_in, closed_through, this_month)
 }
 
+// Whether a figure of a sale has moved in the ledger just as far as in the sale, since `before`.
+pub spec fn State.adds_up(self, before: State, receipt: Text, figure: Figure) -> Bool {
+  entered = @entries.sum_change(before.entries, entry => if entry.receipt == receipt {
+    figure.of_entry(entry.lines)
+  } else {
+    0
+  })
+
+  entered == figure.of_sale(@sales.row(receipt)) - figure.of_sale(before.sales.row(receipt))
+}
+
+pub spec fn State.all_adds_up(self, before: State) -> Bool {
+  every receipt: Text {
+    every figure: Figure { @adds_up(before, receipt, figure) }
+  }
+}
+
 fn guard_roles(before: State, after: State, edit tx: Tx) {
   same_terms = after.rates.all_changes(before.rates, (_, _, _) => false)
     and after.deadlines.all_changes(before.deadlines, (_, _, _) => false)
@@ -256,6 +273,19 @@ pub State is saved_state.Stored {
       total: sale => sale.tax().units,
     )
     tx.guard_rule("a sale's entries add up to its tax", adds_up)
+
+    // This proves that rule, and the same of units and value, for each line and for the whole sale.
+    if not tx.skips_proof {
+      proved require after.all_adds_up(before)
+    }
+
+    on_terms = entries.all_changes(before.entries, (_, _, now) => {
+      entry = now else return true
+      sales.get(entry.receipt) is some(sale) and ledger.has_terms_of(sale, entry.lines)
+    })
+
+    kept_terms = tx.keeps_rule("an entry has its sale's own categories and rates", on_terms)
+    proved require kept_terms
 
     only_open_months = entries.all_changes(before.entries, ((month, _), _, _) => {
       not ledger.is_closed(month, before.closed_through)

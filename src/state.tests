@@ -320,6 +320,17 @@ test "an entry is in the month that its tax fell due, or if that's closed, the c
   expect rule_against_refund(3, 5, Entry { ..entry, at: may_5 - 1h }) == rule
 }
 
+test "an entry has its sale's own categories and rates" {
+  var entry = Entry { ..refund(), at: may_5 }
+  match each(0..3) {
+    0 => entry.lines[0].category = "beer"
+    1 => entry.lines[0].percent = 7
+    else => entry.lines[0].line = 2
+  }
+
+  expect rule_against_refund(3, 5, entry) == "an entry has its sale's own categories and rates"
+}
+
 test "a closed month never reopens" {
   before = State { closed_through: march(1).year_month() }
   earlier = each(none, some(YearMonth { year: 2027, month: 2 }))
