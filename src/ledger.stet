@@ -163,14 +163,52 @@ pub fn month_for(
   last.plus_months(1) else panic("the year 9999 is far off")
 }
 
+// One of the numbers on a statement, such as the value of the wine that's taxed at 19%.
+pub type Cell = amount(category: Text, percent: Percent, measure: Measure) | all_tax
+
+// How much an entry's lines add to the cell.
+pub spec fn Cell.of_entry(self, lines: [EntryLine]) -> Int {
+  lines.sum(line => match self {
+    :amount(category, percent, measure) if (line.category, line.percent) == (category, percent) =>
+      measure.of_amounts(line.amounts)
+    :amount(_, _, _) => 0
+    :all_tax => line.amounts.tax.units
+  })
+}
+
+pub spec fn Cell.of_totals(self, totals: Totals) -> Int {
+  :amount(category, percent, measure) = self else return totals.tax.units
+  amounts = totals.amounts.get((category, percent)) else return 0
+  measure.of_amounts(amounts)
+}
+
+// What a reader finds for the cell, in a list of totals and the tax that's shown beside it.
+pub spec fn Cell.as_shown(self, totals: [Total], tax: Money) -> Int {
+  :amount(category, percent, measure) = self else return tax.units
+  totals.sum(total => if (total.category, total.percent) == (category, percent) {
+    measure.of_amounts(total.amounts)
+  } else {
+    0
+  })
+}
+
 // A month's entries, added up for each category and rate.
 pub type Totals { amounts: Map<(Text, Percent), Amounts> = Map(), pub readonly tax: Money = 0 }
 
 pub fn Totals.new() -> Totals { Totals {} }
 
 pub fn Totals.add(edit self, entry: Entry) {
+  claim every cell: Cell {
+    cell.of_totals(self) == cell.of_totals(old self) + cell.of_entry(entry.lines)
+  }
+
   @tax += entry.tax()
-  for line in entry.lines {
+  for at, line in entry.lines {
+    invariant every cell: Cell {
+      cell is :all_tax
+        or cell.of_totals(self) == cell.of_totals(old self) + cell.of_entry(entry.lines[..at])
+    }
+
     edit total = @amounts.get_or_insert((line.category, line.percent), Amounts {})
     total = total.plus(line.amounts)
   }
@@ -180,8 +218,15 @@ pub data Total is Json { category: Text, percent: Percent, amounts: Amounts }
 
 // Leaves out whatever has come to nothing.
 pub fn Totals.list(self) -> List<Total> {
+  claim every cell: Cell { cell.as_shown(result, @tax) == cell.of_totals(self) }
+
   var totals = List<Total>()
   for (category, percent), amounts in @amounts {
+    invariant every cell: Cell {
+      is_to_come = cell is :amount(name, rate, _) and _rest.has((name, rate))
+      cell.as_shown(totals, @tax) == if is_to_come { 0 } else { cell.of_totals(self) }
+    }
+
     if amounts != Amounts {} { totals.push(Total { category, percent, amounts }) }
   }
 

@@ -5,7 +5,7 @@ import server/http { Request, Response }
 import server/verbs { Verbs }
 import ./access { Clerk }
 import ./books
-import ./ledger { Cause, EntryLine, Total, Totals }
+import ./ledger { Cause, Cell, Entry, EntryLine, Total, Totals }
 import ./paging { Page, Wanted }
 import ./state { database, State }
 import ./tax { Money }
@@ -26,13 +26,52 @@ data Statement is Json {
   tax_owed: Money,  // It's negative if the adjustments give back more than fell due.
 }
 
+// What the rows add to a cell, of either the tax that fell due in `month` or the adjustments.
+spec fn sum_of(
+  rows: SpecMap<(YearMonth, Text), Entry>,
+  cell: Cell,
+  month: YearMonth,
+  is_due: Bool,
+) -> Int {
+  rows.entry_list().sum(row => if (row.value.due_in == month) == is_due {
+    cell.of_entry(row.value.lines)
+  } else {
+    0
+  })
+}
+
 fn statement(state: State, month: YearMonth) -> Statement {
+  // Each of the month's entries is counted once, as due or as an adjustment, and no other entry is.
+  spec rows = state.entries.contents().filter((key, _) => key.0 == month)
+  claim every cell: Cell {
+    cell.as_shown(result.due, result.tax_due) == sum_of(rows, cell, month, is_due: true)
+      and cell.as_shown(result.adjustments, result.tax_adjusted)
+        == sum_of(rows, cell, month, is_due: false)
+  }
+
+  claim result.tax_owed == result.tax_due + result.tax_adjusted
+  claim result.month == month, result.is_closed == ledger.is_closed(month, state.closed_through)
+
   var due = Totals(), adjustments = Totals()
+  spec var left = rows
   for row in state.entries.all().under(month) {
+    invariant every key: (YearMonth, Text) { identical(left.get(key), _rest.rows_left().get(key)) }
+    invariant every cell: Cell {
+      cell.of_totals(due) + sum_of(left, cell, month, true) == sum_of(rows, cell, month, true)
+    }
+
+    invariant every cell: Cell {
+      cell.of_totals(adjustments) + sum_of(left, cell, month, false)
+        == sum_of(rows, cell, month, false)
+    }
+
     entry = row.value()
+    prove identical(left.get(row.key()), some(entry))
+    spec left = left.without(row.key())
     if entry.due_in == month { due.add(entry) } else { adjustments.add(entry) }
   }
 
+  prove left.is_empty()
   Statement {
     month,
     is_closed: ledger.is_closed(month, state.closed_through),
