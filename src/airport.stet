@@ -20,5 +20,12 @@ pub fn Airport.day_of(self, moment: Moment) -> Date { @zone.to_local(moment).dat
 pub fn Airport.month_of(self, moment: Moment) -> YearMonth { @day_of(moment).year_month() }
 
 pub fn Airport.end_of(self, day: Date) -> Moment {
+  // It's the first moment of a later day. The library doesn't promise that at the calendar's ends.
+  claim if 0 < day.year < 9998 {
+    @day_of(result) > day and every moment: Moment {
+      if moment < result { @day_of(moment) <= day }
+    }
+  }
+
   @zone.start_of_day(day.plus_days(1) else panic("the year 9999 is far off"))
 }

@@ -68,6 +68,8 @@ pub fn sell(edit state: State, edit tx: Tx, receipt: Str, new: NewSale) -> Outco
   deadline = day.plus_days(proof_days) else panic("the year 9999 is far off")
   var lines = List<Line>()
   for goods in new.lines {
+    invariant lines.all(line => state.rate_on(line.goods.category, day) == line.percent)
+
     percent = state.rate_on(goods.category, day)
       else fail error.conflict("a category has no rate on the day of the sale", code: "no_rate")
     lines.push(Line { goods, percent })

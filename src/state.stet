@@ -161,6 +161,14 @@ pub spec fn State.all_adds_up(self, before: State) -> Bool {
   }
 }
 
+fn State.has_terms_of_its_day(self, sale: Sale, airport: Airport) -> Bool {
+  day = airport.day_of(sale.sold_at)
+  @proof_days_on(day) is some(days)
+    and day.plus_days(days) == sale.deadline
+    and sale.due_at == airport.end_of(sale.deadline)
+    and sale.lines.all(line => @rate_on(line.goods.category, day) == line.percent)
+}
+
 fn guard_roles(before: State, after: State, edit tx: Tx) {
   same_terms = after.rates.all_changes(before.rates, (_, _, _) => false)
     and after.deadlines.all_changes(before.deadlines, (_, _, _) => false)
@@ -205,6 +213,14 @@ pub State is saved_state.Stored {
 
     kept_sales = tx.keeps_rule("what was sold, and on what terms, never changes", sales_stand)
     proved require kept_sales
+
+    in_force = sales.all_changes(before.sales, (_, was, now) => {
+      sold = now else return true
+      was is not none or before.has_terms_of_its_day(sold, settings.Given<Airport>.get())
+    })
+
+    kept_in_force = tx.keeps_rule("a sale gets the terms that are in force on its day", in_force)
+    proved require kept_in_force
 
     returns_stand = returns.all_old_rows(before.returns, _ => false)
     kept_returns = tx.keeps_rule("a return is never edited or removed", returns_stand)

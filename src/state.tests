@@ -44,8 +44,62 @@ test "terms are in force from their first day until the next ones begin" {
   expect state.proof_days_on(march(19)) == 30 and state.proof_days_on(march(20)) == 7
 }
 
-fn with_sale() -> State {
+// These days lie on both sides of the end of a month and of a year.
+type Day = Int where 0 <= it <= 40
+type Kind = win | wine | wines
+
+fn day_of(day: Day) -> Date {
+  Date { year: 2026, month: 11, day: 25 }.plus_days(day) else panic("too far")
+}
+
+// The rule on a sale's terms calls `rate_on` and `proof_days_on`, so only tests check those two.
+test "the terms in force are the latest that have begun" (changes: List<(Kind, Day, u8)>) {
   var state = State {}
+  for (kind, from, number) in changes {
+    state.rates.put(
+      (kind.name, day_of(from)),
+      Percent.of(tax.Thousandths.units(Int(number))) else panic("it's small"),
+    )
+    state.deadlines.put(day_of(from), Int(number))
+  }
+
+  // The sort is stable, so a change comes after any that it replaced.
+  by_day = changes.sorted_by(change => change.1)
+  for day in 0..=40 {
+    begun = by_day.filter(change => change.1 <= day)
+    expect state.proof_days_on(day_of(day)) == begun.last().map(change => Int(change.2))
+    for kind in Kind.all {
+      latest = begun.last_where(change => change.0 == kind)
+      expect state.rate_on(kind.name, day_of(day))?.units == latest.map(change => Int(change.2))
+    }
+  }
+}
+
+// The terms of the sample sale.
+fn with_terms() -> State {
+  var state = State {}
+  state.rates.put(("wine", march(1)), 19)
+  state.deadlines.put(march(1), 10)
+  state
+}
+
+test "a sale gets the terms that are in force on its day" {
+  var before = with_terms(), sale = samples.sale()
+  before.rates.put(("wine", march(2)), 21)
+  match each(0..5) {
+    0 => sale.lines[0].percent = 21
+    1 => sale.lines[0].goods.category = "gin"
+    2 => sale.due_at += 1ms
+    3 => before.deadlines.put(march(1), 11)
+    else => before.deadlines.remove(march(1))
+  }
+
+  expect broken_rule(before, :register, state => state.sales.insert("r1", sale))
+    == "a sale gets the terms that are in force on its day"
+}
+
+fn with_sale() -> State {
+  var state = with_terms()
   state.sales.insert("r1", samples.sale())
   state
 }
@@ -61,7 +115,8 @@ fn return_one(edit state: State) {
 test "only a register enters a sale or a return" {
   role = each(Role.all)
   expected = if role is :register { "" } else { "only a register enters a sale or a return" }
-  expect broken_rule(State {}, role, state => state.sales.insert("r1", samples.sale())) == expected
+  expect broken_rule(with_terms(), role, state => state.sales.insert("r1", samples.sale()))
+    == expected
   expect broken_rule(with_sale(), role, return_one) == expected
 
   // Half of a return breaks another rule too, which is the one that stops a register.
@@ -104,7 +159,7 @@ test "units only come back by a saved return" {
   })
 
   expect rule == "units only come back by a saved return"
-  expect broken_rule(State {}, :register, state => {
+  expect broken_rule(with_terms(), :register, state => {
     state.sales.insert("r1", samples.sale())
     edit_sale(edit state, sale => sale.lines[0].returned = 1)
   }) == rule
@@ -172,7 +227,7 @@ test "a sale is cleared just if its flight left the country after it" {
 
 // LH400's passengers were moved to LH401 and then to LH402, which left the country, as LH403 did.
 fn with_rebooked_flights() -> State {
-  var state = State {}
+  var state = with_terms()
   report(edit state, "LH400", :rebooked(samples.flight("LH401")))
   report(edit state, "LH401", :rebooked(samples.flight("LH402")))
   for number in ["LH402", "LH403"] { report(edit state, number, departure(march(2), "US")) }
