@@ -51,6 +51,15 @@ pub type Basket = List<Goods> where 1 <= it.size <= 200, "must have 1 to 200 lin
 pub data NewSale is Json { sold_at: Moment, flight: Flight, lines: Basket }
 
 pub fn sell(edit state: State, edit tx: Tx, receipt: Str, new: NewSale) -> Outcome {
+  claim if succeeds {
+    state.sales.row(receipt) is some(saved) and is_as_sent(saved, tx.user_id, new)
+  }
+
+  // A sale that's sent twice counts once, and no other can take its number.
+  claim if (old state.sales).row(receipt) is some(earlier) {
+    identical(state, old state) and succeeds == is_as_sent(earlier, tx.user_id, new)
+  }
+
   if state.sales.get(receipt) is some(earlier) {
     if is_repeat(earlier, tx.user_id, new) { return :repeated }
     fail error.conflict("another sale has that receipt number", code: "receipt_taken")
@@ -88,6 +97,13 @@ pub fn sell(edit state: State, edit tx: Tx, receipt: Str, new: NewSale) -> Outco
   :saved
 }
 
+// This doesn't call `is_repeat`, since it's the check on that.
+spec fn is_as_sent(sale: Sale, register: Str, new: NewSale) -> Bool {
+  (sale.register, sale.sold_at, sale.sold_for) == (register, new.sold_at, new.flight)
+    and sale.lines.size == new.lines.size
+    and every at, line in sale.lines { line.goods == new.lines[at] }
+}
+
 fn is_repeat(earlier: Sale, register: Str, new: NewSale) -> Bool {
   earlier.register == register
     and earlier.sold_at == new.sold_at
@@ -105,6 +121,18 @@ pub fn take_back(
   slip: Str,
   new: NewReturn,
 ) -> Outcome {
+  spec sent = Return { register: (old tx).user_id, returned_at: new.returned_at, lines: new.lines }
+  claim if succeeds { state.returns.row((receipt, slip)) == sent }
+
+  // A return that's sent twice counts once, and a new one is accepted if it's valid.
+  claim if (old state.sales).row(receipt) is some(sold) {
+    if (old state.returns).row((receipt, slip)) is some(earlier) {
+      identical(state, old state) and succeeds == (earlier == sent)
+    } else {
+      succeeds == (sold.may_return(sent) and new.returned_at <= tx.now + 5m)
+    }
+  }
+
   var sale = error.found(state.sales.get(receipt))
   given = Return { register: tx.user_id, returned_at: new.returned_at, lines: new.lines }
   if state.returns.get((receipt, slip)) is some(earlier) {
@@ -130,6 +158,8 @@ pub fn take_back(
 // Moves one passenger. That's allowed even after their flight has left, since they may have missed
 // it.
 pub fn rebook(edit state: State, edit tx: Tx, receipt: Str, to: Flight) -> Outcome {
+  claim if succeeds { state.sales.row(receipt)?.booked() == to }
+
   var sale = error.found(state.sales.get(receipt))
   if sale.booked() == to { return :repeated }
   if sale.rebookings.size >= 100 {
@@ -143,6 +173,8 @@ pub fn rebook(edit state: State, edit tx: Tx, receipt: Str, to: Flight) -> Outco
 
 // Replaces any earlier report of the flight, which is how a mistake is corrected.
 pub fn report_flight(edit state: State, edit tx: Tx, reported: Flight, report: Report) {
+  claim if succeeds { state.report_of(reported) == report }
+
   if report is :departed(departure) { check_has_happened(departure.at, tx.now) }
   if report is :rebooked(next) and state.route_from(next).has(reported) {
     fail error.conflict("that would move the passengers back to this flight", code: "circular")
@@ -153,6 +185,8 @@ pub fn report_flight(edit state: State, edit tx: Tx, reported: Flight, report: R
 }
 
 pub fn withdraw_report(edit state: State, edit tx: Tx, reported: Flight) {
+  claim if succeeds { state.report_of(reported) is none }
+
   if not state.flights.has(reported.key()) { fail error.not_found() }
   state.flights.remove(reported.key())
   settle_sales_on(edit state, edit tx, reported)

@@ -147,18 +147,18 @@ pub spec fn quantity_of(returned: [ReturnedLine], line: Int) -> Int {
 }
 
 // The goods can come back from the sale until they leave, if the customer still has them.
-pub spec fn may_return(sale: Sale, given: Return) -> Bool {
-  given.returned_at >= sale.sold_at
-    and not (sale.proof is :exported_at(left) and given.returned_at > left)
-    and given.lines.all(each => 1 <= each.line <= sale.lines.size)
-    and every at, line in sale.lines {
+pub spec fn Sale.may_return(self, given: Return) -> Bool {
+  given.returned_at >= @sold_at
+    and not (@proof is :exported_at(left) and given.returned_at > left)
+    and given.lines.all(each => 1 <= each.line <= @lines.size)
+    and every at, line in @lines {
       line.returned + quantity_of(given.lines, at + 1) <= line.goods.quantity
     }
 }
 
 pub fn Sale.take_back(edit self, given: Return) {
   claim never panics
-  claim succeeds == may_return(old self, given)
+  claim succeeds == (old self).may_return(given)
   claim if fails { self == old self }
   claim self == Sale { ..old self, lines: @lines }, @lines.size == (old @lines).size
   claim every at, line in @lines {
