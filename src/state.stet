@@ -28,6 +28,17 @@ pub SaleIndexes is store.Indexes<Text, Sale> {
       @flight.has(key) == ((old @flight).has(key) or sale.route.any(leg => leg.key() == key))
     }
 
+    // The list of missing proofs has each unproven sale, and no other.
+    claim every key: (Text, Date) {
+      is_listed = sale.gap() is not none
+        and key.1 == sale.deadline
+        and (key.0 == any_standing or key.0 == if sale.is_overdue { "taxable" } else { "pending" })
+      @unproven.has(key) == ((old @unproven).has(key) or is_listed)
+    }
+
+    // No unproven sale is hidden from the job that makes it overdue.
+    claim if sale.gap() is not none and not sale.is_overdue { @falls_due.index.has(sale.due_at) }
+
     for leg in sale.route { @flight.add(leg.key()) }
     if sale.gap() is none { return }
     @unproven.add((any_standing, sale.deadline))
@@ -331,5 +342,11 @@ pub State is saved_state.Stored {
 
     kept_closed = tx.keeps_rule("a closed month never reopens", stays_closed)
     proved require kept_closed
+
+    // Otherwise there would be no current month for an adjustment to go in.
+    has_ended = closed_through == before.closed_through
+      or not ledger.is_closed(settings.Given<Airport>.get().month_of(tx.now), closed_through)
+    kept_ended = tx.keeps_rule("a month only closes once it has ended", has_ended)
+    proved require kept_ended
   }
 }

@@ -396,6 +396,10 @@ test "a closed month never reopens" {
 test "only the customs clerk closes a month" {
   role = each(Role.all)
   expected = if role is :customs { "" } else { "only the customs clerk closes a month" }
-  expect broken_rule(State {}, role, state => state.closed_through = march(1).year_month())
-    == expected
+  expect broken_rule(State {}, role, state => state.closed_through = month(2)) == expected
+}
+
+test "a month only closes once it has ended" {
+  expect broken_rule(State {}, :customs, state => state.closed_through = month(each(3, 4)))
+    == "a month only closes once it has ended"
 }
