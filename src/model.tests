@@ -1,32 +1,69 @@
 // Compares the server with a plain model that's written from the spec, and calls none of the
 // server's code. Days are counted from 2027-03-01, and everything happens at 08:00 UTC.
+import json
 import time { Date, YearMonth }
 import server/scenarios { Reply }
-import ./shop
+import ./shop { clerk, operations, till }
 
-type Few = Int where 0 <= it <= 2  // With only three sales and flights, steps often meet.
+type Few = Int where 0 <= it <= 2  // With only three sales and slips, steps often meet.
 type Days = Int where 0 <= it <= 25
 
+// Two flight numbers, each on two days.
+type Flight = Int where 0 <= it <= 3
+
+fn number_of(flight: Int) -> Text { "LH{flight / 2}" }
+fn date_of(flight: Int) -> Date { date(flight % 2) }
+
+fn flight_json(flight: Int) -> Text {
+  json.object().put("number", number_of(flight)).put("date", "{date_of(flight)}").finish()
+}
+
+fn flight_path(flight: Int) -> Text { "/flights/{date_of(flight)}/{number_of(flight)}" }
+
+// Money is in cents, and a rate in thousandths of a percent. Gin has no rate until one is set.
+const categories: List<Text> = ["wine", "tobacco", "gin"]
+const rates: List<Int> = [0, 7_500, 21_125]
+
+// Each line is a category, a quantity and a price. At 19%, 0.50 has half a cent of tax.
+const baskets: List<List<(Text, Int, Int)>> = [
+  [("wine", 3, 1_000), ("tobacco", 2, 400)],
+  [("wine", 2, 50), ("wine", 1, 333)],
+  [("gin", 2, 1_999)],
+]
+
 type Step =
-  | sell(sale: Few, flight: Few, days_ago: Days)
-  | give_back(sale: Few, bottles: Few, days_ago: Few)
-  | depart(flight: Few, is_abroad: Bool, days_ago: Days)
-  | cancel(flight: Few)
-  | withdraw(flight: Few)
-  | move_flight(flight: Few, to: Few)
-  | move_sale(sale: Few, to: Few)
+  | set_rate(category: Few, rate: Few, days_ago: Days)
+  | set_deadline(days: Days, days_ago: Days)
+  | sell(sale: Few, flight: Flight, basket: Few, days_ago: Days)
+  | give_back(sale: Few, slip: Few, line: Few, quantity: Few, days_ago: Few)
+  | depart(flight: Flight, is_abroad: Bool, days_ago: Days)
+  | cancel(flight: Flight)
+  | withdraw(flight: Flight)
+  | move_flight(flight: Flight, to: Flight)
+  | move_sale(sale: Few, to: Flight)
   | pass(days: Days)
   | close(months_ago: Few)
+  | restart
 
 type Fate = unknown | left(day: Int, is_abroad: Bool) | canceled | moved(to: Int)
 
-// Money is in cents, and a rate in thousandths of a percent. `charged` is the units that the
-// statements have taxed so far.
+// `charged` is the units that the statements have taxed so far.
 data Item { category: Text, price: Int, rate: Int, sold: Int, kept: Int, charged: Int = 0 }
 
 fn Item.tax(self, units: Int) -> Int { (@price * units * @rate + 50_000) / 100_000 }
 
-data Bought { day: Int, deadline: Int, flight: Int, items: List<Item> }
+data Bought {
+  day: Int,
+  sold_for: Int,
+  basket: Int,
+  deadline: Int,
+  flight: Int,
+  items: List<Item>,
+  slips: Map<Int, (Int, Int, Int)> = Map(),  // Each return's day, line and quantity.
+}
+
+// A category's rate, or with the name "deadline", the days that proof may take.
+data Term { name: Text, from: Int, number: Int }
 
 // A change to one item's taxable units.
 data Charge {
@@ -42,7 +79,12 @@ data Charge {
 data Model {
   today: Int = 0,
   sales: Map<Int, Bought> = Map(),
-  flights: List<Fate> = [:unknown, :unknown, :unknown],
+  flights: List<Fate> = [:unknown, :unknown, :unknown, :unknown],
+  terms: List<Term> = [
+    Term { name: "wine", from: -59, number: 19_000 },
+    Term { name: "tobacco", from: -59, number: 150_000 },
+    Term { name: "deadline", from: -59, number: 10 },
+  ],
   charges: List<Charge> = [],
   closed: Set<YearMonth> = Set(),
 }
@@ -80,30 +122,57 @@ fn Model.standing(self, sale: Bought) -> Str {
   if @today > sale.deadline { "taxable" } else { "pending" }
 }
 
+// Of two that begin on one day, the one that was set later counts.
+fn Model.in_force(self, name: Str, day: Int) -> Int? {
+  begun = @terms.filter(term => term.name == name and term.from <= day)
+  begun.sorted_by(term => term.from).last()?.number
+}
+
+fn Model.sell(edit self, sale: Int, flight: Int, basket: Int, day: Int) -> Str {
+  if @sales.get(sale) is some(earlier) {
+    is_repeat = (earlier.day, earlier.sold_for, earlier.basket) == (day, flight, basket)
+    return if is_repeat { "200" } else { "409 receipt_taken" }
+  }
+
+  days = @in_force("deadline", day) else return "409 no_deadline"
+  var items = List<Item>()
+  for (category, sold, price) in baskets[basket] {
+    rate = @in_force(category, day) else return "409 no_rate"
+    items.push(Item { category, price, rate, sold, kept: sold })
+  }
+
+  @sales[sale] = Bought { day, sold_for: flight, basket, deadline: day + days, flight, items }
+  "201"
+}
+
+fn Model.give_back(edit self, sale: Int, slip: Int, line: Int, quantity: Int, day: Int) -> Str {
+  var bought = @sales.get(sale) else return "404"
+  if bought.slips.get(slip) is some(earlier) {
+    return if earlier == (day, line, quantity) { "200" } else { "409 slip_taken" }
+  }
+
+  if day < bought.day { return "409 before_sale" }
+  has_left = @flights[@last_flight(bought.flight)] is :left(left, _) and left < day
+  if has_left and @reason(bought) is none { return "409 exported" }
+  if line >= bought.items.size { return "409 no_such_line" }
+  if quantity > bought.items[line].kept { return "409 too_many_units" }
+  bought.items[line].kept -= quantity
+  bought.slips[slip] = (day, line, quantity)
+  @sales[sale] = bought
+  "201"
+}
+
 // Takes the step in the model, and returns the reply's status, with its code if it's a conflict.
 fn Model.apply(edit self, step: Step) -> Str {
   match step {
-    :sell(sale, flight, days_ago) => {
-      day = @today - days_ago
-      items: List<Item> = [
-        Item { category: "wine", price: 1_000, rate: 19_000, sold: 3, kept: 3 },
-        Item { category: "tobacco", price: 400, rate: 150_000, sold: 2, kept: 2 },
-      ]
-      @sales[sale] = Bought { day, deadline: day + 10, flight, items }
-      return "201"
-    }
-    :give_back(sale, bottles, days_ago) => {
-      if bottles == 0 { return "400" }
-      var bought = @sales.get(sale) else return "404"
-      day = @today - days_ago
-      if day < bought.day { return "409 before_sale" }
-      has_left = @flights[@last_flight(bought.flight)] is :left(left, _) and left < day
-      if has_left and @reason(bought) is none { return "409 exported" }
-      if bottles > bought.items[0].kept { return "409 too_many_units" }
-      bought.items[0].kept -= bottles
-      @sales[sale] = bought
-      return "201"
-    }
+    :set_rate(category, rate, days_ago) =>
+      @terms.push(Term { name: categories[category], from: @today - days_ago, number: rates[rate] })
+    :set_deadline(days, days_ago) =>
+      @terms.push(Term { name: "deadline", from: @today - days_ago, number: days })
+    :sell(sale, flight, basket, days_ago) => return @sell(sale, flight, basket, @today - days_ago)
+    :give_back(_, _, _, 0, _) => return "400"
+    :give_back(sale, slip, line, quantity, days_ago) =>
+      return @give_back(sale, slip, line, quantity, @today - days_ago)
     :depart(flight, is_abroad, days_ago) => @flights[flight] = :left(@today - days_ago, is_abroad)
     :cancel(flight) => @flights[flight] = :canceled
     :withdraw(flight) => {
@@ -120,6 +189,7 @@ fn Model.apply(edit self, step: Step) -> Str {
       if replace(edit bought.flight, to) != to { return "201" }
     }
     :pass(days) => @today += days
+    :restart => {}
     :close(months_ago) => {
       month = @month(months_ago)
       if months_ago == 0 { return "409 not_ended" }
@@ -160,19 +230,47 @@ fn Model.charge(edit self) {
   }
 }
 
+fn sale_json(flight: Int, basket: Int, day: Int) -> Text {
+  lines = baskets[basket].map(((category, quantity, price)) => {
+    goods = "\"item\":\"Gift\",\"category\":\"{category}\""
+    "\{{goods},\"quantity\":{quantity},\"unit_price\":{money(price)}}"
+  })
+
+  "\{\"sold_at\":\"{stamp(day)}\",\"flight\":{flight_json(flight)},\"lines\":[{lines.join(",")}]}"
+}
+
 // Takes the step on the server, and returns what `Model.apply` should.
-fn send(model: Model, step: Step, serial: Int) -> Text {
+fn send(model: Model, step: Step) -> Text {
   today = model.today
   reply = match step {
-    :sell(sale, flight, days_ago) => shop.sell("r{sale}", "LH{flight}", stamp(today - days_ago))
-    :give_back(sale, bottles, days_ago) =>
-      shop.give_back("r{sale}", "s{serial}", [(1, bottles)], stamp(today - days_ago))
-    :depart(flight, is_abroad, days_ago) =>
-      shop.depart("LH{flight}", if is_abroad { "US" } else { "DE" }, stamp(today - days_ago))
-    :cancel(flight) => shop.cancel("LH{flight}")
-    :withdraw(flight) => shop.operations().delete("/flights/2027-03-01/LH{flight}")
-    :move_flight(flight, to) => shop.rebook_flight("LH{flight}", "LH{to}")
-    :move_sale(sale, to) => shop.rebook_sale("r{sale}", "LH{to}")
+    :set_rate(category, rate, days_ago) => clerk().put(
+      "/rates/{categories[category]}/{date(today - days_ago)}",
+      "\{\"percent\":{percent(rates[rate])}}",
+    )
+    :set_deadline(days, days_ago) =>
+      clerk().put("/deadlines/{date(today - days_ago)}", "\{\"days\":{days}}")
+    :sell(sale, flight, basket, days_ago) =>
+      till().put("/sales/r{sale}", sale_json(flight, basket, today - days_ago))
+    :give_back(sale, slip, line, quantity, days_ago) =>
+      shop.give_back("r{sale}", "s{slip}", [(line + 1, quantity)], stamp(today - days_ago))
+    :depart(flight, is_abroad, days_ago) => {
+      report = json.object().put("status", "departed").put("at", stamp(today - days_ago))
+      operations().put(
+        flight_path(flight),
+        report.put("destination", if is_abroad { "US" } else { "DE" }).finish(),
+      )
+    }
+    :cancel(flight) => operations().put(flight_path(flight), `{"status":"canceled"}`)
+    :withdraw(flight) => operations().delete(flight_path(flight))
+    :move_flight(flight, to) =>
+      operations().put(flight_path(flight), "\{\"status\":\"rebooked\",\"to\":{flight_json(to)}}")
+    :move_sale(sale, to) =>
+      operations().post("/sales/r{sale}/rebookings", "\{\"to\":{flight_json(to)}}")
+    :restart => {
+      scenarios.kill()
+      scenarios.start([])
+      return "200"
+    }
     :close(months_ago) => shop.close("{model.month(months_ago)}")
     :pass(days) => {
       shop.go_to("{date(today + days)}T12:00:00Z")
@@ -198,7 +296,7 @@ fn rows(reply: Reply, list: Str, fields: Str) -> List<Text> {
 
 fn expect_same_sales(model: Model) {
   for id, sale in model.sales {
-    shown = shop.till().get("/sales/r{id}")
+    shown = till().get("/sales/r{id}")
     kept_as = model.standing(sale)
     expect rows(shown, "lines", "percent units.returned units.exported units.pending units.taxable")
       == sale.items.map(item => {
@@ -208,6 +306,7 @@ fn expect_same_sales(model: Model) {
         "{percent(item.rate)} {item.sold - item.kept} {kept.join(" ")}"
       })
 
+    expect shown.text_at("deadline") == "{date(sale.deadline)}"
     expect shown.json_at("tax") == money(sale.items.sum(item => item.tax(item.charged)))
   }
 }
@@ -221,7 +320,8 @@ fn Model.missing_proofs(self, wanted: Str) -> List<Text> {
     standing = @standing(sale)
     units = sale.items.sum(item => item.kept)
     if units == 0 or (wanted != "" and wanted != standing) { continue }
-    flight = "LH{@last_flight(sale.flight)} 2027-03-01"
+    last = @last_flight(sale.flight)
+    flight = "{number_of(last)} {date_of(last)}"
     tax = money(sale.items.sum(item => item.tax(item.kept)))
     found.push("r{entry.key} {flight} {reason} {date(sale.deadline)} {standing} {units} {tax}")
   }
@@ -232,11 +332,10 @@ fn Model.missing_proofs(self, wanted: Str) -> List<Text> {
 fn expect_same_missing_proofs(model: Model) {
   fields = "receipt flight.number flight.date reason deadline standing units tax_at_stake"
   for wanted in ["", "pending", "taxable"] {
-    var page = shop.clerk().get("/missing-proofs?standing={wanted}&limit=2")
+    var page = clerk().get("/missing-proofs?standing={wanted}&limit=2")
     var listed = rows(page, "items", fields)
     while page.json_at("next") != "null" {
-      page =
-        shop.clerk().get("/missing-proofs?standing={wanted}&limit=2&cursor={page.text_at("next")}")
+      page = clerk().get("/missing-proofs?standing={wanted}&limit=2&cursor={page.text_at("next")}")
       listed += rows(page, "items", fields)
     }
 
@@ -262,7 +361,7 @@ fn expect_same_statements(model: Model) {
   fields = "category percent amounts.units amounts.value amounts.tax"
   months = model.month(2).through(model.month(-1)) + model.charges.map(charge => charge.month)
   for month in Set.of(months) {
-    shown = shop.clerk().get("/statements/{month}")
+    shown = clerk().get("/statements/{month}")
     charges = model.charges.filter(charge => charge.month == month)
     due = charges.filter(charge => not charge.is_adjustment)
     adjustments = charges.filter(charge => charge.is_adjustment)
@@ -275,25 +374,33 @@ fn expect_same_statements(model: Model) {
   }
 }
 
-type Steps = List<Step> where it.size <= 40
+// A step that's marked true is sent twice, as by a caller who got no reply.
+type Steps = List<(Step, Bool)> where it.size <= 40
 
-test "the server agrees with a plain model" (first: Days, steps: Steps) with scenarios {
+test "the server agrees with a plain model" (first: Days, days: Days, rate: Few, steps: Steps)
+    with scenarios {
   set_time_limit(120s)
   shop.with_shop(() => {
     var model = Model {}
 
-    // Few random steps would get as far as a closed month that has tax in it.
-    opening: List<Step> = [
-      :sell(0, 0, first),
+    // Few random steps would get as far as a closed month that has tax in it, or as two sales that
+    // are on different terms.
+    var history: List<Step> = [
+      :sell(0, 0, 0, first),
       :pass(25),
       :pass(10),
       :close(1),
-      :sell(1, 1, 0),
+      :set_rate(0, rate, 0),
+      :set_deadline(days, 0),
+      :sell(1, 1, 1, first % 2),
       :pass(first),
     ]
-    for serial, step in opening + steps {
-      if step is :sell(sale, _, _) and model.sales.has(sale) { continue }
-      answer = send(model, step, serial)
+    for (step, is_repeated) in steps {
+      history.grow_by(if is_repeated { 2 } else { 1 }, step)
+    }
+
+    for step in history {
+      answer = send(model, step)
       expect answer == model.apply(step)
       model.charge()
       expect_same_sales(model)
