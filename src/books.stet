@@ -2,7 +2,7 @@
 import error
 import json { Json }
 import settings
-import time { YearMonth }
+import time { Date, YearMonth }
 import server/saved_state { Tx }
 import ./airport { Airport }
 import ./flight { Flight, Report }
@@ -75,15 +75,7 @@ pub fn sell(edit state: State, edit tx: Tx, receipt: Str, new: NewSale) -> Outco
   proof_days = state.proof_days_on(day)
     else fail error.conflict("no deadline is in force on the day of the sale", code: "no_deadline")
   deadline = day.plus_days(proof_days) else panic("the year 9999 is far off")
-  var lines = List<Line>()
-  for goods in new.lines {
-    invariant lines.all(line => state.rate_on(line.goods.category, day) == line.percent)
-
-    percent = state.rate_on(goods.category, day)
-      else fail error.conflict("a category has no rate on the day of the sale", code: "no_rate")
-    lines.push(Line { goods, percent })
-  }
-
+  lines = with_rates(state, new.lines, day)
   sale = Sale {
     register: tx.user_id,
     sold_at: new.sold_at,
@@ -95,6 +87,27 @@ pub fn sell(edit state: State, edit tx: Tx, receipt: Str, new: NewSale) -> Outco
 
   settle(edit state, edit tx, current_month(tx), :sale, receipt, sale)
   :saved
+}
+
+fn with_rates(state: State, basket: [Goods], day: Date) -> List<Line> {
+  claim if succeeds {
+    result.size == basket.size and every at, line in result {
+      line.goods == basket[at]
+        and line.returned == 0
+        and state.rate_on(line.goods.category, day) == line.percent
+    }
+  }
+
+  var lines = List<Line>()
+  for goods in basket {
+    invariant lines.all(line => state.rate_on(line.goods.category, day) == line.percent)
+
+    percent = state.rate_on(goods.category, day)
+      else fail error.conflict("a category has no rate on the day of the sale", code: "no_rate")
+    lines.push(Line { goods, percent })
+  }
+
+  lines
 }
 
 // This doesn't call `is_repeat`, since it's the check on that.

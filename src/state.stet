@@ -151,7 +151,7 @@ pub fn State.is_in_right_month(
   closed_through: YearMonth?,
   this_month: YearMonth,
 ) -> Bool {
-  @sales.get(entry.receipt)?.due_in() == entry.due_in
+  @sales.read(entry.receipt, sale => sale.due_in()) == entry.due_in
     and month == ledger.month_for(entry.due_in, closed_through, this_month)
 }
 
@@ -180,20 +180,23 @@ fn State.has_terms_of_its_day(self, sale: Sale, airport: Airport) -> Bool {
     and sale.lines.all(line => @rate_on(line.goods.category, day) == line.percent)
 }
 
-fn guard_roles(before: State, after: State, edit tx: Tx) {
+// Whether nothing was sold or returned.
+fn has_same_trade(before: State, after: State) -> Bool {
+  after.returns.all_changes(before.returns, (_, _, _) => false)
+    and after.sales.all_changes(before.sales, (_, was, now) => {
+      earlier = was else return false
+      later = now else return true
+      later.returned_counts() == earlier.returned_counts()
+    })
+}
+
+fn guard_roles(before: State, after: State, same_trade: Bool, edit tx: Tx) {
   same_terms = after.rates.all_changes(before.rates, (_, _, _) => false)
     and after.deadlines.all_changes(before.deadlines, (_, _, _) => false)
   tx.guard_rule("only the customs clerk sets terms", same_terms or Role.customs.made(tx))
 
   same_months = after.closed_through == before.closed_through
   tx.guard_rule("only the customs clerk closes a month", same_months or Role.customs.made(tx))
-
-  same_trade = after.returns.all_changes(before.returns, (_, _, _) => false)
-    and after.sales.all_changes(before.sales, (_, was, now) => {
-      earlier = was else return false
-      later = now else return true
-      later.returned_counts() == earlier.returned_counts()
-    })
 
   tx.guard_rule("only a register enters a sale or a return", same_trade or Role.register.made(tx))
 
@@ -215,7 +218,10 @@ pub State is saved_state.Stored {
   fn rules(before: State, after: State, edit tx: Tx) {
     // A new table won't compile until it's listed here.
     State { rates: _, deadlines: _, sales, returns, flights, entries, closed_through } = after
-    guard_roles(before, after, edit tx)
+
+    // A flight's report may change thousands of sales, so three rules share this pass over them.
+    same_trade = has_same_trade(before, after)
+    guard_roles(before, after, same_trade, edit tx)
 
     sales_stand = sales.all_changes(before.sales, (_, was, now) => {
       earlier = was else return true
@@ -225,7 +231,7 @@ pub State is saved_state.Stored {
     kept_sales = tx.keeps_rule("what was sold, and on what terms, never changes", sales_stand)
     proved require kept_sales
 
-    in_force = sales.all_changes(before.sales, (_, was, now) => {
+    in_force = same_trade or sales.all_changes(before.sales, (_, was, now) => {
       sold = now else return true
       was is not none or before.has_terms_of_its_day(sold, settings.Given<Airport>.get())
     })
@@ -249,7 +255,7 @@ pub State is saved_state.Stored {
     kept_counts = tx.keeps_rule("a return adds just its own units to its sale", returns_count)
     proved require kept_counts
 
-    have_returns = sales.all_changes(before.sales, (receipt, was, now) => {
+    have_returns = same_trade or sales.all_changes(before.sales, (receipt, was, now) => {
       later = now else return true
       earlier = was else return later.lines.all(line => line.returned == 0)
       later.returned_counts() == earlier.returned_counts()
@@ -308,7 +314,7 @@ pub State is saved_state.Stored {
 
     on_terms = entries.all_changes(before.entries, (_, _, now) => {
       entry = now else return true
-      sales.get(entry.receipt) is some(sale) and ledger.has_terms_of(sale, entry.lines)
+      sales.read(entry.receipt, sale => ledger.has_terms_of(sale, entry.lines)) == true
     })
 
     kept_terms = tx.keeps_rule("an entry has its sale's own categories and rates", on_terms)
@@ -321,9 +327,9 @@ pub State is saved_state.Stored {
     kept_statements = tx.keeps_rule("a closed month's statement never changes", only_open_months)
     proved require kept_statements
 
+    this_month = settings.Given<Airport>.get().month_of(tx.now)
     in_right_month = entries.all_changes(before.entries, ((month, _), _, now) => {
       entry = now else return true
-      this_month = settings.Given<Airport>.get().month_of(tx.now)
       entry.at == tx.now
         and after.is_in_right_month(month, entry, before.closed_through, this_month)
     })
@@ -344,8 +350,8 @@ pub State is saved_state.Stored {
     proved require kept_closed
 
     // Otherwise there would be no current month for an adjustment to go in.
-    has_ended = closed_through == before.closed_through
-      or not ledger.is_closed(settings.Given<Airport>.get().month_of(tx.now), closed_through)
+    has_ended =
+      closed_through == before.closed_through or not ledger.is_closed(this_month, closed_through)
     kept_ended = tx.keeps_rule("a month only closes once it has ended", has_ended)
     proved require kept_ended
   }
