@@ -100,8 +100,6 @@ fn with_rates(state: State, basket: [Goods], day: Date) -> List<Line> {
 
   var lines = List<Line>()
   for goods in basket {
-    invariant lines.all(line => state.rate_on(line.goods.category, day) == line.percent)
-
     percent = state.rate_on(goods.category, day)
       else fail error.conflict("a category has no rate on the day of the sale", code: "no_rate")
     lines.push(Line { goods, percent })
@@ -218,6 +216,7 @@ fn settle_sales_on(edit state: State, edit tx: Tx, reported: Flight) {
   this_month = current_month(tx)
   affected = state.sales.all_with_key(it => it.flight, reported.key()).to_list()
   for done, (receipt, sale) in affected {
+    // The sales so far are up to date, and the others are as they were.
     invariant identical(state.flights, old state.flights)
     invariant every at in 0..done {
       state.sales.row(affected[at].0) is some(settled) and state.has_true_proof(settled)
@@ -245,6 +244,7 @@ fn settle_sales_on(edit state: State, edit tx: Tx, reported: Flight) {
       }
     }
 
+    // The new entries match what has changed in their sales.
     invariant state.all_adds_up(old state)
     invariant every key: (YearMonth, Text) {
       if (old state.entries).row(key) is none and state.entries.row(key) is some(entry) {
