@@ -173,12 +173,17 @@ test "a return is never edited or removed" {
 }
 
 test "what was sold, and on what terms, never changes" {
-  change = each(0..5)
+  change = each(0..10)
   rule = broken_rule(with_sale(), :register, state => match change {
     0 => state.sales.remove("r1")
     1 => edit_sale(edit state, sale => sale.lines[0].percent = 7)
     2 => edit_sale(edit state, sale => sale.lines[0].goods.quantity = 9)
     3 => edit_sale(edit state, sale => sale.sold_at -= 1h)
+    4 => edit_sale(edit state, sale => sale.register = "till-2")
+    5 => edit_sale(edit state, sale => sale.sold_for = samples.flight("LH401"))
+    6 => edit_sale(edit state, sale => sale.due_at += 1h)
+    7 => edit_sale(edit state, sale => sale.lines[0].goods.unit_price = 1)
+    8 => edit_sale(edit state, sale => sale.lines.clear())
     else => edit_sale(edit state, sale => sale.deadline = march(30))
   })
 
@@ -285,6 +290,25 @@ test "a sale isn't overdue before its deadline ends" {
     state => edit_sale(edit state, sale => sale.is_overdue = true),
   )
   expect rule == "a sale is overdue from the end of its deadline, and no sooner"
+}
+
+test "a sale that's saved once its deadline has ended is overdue, and stays so" {
+  rule = "a sale is overdue from the end of its deadline, and no sooner"
+  due_at = samples.sale().due_at
+  for (now, expected) in [(due_at - 1ms, ""), (due_at, rule)] {
+    expect broken_rule_at(
+      now,
+      with_terms(),
+      :register,
+      state => state.sales.insert("r1", samples.sale()),
+    ) == expected
+  }
+
+  expect broken_rule(
+    with_taxed_sale(),
+    :customs,
+    state => edit_sale(edit state, sale => sale.is_overdue = false),
+  ) == rule
 }
 
 // An entry that charges the sample sale in full.
