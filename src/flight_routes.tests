@@ -122,3 +122,18 @@ test "rebookings can't go in a circle, even if they race" {
     expect statuses.sorted() == [200, 200, 409]
   })
 }
+
+test "a flight's passengers can be moved 100 times in a row" {
+  with_shop(() => {
+    for number in 0..100 {
+      expect rebook_flight("LH{number}", to: "LH{number + 1}").status() == 200
+    }
+
+    expect rebook_flight("LH100", to: "LH101").status() == 409
+    expect sell("r1", "LH0").int_at("route.size") == 101
+
+    // Operations can still get them onto that flight, by skipping some of those in between.
+    expect rebook_flight("LH0", to: "LH101").status() == 200
+    expect depart("LH101").status() == 200 and wine_of("r1") == "3 exported"
+  })
+}
