@@ -19,3 +19,53 @@ test "a month can't close until the job has reached all that fell due in it" {
   close_month(edit state, edit tx, march(1).year_month())
   expect state.closed_through == march(1).year_month()
 }
+
+// The flight that each flight's passengers were moved to, by their numbers.
+type Moves = Map<Int, Int>
+
+// Why the moves can't stand, or "" if they can. This follows them from every flight.
+fn fault_in(moves: Moves) -> Str {
+  var longest = 0
+  for first, _ in moves {
+    var count = 0, last = first
+    while moves.get(last) is some(next) {
+      if count == moves.size { return "circular" }
+      count += 1
+      last = next
+    }
+
+    longest = max(longest, count)
+  }
+
+  if longest > 100 { "too_many_rebookings" } else { "" }
+}
+
+// Moves a flight's passengers, or with no `to` just cancels it. Returns a refusal's code, or "".
+fn try_move(edit state: State, from: Int, to: Int?) -> Text {
+  var tx = saved_state.fake_tx("olga", march(1).start_of_day(), Role.operations.number)
+  report: Report = if to is some(next) { :rebooked(samples.flight("LH{next}")) } else { :canceled }
+  report_flight(edit state, edit tx, samples.flight("LH{from}"), report) catch e { return e.code }
+  ""
+}
+
+// These are the ends and the middle of a chain from LH0 to LH100, and two flights outside it.
+const spots: List<Int> = [0, 100, 200, 201, 50, 51]
+type Spot = Int where 0 <= it <= 5
+
+test "a flight is rebooked unless that makes a circle, or over 100 moves in a row" (
+  steps: List<(Spot, Spot?)>,
+) {
+  var state = State {}, moves = Moves()
+  for from in 0..100 {
+    expect try_move(edit state, from, from + 1) == ""
+    moves[from] = from + 1
+  }
+
+  for (from, to) in steps.map(step => (spots[step.0], step.1.map(spot => spots[spot]))) {
+    var wanted = copy moves
+    if to is some(next) { wanted[from] = next } else { _ = wanted.swap_remove(from) }
+    fault = fault_in(wanted)
+    expect try_move(edit state, from, to) == fault
+    if fault == "" { moves = wanted }
+  }
+}
