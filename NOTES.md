@@ -26,7 +26,7 @@ The spec is silent on these. Each line says what the service does today.
 - A sale, a return or a departure may be dated up to five minutes ahead of the server's clock. A return can't be dated before its sale.
 - A flight is its number and its scheduled date. Case, spaces and leading zeros in the number don't matter, but a codeshare or an airline's three-letter code is another flight. Operations can join the two by rebooking one to the other.
 - A destination is an ISO 3166 country code in capitals, so GB and not UK. A territory that has its own code counts as abroad.
-- A flight's rebooking also applies to its sales that are submitted later, and undoing it moves them back. Rebookings can't go in a circle.
+- A flight's rebooking also applies to its sales that are submitted later, and undoing it moves them back. Rebookings can't go in a circle, or make a chain of more than 100. Operations can shorten a chain by rebooking its flights straight to the last one.
 - A passenger can be rebooked after their flight has left, since they may have missed it. The sale then depends on the new flight alone.
 - A return that's dated after its sale's reported departure is refused, until operations rebook that passenger or correct the report. Returns that were accepted before the report stand.
 - Tax is worked out for each line of a receipt, and half a cent rounds up. There is one currency, with two decimal places.

@@ -182,14 +182,24 @@ pub fn rebook(edit state: State, edit tx: Tx, receipt: Str, to: Flight) -> Outco
   :saved
 }
 
+fn check_can_move(state: State, from: Flight, to: Flight) {
+  onward = state.route_from(to)
+  if onward.has(from) {
+    fail error.conflict("that would move the passengers back to this flight", code: "circular")
+  }
+
+  // Each sale saves its whole route. The limit is kept here, so that no sale is refused for it.
+  if state.rebookings_before(from) + onward.size > 100 {
+    fail error.conflict("flights can be rebooked 100 times in a row", code: "too_many_rebookings")
+  }
+}
+
 // Replaces any earlier report of the flight, which is how a mistake is corrected.
 pub fn report_flight(edit state: State, edit tx: Tx, reported: Flight, report: Report) {
   claim if succeeds { state.report_of(reported) == report }
 
   if report is :departed(departure) { check_has_happened(departure.at, tx.now) }
-  if report is :rebooked(next) and state.route_from(next).has(reported) {
-    fail error.conflict("that would move the passengers back to this flight", code: "circular")
-  }
+  if report is :rebooked(next) { check_can_move(state, reported, next) }
 
   state.flights.put(reported.key(), FlightRow { report, by: tx.user_id, at: tx.now })
   settle_sales_on(edit state, edit tx, reported)

@@ -13,6 +13,14 @@ import ./tax { Percent, ProofDays }
 // The latest report of a flight, with who entered it and when.
 pub data FlightRow { report: Report, by: Text, at: Moment }
 
+pub data FlightIndexes { rebooked_to: store.Index<(Date, Text)> }
+
+pub FlightIndexes is store.Indexes<(Date, Text), FlightRow> {
+  fn add_keys(edit self, _key: (Date, Text), row: FlightRow) {
+    if row.report is :rebooked(next) { @rebooked_to.add(next.key()) }
+  }
+}
+
 pub data SaleIndexes {
   flight: store.Index<(Date, Text)>,
   // Unproven sales by deadline, under their standing's name and again under `any_standing`.
@@ -57,7 +65,7 @@ pub type State {
   // By the sale's receipt number and the return's own.
   pub returns: store.Table<(Text, Text), Return> = store.Table(),
   // By `Flight.key`. A flight that nobody has reported has no row.
-  pub flights: store.Table<(Date, Text), FlightRow> = store.Table(),
+  pub flights: store.Table<(Date, Text), FlightRow, store.InMemory, FlightIndexes> = store.Table(),
   // By the month whose statement they're on, and then in the order that they were made.
   pub entries: store.Table<(YearMonth, Text), Entry> = store.Table(),
   // This month and all before it are closed.
@@ -98,6 +106,16 @@ pub fn State.route_from(self, first: Flight) -> List<Flight> {
   }
 
   route
+}
+
+// The most rebookings in a row that lead to `last`.
+pub fn State.rebookings_before(self, last: Flight) -> Int {
+  var count = 0, keys: List<(Date, Text)> = [last.key()]
+  loop {
+    keys = keys.flat_map(key => @flights.all_with_key(it => it.rebooked_to, key).keys())
+    if keys.is_empty() { return count }
+    count += 1
+  }
 }
 
 // Whether each flight was rebooked to the one after it, and the last one wasn't rebooked. This
