@@ -67,10 +67,10 @@ def check():
 
     # These are all overdue, so each change to a flight makes an entry for each of its sales.
     sell("FI1", 5_000, USUAL)
-    sell("FI2", 200, LARGEST)
+    sell("FI2", 1_200, LARGEST)
     all_back = [{"line": line, "quantity": 10_000} for line in range(1, 201)]
     timed(TILL, "PUT", "/sales/FI2-0/returns/1", {"returned_at": SOLD_AT.isoformat(), "lines": all_back})
-    owed = 5_000 * Decimal("5.70") + 199 * 10_000_000_000
+    owed = 5_000 * Decimal("5.70") + 1_199 * 10_000_000_000
     assert len(timed(CLERK, "GET", "/missing-proofs?limit=500")["items"]) == 500
     assert timed(CLERK, "POST", f"/statements/{MONTH}/close")["tax_owed"] == owed
 
