@@ -1,0 +1,59 @@
+#!/usr/bin/env python3
+"""Each kind of report must reach a flight's sales, whether they're long, or many and often moved.
+
+Each crowd is over one or more of the server library's usual limits on a request: its CPU time, its
+memory, and the bytes that it may write.
+"""
+from decimal import Decimal
+
+from shop import CLERK, DAY, LARGEST, MONTH, OPERATIONS, SOLD_AT, USUAL
+from shop import call, sell, set_terms, start, timed
+
+# How many sales there are, their lines, each one's tax, and how often their flight was rebooked.
+CROWDS = [
+    (3_000, LARGEST, 10_000_000_000, 0),
+    (20_000, USUAL, Decimal("5.70"), 99),
+]
+LEFT = {"status": "departed", "at": SOLD_AT.isoformat(), "destination": "US"}
+
+
+def rebooked_to(number):
+    return {"status": "rebooked", "to": {"number": f"FI{number}", "date": DAY}}
+
+
+def owed():
+    return call(CLERK, "GET", f"/statements/{MONTH}")["tax_owed"]
+
+
+def check(first, count, lines, tax, moves):
+    last = first + moves
+    for number in range(first, last):
+        call(OPERATIONS, "PUT", f"/flights/{DAY}/FI{number}", rebooked_to(number + 1))
+    call(OPERATIONS, "PUT", f"/flights/{DAY}/FI{last + 1}", LEFT)
+    sell(f"FI{first}", count, lines)
+
+    for method, report, expected in [
+        ("PUT", LEFT, 0),
+        ("PUT", {"status": "canceled"}, count * tax),
+        ("PUT", rebooked_to(last + 1), 0),
+        ("DELETE", None, count * tax),
+        ("PUT", LEFT, 0),
+    ]:
+        timed(OPERATIONS, method, f"/flights/{DAY}/FI{last}", report)
+        assert owed() == expected
+
+
+server = start()
+try:
+    set_terms()
+    for at, crowd in enumerate(CROWDS):
+        check(1_000 * at, *crowd)
+
+    # What was saved in such large changes has to be read back too.
+    server.kill()
+    server.wait()
+    server = start()
+    assert owed() == 0 and call(CLERK, "GET", "/missing-proofs")["items"] == []
+    assert call(CLERK, "GET", f"/flights/{DAY}/FI1099")["sales"] == 20_000
+finally:
+    server.kill()
