@@ -34,4 +34,4 @@ The spec is silent on these. Each line says what the service does today.
 - A month can close once it has ended, all that fell due in it has been entered, and every earlier month that has entries is closed. That closes the empty months before it too.
 - If the clock is set back, overdue sales stay overdue, and adjustments go in the first open month.
 - A sale has at most 200 lines of up to 10,000 units, is worth at most 1,000,000,000, and can be rebooked 100 times. A rate is at most 1,000% with three decimal places, and a deadline at most 3,650 days.
-- A flight's report changes all of its sales in one step, so it may be refused as too slow if the flight has more than about 20,000. The limit depends on the machine's speed.
+- A flight's report changes all of its sales in one step, and other writes wait for it. It's refused, and changes nothing, if it needs over 10 s, 512 MiB of writing or more memory than is free. That's about 250,000 usual sales, or 6,500 of the longest.

@@ -13,8 +13,12 @@ import ./flight { Departure, Flight, FlightNumber, Report }
 import ./state { database, State }
 
 pub fn add_routes(edit router: http.Router<Text>) {
-  router.write("PUT /flights/:date/:number", report)
-  router.write("DELETE /flights/:date/:number", withdraw)
+  // These change all of a flight's sales at once, and their caller has no way to ask for less.
+  router.with(http.Options { memory: 4 << 30 }, group => {
+    group.write("PUT /flights/:date/:number", report)
+    group.write("DELETE /flights/:date/:number", withdraw)
+  })
+
   router.read("GET /flights/:date/:number", show)
 }
 

@@ -36,14 +36,19 @@ fn main() {
   port = settings.port("PORT") else 8080
   tokens = access.tokens_from_settings()
   home = airport.from_settings()
+
+  // A flight's report saves all of its sales in one change. When the store rewrites its journal,
+  // any later write may have to copy that change, so `cpu` has to be enough for `max_change_bytes`.
+  store_options = saved_state.Options { max_change_bytes: 512 << 20 }
   http_config = http.Config {
+    cpu: 10s,
     max_body: 500_000,
     logged_params: ["category", "from", "receipt", "slip", "date", "number", "month"],
   }
 
   // Check the settings first, since opening the data may upgrade it, and that can't be undone.
   http_config.validate(host)
-  with saved_state.Store = database.open(), settings.Given = settings.give(home) {
+  with saved_state.Store = database.open(store_options), settings.Given = settings.give(home) {
     cores.each(config.core_count(port), _ => {
       http.serve(
         host,

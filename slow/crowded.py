@@ -4,8 +4,11 @@
 Each crowd is over one or more of the server library's usual limits on a request: its CPU time, its
 memory, and the bytes that it may write.
 """
+import sys
 from decimal import Decimal
+from pathlib import Path
 
+sys.path.insert(0, str(Path(__file__).resolve().parents[1] / "test"))
 from shop import CLERK, DAY, LARGEST, MONTH, OPERATIONS, SOLD_AT, USUAL
 from shop import call, sell, set_terms, start, timed
 
