@@ -17,7 +17,12 @@ pub fn from_settings() -> Airport {
 
 pub fn Airport.day_of(self, moment: Moment) -> Date { @zone.to_local(moment).date }
 
-pub fn Airport.month_of(self, moment: Moment) -> YearMonth { @day_of(moment).year_month() }
+pub fn Airport.month_of(self, moment: Moment) -> YearMonth {
+  // The rules and the code both call this, so only this claim would notice a mistake in it.
+  claim result.first_day() <= @zone.to_local(moment).date <= result.last_day()
+
+  @day_of(moment).year_month()
+}
 
 pub fn Airport.end_of(self, day: Date) -> Moment {
   // It's the first moment of a later day. The library doesn't promise that at the calendar's ends.

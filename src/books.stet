@@ -170,6 +170,11 @@ pub fn take_back(
 // it.
 pub fn rebook(edit state: State, edit tx: Tx, receipt: Str, to: Flight) -> Outcome {
   claim if succeeds { state.sales.row(receipt)?.booked() == to }
+  claim state.sales.differs_only_at(old state.sales, receipt)
+  claim identical(state.flights, old state.flights)
+  claim succeeds
+    == ((old state.sales).row(receipt) is some(sold)
+      and (sold.booked() == to or sold.rebookings.size < 100))
 
   var sale = error.found(state.sales.get(receipt))
   if sale.booked() == to { return :repeated }
@@ -197,6 +202,11 @@ fn check_can_move(state: State, from: Flight, to: Flight) {
 // Replaces any earlier report of the flight, which is how a mistake is corrected.
 pub fn report_flight(edit state: State, edit tx: Tx, reported: Flight, report: Report) {
   claim if succeeds { state.report_of(reported) == report }
+  claim state.flights.differs_only_at(old state.flights, reported.key())
+
+  // Whatever was reported before, and however late it is, a flight can be canceled or proved.
+  claim if report is :canceled { succeeds }
+  claim if report is :departed(left) { succeeds == (left.at <= tx.now + 5m) }
 
   if report is :departed(departure) { check_has_happened(departure.at, tx.now) }
   if report is :rebooked(next) { check_can_move(state, reported, next) }
@@ -207,6 +217,8 @@ pub fn report_flight(edit state: State, edit tx: Tx, reported: Flight, report: R
 
 pub fn withdraw_report(edit state: State, edit tx: Tx, reported: Flight) {
   claim if succeeds { state.report_of(reported) is none }
+  claim state.flights.differs_only_at(old state.flights, reported.key())
+  claim succeeds == ((old state).report_of(reported) is not none)
 
   if not state.flights.has(reported.key()) { fail error.not_found() }
   state.flights.remove(reported.key())
@@ -268,12 +280,18 @@ fn settle_sales_on(edit state: State, edit tx: Tx, reported: Flight) {
 
 // The job that runs when an unproven sale's deadline ends.
 pub fn fall_due(edit state: State, edit tx: Tx, receipt: Str) {
+  claim state.sales.row(receipt) is some(saved) and (saved.is_overdue or tx.now < saved.due_at)
+
   sale = state.sales.get(receipt) else panic("a row that's due is there")
   settle(edit state, edit tx, current_month(tx), :deadline, receipt, sale)
 }
 
 // Closing a month also closes any empty ones before it.
 pub fn close_month(edit state: State, edit tx: Tx, month: YearMonth) {
+  // Closing can't be undone, so it never goes past the month that was asked for.
+  claim if succeeds { ledger.is_closed(month, state.closed_through) }
+  claim state.closed_through == old state.closed_through or state.closed_through == month
+
   if ledger.is_closed(month, state.closed_through) { return }
   if month >= current_month(tx) {
     fail error.conflict("that month hasn't ended", code: "not_ended")

@@ -15,6 +15,8 @@ pub FlightNumber is FromText {
 
   // An airline's code, up to four digits, and perhaps a letter.
   fn read(text: Str) -> FlightNumber? {
+    claim never panics
+
     if not text.is_ascii() { return none }
     compact = text.replace(" ", "").upper_ascii()
     if compact.size < 3 { return none }
