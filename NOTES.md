@@ -8,7 +8,12 @@ The spec is silent on these. Each line says what the service does today.
 - **Does a new rate or deadline apply to sales that are already in?** No. A sale keeps the ones that were in force on its day, as they stood when it was submitted. So a mistyped rate stays on the sales that were submitted under it.
 - **Which month owes the tax?** The month of the day after the deadline. A deadline of March 31 makes tax due in April.
 - **Who closes a month?** The customs clerk, once it has ended. Until then, late proof corrects that month itself.
-- **What is domestic?** A flight to the airport's own country. A customs union isn't treated as one country, and onward connections aren't followed.
+- **What is domestic?** A flight to the airport's own country. A customs union isn't treated as one country, and onward connections aren't followed. A territory that has its own code counts as abroad, so a flight from the US to Puerto Rico clears its sales.
+- **Does a return after the departure show that the passenger didn't fly?** It isn't taken that way, and the units that they kept stay exported. The return stands if it came in before the flight's report. If it comes after, it's refused until operations rebook that passenger or correct the report. The alternative is to accept it always, and list the sale as unproven.
+- **Must a departure be near its flight's scheduled date?** No. So a departure that's entered under the wrong date clears that date's earlier sales, even if their flight is months away or was reported canceled. The alternative is a window, such as one day early to three days late.
+- **Should a flight take only so many sales?** There's no limit, since a refused sale would never be taxed. But a flight can then get too crowded to report (see the last rule below), and it keeps its old report, even a wrong one, until enough of its passengers are rebooked one by one.
+- **Should putting a fast clock right make sales pending again?** No. Those that it made overdue stay taxable until they're proved or returned.
+- **How long are records kept?** For ever, and in memory. Once that's three quarters full, new sales get 507.
 
 ## Rules that must always hold
 1. Every unit sold is exported, returned, pending or taxable, and never two of these at once.
@@ -22,16 +27,17 @@ The spec is silent on these. Each line says what the service does today.
 ## Other rules
 - Days and months are those of `TIME_ZONE`. Proof is in time until the deadline's day ends, and the sale turns taxable a few seconds later.
 - A sale is refused if no deadline, or no rate for one of its categories, is in force on its day. The register can send it again once the clerk has set them.
+- A rate or a deadline can be overwritten, but not removed.
 - Receipt numbers are unique across the shop, and a return's number within its sale. The same request from the same register again gets 200 and changes nothing. Anything else under a used number gets 409.
 - A sale, a return or a departure may be dated up to five minutes ahead of the server's clock. A return can't be dated before its sale.
-- A flight is its number and its scheduled date. Case, spaces and leading zeros in the number don't matter, but a codeshare or an airline's three-letter code is another flight. Operations can join the two by rebooking one to the other.
-- A destination is an ISO 3166 country code in capitals, so GB and not UK. A territory that has its own code counts as abroad.
+- A flight is its number and its scheduled date. The number has up to four digits. Case, spaces and leading zeros don't matter, but a codeshare or an airline's three-letter code is another flight. Operations can join the two by rebooking one to the other.
+- A destination is an ISO 3166 country code in capitals, so GB and not UK.
 - A flight's rebooking also applies to its sales that are submitted later, and undoing it moves them back. Rebookings can't go in a circle, or make a chain of more than 100. Operations can shorten a chain by rebooking its flights straight to the last one.
 - A passenger can be rebooked after their flight has left, since they may have missed it. The sale then depends on the new flight alone.
-- A return that's dated after its sale's reported departure is refused, until operations rebook that passenger or correct the report. Returns that were accepted before the report stand.
+- The last report or rebooking to arrive counts, so a late retry undoes a newer one, unless both tries have the same `idempotency-key` header.
 - Tax is worked out for each line of a receipt, and half a cent rounds up. There is one currency, with two decimal places.
 - Correcting a flight, a late return and a late sale make adjustments just as late proof does. A month's total can be negative.
 - A month can close once it has ended, all that fell due in it has been entered, and every earlier month that has entries is closed. That closes the empty months before it too.
 - If the clock is set back, overdue sales stay overdue, and adjustments go in the first open month.
-- A sale has at most 200 lines of up to 10,000 units, is worth at most 1,000,000,000, and can be rebooked 100 times. A rate is at most 1,000% with three decimal places, and a deadline at most 3,650 days.
+- A sale has at most 200 lines of up to 10,000 units, is worth at most 1,000,000,000, and can be rebooked 100 times. An item's name is at most 200 bytes. A rate is at most 1,000% with three decimal places, and a deadline at most 3,650 days.
 - A flight's report changes all of its sales in one step, and other writes wait for it. It's refused, and changes nothing, if it needs over 10 s, 512 MiB of writing or more memory than is free. That's about 250,000 usual sales, or 6,500 of the longest.
