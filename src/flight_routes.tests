@@ -1,8 +1,8 @@
 import tasks
 import server/scenarios
 import ./shop {
-  cancel, depart, gap_of, give_back, operations, rebook_flight, rebook_sale, refusal, sell, till,
-  wine_of, with_shop,
+  cancel, depart, gap_of, give_back, operations, owed, rebook_flight, rebook_sale, refusal, sell,
+  sell_in_november, tax_of, till, wine_of, with_shop, with_shop_in_january,
 }
 
 with scenarios
@@ -44,6 +44,35 @@ test "a departure can't be in the future, or to a country that doesn't exist" {
     }
 
     expect till().get("/flights/2027-03-01/LH400").status() == 404
+  })
+}
+
+test "a departure that's entered under a date months away clears nothing" {
+  with_shop_in_january(() => {
+    sell_in_november("r1", "LH2", on: "2027-06-01")
+    reply = depart("LH2", at: "2026-12-01T10:00:00Z", on: "2027-06-01")
+    expect tax_of("r1") == "5.70" and gap_of("r1") == "awaiting_departure"
+    expect refusal(reply) == "400 far_from_schedule"
+    expect reply.text_at("message").contains("from 2027-05-31 to 2027-06-04")
+    expect till().get("/flights/2027-06-01/LH2").status() == 404
+  })
+}
+
+test "December's departure only clears November's canceled flight by a rebooking" {
+  with_shop_in_january(() => {
+    sell_in_november("r1")
+    expect cancel("LH400", on: "2026-11-02").status() == 200
+    expect shop.close("2026-11").json_at("tax_owed") == "5.70"
+
+    reply = depart("LH400", at: "2026-12-02T10:00:00Z", on: "2026-11-02")
+    expect till().get("/flights/2026-11-02/LH400").text_at("report.status") == "canceled"
+    expect refusal(reply) == "400 far_from_schedule"
+    expect shop.clerk().get("/statements/2027-01/entries").json_at("items") == "[]"
+
+    expect shop.postpone("LH400", on: "2026-11-02", to: "2026-12-02").status() == 200
+    expect depart("LH400", at: "2026-12-02T10:00:00Z", on: "2026-12-02").status() == 200
+    expect wine_of("r1") == "3 exported" and owed("2026-11") == "5.70"
+    expect shop.clerk().get("/statements/2027-01").json_at("tax_adjusted") == "-5.70"
   })
 }
 

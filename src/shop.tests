@@ -37,16 +37,34 @@ pub fn with_shop(scene: fn()) {
   })
 }
 
+// The same in January 2027, with the terms for wine in force since 2026.
+pub fn with_shop_in_january(scene: fn()) {
+  with_shop(() => {
+    go_to("2027-01-06T12:00:00Z")
+    expect clerk().put("/rates/wine/2026-01-01", `{"percent":19}`).status() == 200
+    expect clerk().put("/deadlines/2026-01-01", `{"days":10}`).status() == 200
+    scene()
+  })
+}
+
 // Three bottles of wine at 10.00, whose tax is 5.70, and two cigars at 4.00, whose tax is 12.00.
 pub const basket = `
   [{"item":"Riesling","category":"wine","quantity":3,"unit_price":10.00},
   {"item":"Cigar","category":"tobacco","quantity":2,"unit_price":4.00}]
   `
 
-pub fn flight_json(number: Str) -> Text { "\{\"number\":\"{number}\",\"date\":\"2027-03-01\"}" }
+// Here and below, `on` is a flight's scheduled date.
+pub fn flight_json(number: Str, on: Str = "2027-03-01") -> Text {
+  "\{\"number\":\"{number}\",\"date\":\"{on}\"}"
+}
 
-pub fn sale_json(number: Str, sold_at: Str = "2027-03-01T08:00:00Z", lines: Str = basket) -> Text {
-  "\{\"sold_at\":\"{sold_at}\",\"flight\":{flight_json(number)},\"lines\":{lines}}"
+pub fn sale_json(
+  number: Str,
+  sold_at: Str = "2027-03-01T08:00:00Z",
+  lines: Str = basket,
+  on: Str = "2027-03-01",
+) -> Text {
+  "\{\"sold_at\":\"{sold_at}\",\"flight\":{flight_json(number, on)},\"lines\":{lines}}"
 }
 
 // Sells the basket for a flight of March 1.
@@ -54,6 +72,13 @@ pub fn sell(receipt: Str, number: Str, sold_at: Str = "2027-03-01T08:00:00Z") ->
   reply = till().put("/sales/{receipt}", sale_json(number, sold_at))
   expect reply.status() == 201
   reply
+}
+
+// Sells just the basket's wine, on 2026-11-02.
+pub fn sell_in_november(receipt: Str, number: Str = "LH400", on: Str = "2026-11-02") {
+  wine = `[{"item":"Riesling","category":"wine","quantity":3,"unit_price":10.00}]`
+  body = sale_json(number, "2026-11-02T08:00:00Z", wine, on)
+  expect till().put("/sales/{receipt}", body).status() == 201
 }
 
 // Returns some of a sale's goods. Each of `lines` is a line's number and a quantity.
@@ -67,13 +92,18 @@ pub fn give_back(
   till().put("/sales/{receipt}/returns/{slip}", "\{\"returned_at\":\"{at}\",\"lines\":[{items}]}")
 }
 
-pub fn depart(number: Str, destination: Str = "US", at: Str = "2027-03-01T08:30:00Z") -> Reply {
+pub fn depart(
+  number: Str,
+  destination: Str = "US",
+  at: Str = "2027-03-01T08:30:00Z",
+  on: Str = "2027-03-01",
+) -> Reply {
   body = json.object().put("status", "departed").put("at", at).put("destination", destination)
-  operations().put("/flights/2027-03-01/{number}", body.finish())
+  operations().put("/flights/{on}/{number}", body.finish())
 }
 
-pub fn cancel(number: Str) -> Reply {
-  operations().put("/flights/2027-03-01/{number}", `{"status":"canceled"}`)
+pub fn cancel(number: Str, on: Str = "2027-03-01") -> Reply {
+  operations().put("/flights/{on}/{number}", `{"status":"canceled"}`)
 }
 
 pub fn rebook_flight(number: Str, to: Str) -> Reply {
@@ -81,11 +111,19 @@ pub fn rebook_flight(number: Str, to: Str) -> Reply {
   operations().put("/flights/2027-03-01/{number}", body)
 }
 
+// Rebooks a flight to the one that has its number on another date.
+pub fn postpone(number: Str, on: Str, to: Str) -> Reply {
+  body = "\{\"status\":\"rebooked\",\"to\":{flight_json(number, to)}}"
+  operations().put("/flights/{on}/{number}", body)
+}
+
 pub fn rebook_sale(receipt: Str, to: Str) -> Reply {
   operations().post("/sales/{receipt}/rebookings", "\{\"to\":{flight_json(to)}}")
 }
 
 pub fn gap_of(receipt: Str) -> Text { till().get("/sales/{receipt}").text_at("missing_proof") }
+
+pub fn tax_of(receipt: Str) -> Text { till().get("/sales/{receipt}").json_at("tax") }
 
 // Where the units of a sale's first line stand, as in "1 returned, 2 pending".
 pub fn wine_of(receipt: Str) -> Text {
