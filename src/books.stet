@@ -8,7 +8,7 @@ import ./airport { Airport }
 import ./flight { Flight, Report }
 import ./ledger { Cause, Entry }
 import ./sale { Goods, Line, Rebooking, Return, ReturnedLine, Sale, Standing }
-import ./state { FlightRow, State }
+import ./state { FlightRow, is_near_schedule, State }
 import ./tax { Price }
 
 // Whether a request changed anything, or only repeated one that was already saved.
@@ -204,9 +204,15 @@ pub fn report_flight(edit state: State, edit tx: Tx, reported: Flight, report: R
   claim if succeeds { state.report_of(reported) == report }
   claim state.flights.differs_only_at(old state.flights, reported.key())
 
-  // Whatever was reported before, and however late it is, a flight can be canceled or proved.
+  // Whatever was reported before, and however late it's entered, a flight can be canceled or
+  // proved.
   claim if report is :canceled { succeeds }
-  claim if report is :departed(left) { succeeds == (left.at <= tx.now + 5m) }
+  claim if report is :departed(left) {
+    day = settings.Given<Airport>.get().zone.to_local(left.at).date
+    succeeds == (left.at <= tx.now + 5m and is_near_schedule(day, reported.date))
+  }
+
+  claim if fails { identical(state, old state) }
 
   if report is :departed(departure) { check_has_happened(departure.at, tx.now) }
   if report is :rebooked(next) { check_can_move(state, reported, next) }

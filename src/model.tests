@@ -8,11 +8,14 @@ import ./shop { clerk, operations, till }
 type Few = Int where 0 <= it <= 2  // With only three sales and slips, steps often meet.
 type Days = Int where 0 <= it <= 25
 
-// Two flight numbers, each on two days.
+// Two flight numbers, each on two days. Those are around the second sale, so that a flight can
+// leave before it, with it or after it.
 type Flight = Int where 0 <= it <= 3
+type Delay = Int where -2 <= it <= 4  // That's one day more each way than a departure may be off.
 
 fn number_of(flight: Int) -> Text { "LH{flight / 2}" }
-fn date_of(flight: Int) -> Date { date(flight % 2) }
+fn day_of(flight: Int) -> Int { 34 + flight % 2 }
+fn date_of(flight: Int) -> Date { date(day_of(flight)) }
 
 fn flight_json(flight: Int) -> Text {
   json.object().put("number", number_of(flight)).put("date", "{date_of(flight)}").finish()
@@ -37,6 +40,7 @@ type Step =
   | sell(sale: Few, flight: Flight, basket: Few, days_ago: Days)
   | give_back(sale: Few, slip: Few, line: Few, quantity: Few, days_ago: Few)
   | depart(flight: Flight, is_abroad: Bool, days_ago: Days)
+  | depart_near_schedule(flight: Flight, is_abroad: Bool, delay: Delay)
   | cancel(flight: Flight)
   | withdraw(flight: Flight)
   | move_flight(flight: Flight, to: Flight)
@@ -162,7 +166,14 @@ fn Model.give_back(edit self, sale: Int, slip: Int, line: Int, quantity: Int, da
   "201"
 }
 
-// Takes the step in the model, and returns the reply's status, with its code if it's a conflict.
+fn Model.depart(edit self, flight: Int, is_abroad: Bool, day: Int) -> Str {
+  if day > @today { return "400 in_future" }
+  if day < day_of(flight) - 1 or day > day_of(flight) + 3 { return "400 far_from_schedule" }
+  @flights[flight] = :left(day, is_abroad)
+  "200"
+}
+
+// Takes the step in the model, and returns the reply's status, with its code if that's 400 or 409.
 fn Model.apply(edit self, step: Step) -> Str {
   match step {
     :set_rate(category, rate, days_ago) =>
@@ -170,10 +181,12 @@ fn Model.apply(edit self, step: Step) -> Str {
     :set_deadline(days, days_ago) =>
       @terms.push(Term { name: "deadline", from: @today - days_ago, number: days })
     :sell(sale, flight, basket, days_ago) => return @sell(sale, flight, basket, @today - days_ago)
-    :give_back(_, _, _, 0, _) => return "400"
+    :give_back(_, _, _, 0, _) => return "400 bad_request"
     :give_back(sale, slip, line, quantity, days_ago) =>
       return @give_back(sale, slip, line, quantity, @today - days_ago)
-    :depart(flight, is_abroad, days_ago) => @flights[flight] = :left(@today - days_ago, is_abroad)
+    :depart(flight, is_abroad, days_ago) => return @depart(flight, is_abroad, @today - days_ago)
+    :depart_near_schedule(flight, is_abroad, delay) =>
+      return @depart(flight, is_abroad, day_of(flight) + delay)
     :cancel(flight) => @flights[flight] = :canceled
     :withdraw(flight) => {
       if @flights[flight] is :unknown { return "404" }
@@ -239,6 +252,11 @@ fn sale_json(flight: Int, basket: Int, day: Int) -> Text {
   "\{\"sold_at\":\"{stamp(day)}\",\"flight\":{flight_json(flight)},\"lines\":[{lines.join(",")}]}"
 }
 
+fn send_departure(flight: Int, is_abroad: Bool, day: Int) -> Reply {
+  destination = if is_abroad { "US" } else { "DE" }
+  shop.depart(number_of(flight), destination, stamp(day), on: "{date_of(flight)}")
+}
+
 // Takes the step on the server, and returns what `Model.apply` should.
 fn send(model: Model, step: Step) -> Text {
   today = model.today
@@ -253,13 +271,9 @@ fn send(model: Model, step: Step) -> Text {
       till().put("/sales/r{sale}", sale_json(flight, basket, today - days_ago))
     :give_back(sale, slip, line, quantity, days_ago) =>
       shop.give_back("r{sale}", "s{slip}", [(line + 1, quantity)], stamp(today - days_ago))
-    :depart(flight, is_abroad, days_ago) => {
-      report = json.object().put("status", "departed").put("at", stamp(today - days_ago))
-      operations().put(
-        flight_path(flight),
-        report.put("destination", if is_abroad { "US" } else { "DE" }).finish(),
-      )
-    }
+    :depart(flight, is_abroad, days_ago) => send_departure(flight, is_abroad, today - days_ago)
+    :depart_near_schedule(flight, is_abroad, delay) =>
+      send_departure(flight, is_abroad, day_of(flight) + delay)
     :cancel(flight) => operations().put(flight_path(flight), `{"status":"canceled"}`)
     :withdraw(flight) => operations().delete(flight_path(flight))
     :move_flight(flight, to) =>
@@ -278,7 +292,7 @@ fn send(model: Model, step: Step) -> Text {
     }
   }
 
-  if reply.status() == 409 { shop.refusal(reply) } else { "{reply.status()}" }
+  if reply.status() is 400 | 409 { shop.refusal(reply) } else { "{reply.status()}" }
 }
 
 fn money(cents: Int) -> Text {

@@ -150,6 +150,12 @@ pub spec fn State.has_true_proofs(self) -> Bool {
 
 pub proof fn a_new_state_has_true_proofs() { claim State {}.has_true_proofs() }
 
+// Whether a flight that left on `day` was at most one day early or three days late. This doesn't
+// call the code that refuses a departure, since it's the check on that.
+pub fn is_near_schedule(day: Date, scheduled: Date) -> Bool {
+  -1 <= day.day_number() - scheduled.day_number() <= 3
+}
+
 // Whether `later` is `earlier` with just the units of `given` returned. This doesn't call
 // `Sale.take_back`, since it's the check on that.
 fn has_taken_back(earlier: Sale, later: Sale, given: Return) -> Bool {
@@ -282,6 +288,16 @@ pub State is saved_state.Stored {
 
     kept_units = tx.keeps_rule("units only come back by a saved return", have_returns)
     proved require kept_units
+
+    // This only looks at the reports that change, so a departure that's already saved stands.
+    near_schedule = flights.all_changes(before.flights, ((scheduled, _), _, now) => {
+      some(:departed(left)) = now?.report else return true
+      is_near_schedule(settings.Given<Airport>.get().day_of(left.at), scheduled)
+    })
+
+    kept_schedule =
+      tx.keeps_rule("a new departure is near its flight's scheduled date", near_schedule)
+    proved require kept_schedule
 
     // This takes two rules, since either a sale or a flight may change.
     true_proofs =

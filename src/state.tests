@@ -219,6 +219,17 @@ test "only operations staff enter flights and rebookings" {
   ) == expected
 }
 
+test "a new departure is near its flight's scheduled date" {
+  rule = "a new departure is near its flight's scheduled date"
+  destination: Country = each("US", "DE")
+  var before = State {}
+  if each(true, false) { report(edit before, "LH400", departure(march(20), "US")) }
+  for (days_late, expected) in [(-2, rule), (-1, ""), (3, ""), (4, rule)] {
+    given = departure(march(1).plus_days(days_late) else panic("too far"), destination)
+    expect broken_rule(before, :operations, state => report(edit state, "LH400", given)) == expected
+  }
+}
+
 test "a sale is cleared just if its flight left the country after it" {
   february = Date { year: 2027, month: 2, day: 28 }
   given = each(Report.canceled, departure(march(2), "DE"), departure(february, "US"))
