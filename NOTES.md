@@ -10,7 +10,6 @@ The spec is silent on these. Each line says what the service does today.
 - **Who closes a month?** The customs clerk, once it has ended. Until then, late proof corrects that month itself.
 - **What is domestic?** A flight to the airport's own country. A customs union isn't treated as one country, and onward connections aren't followed. A territory that has its own code counts as abroad, so a flight from the US to Puerto Rico clears its sales.
 - **Does a return after the departure show that the passenger didn't fly?** It isn't taken that way, and the units that they kept stay exported. The return stands if it came in before the flight's report. If it comes after, it's refused until operations rebook that passenger or correct the report. The alternative is to accept it always, and list the sale as unproven.
-- **Must a departure be near its flight's scheduled date?** No. So a departure that's entered under the wrong date clears that date's earlier sales, even if their flight is months away or was reported canceled. The alternative is a window, such as one day early to three days late.
 - **Should a flight take only so many sales?** There's no limit, since a refused sale would never be taxed. But a flight can then get too crowded to report (see the last rule below), and it keeps its old report, even a wrong one, until enough of its passengers are rebooked one by one.
 - **Should putting a fast clock right make sales pending again?** No. Those that it made overdue stay taxable until they're proved or returned.
 - **How long are records kept?** For ever, and in memory. Once that's three quarters full, new sales get 507.
@@ -23,6 +22,7 @@ The spec is silent on these. Each line says what the service does today.
 5. A closed month's statement never changes. What arrives later is an adjustment in the current month.
 6. A sale or a return that is sent twice counts once, and nobody returns more than they bought.
 7. Only registers enter sales and returns, only operations staff enter flights and rebookings, and only the customs clerk sets terms and closes months.
+8. No new departure outside its flight's window is saved, and every one inside it is accepted unless it's over five minutes ahead. The window is the airport's days from one before the scheduled date to three after it, both included.
 
 ## Other rules
 - Days and months are those of `TIME_ZONE`. Proof is in time until the deadline's day ends, and the sale turns taxable a few seconds later.
@@ -30,6 +30,7 @@ The spec is silent on these. Each line says what the service does today.
 - A rate or a deadline can be overwritten, but not removed.
 - Receipt numbers are unique across the shop, and a return's number within its sale. The same request from the same register again gets 200 and changes nothing. Anything else under a used number gets 409.
 - A sale, a return or a departure may be dated up to five minutes ahead of the server's clock. A return can't be dated before its sale.
+- A departure that's over five minutes ahead gets `in_future`, even if it's outside its window too. One that's already saved outside its window stands until it's replaced or withdrawn, but sending it again is refused.
 - A flight is its number and its scheduled date. The number has up to four digits. Case, spaces and leading zeros don't matter, but a codeshare or an airline's three-letter code is another flight. Operations can join the two by rebooking one to the other.
 - A destination is an ISO 3166 country code in capitals, so GB and not UK.
 - A flight's rebooking also applies to its sales that are submitted later, and undoing it moves them back. Rebookings can't go in a circle, or make a chain of more than 100. Operations can shorten a chain by rebooking its flights straight to the last one.

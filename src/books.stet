@@ -199,8 +199,33 @@ fn check_can_move(state: State, from: Flight, to: Flight) {
   }
 }
 
+// A refusal's message can have numbers in it, but not a Date or its text.
+fn spelled(date: Date) -> error.Sentence {
+  year: error.Sentence = "{two_digits(date.year / 100)}{two_digits(date.year % 100)}"
+  "{year}-{two_digits(date.month)}-{two_digits(date.day)}"
+}
+
+fn two_digits(number: Int) -> error.Sentence { "{number / 10}{number % 10}" }
+
+fn check_departure(airport: Airport, reported: Flight, left_at: Moment, now: Moment) {
+  check_has_happened(left_at, now)
+  (first, last) = reported.window()
+  if not first <= airport.day_of(left_at) <= last {
+    fail error.bad_request(
+      "that flight must leave on a day from {spelled(first)} to {spelled(last)} at the airport",
+      code: "far_from_schedule",
+    )
+  }
+}
+
 // Replaces any earlier report of the flight, which is how a mistake is corrected.
-pub fn report_flight(edit state: State, edit tx: Tx, reported: Flight, report: Report) {
+pub fn report_flight(
+  edit state: State,
+  edit tx: Tx,
+  airport: Airport,
+  reported: Flight,
+  report: Report,
+) {
   claim if succeeds { state.report_of(reported) == report }
   claim state.flights.differs_only_at(old state.flights, reported.key())
 
@@ -208,13 +233,13 @@ pub fn report_flight(edit state: State, edit tx: Tx, reported: Flight, report: R
   // proved.
   claim if report is :canceled { succeeds }
   claim if report is :departed(left) {
-    day = settings.Given<Airport>.get().zone.to_local(left.at).date
+    day = airport.zone.to_local(left.at).date
     succeeds == (left.at <= tx.now + 5m and is_near_schedule(day, reported.date))
   }
 
   claim if fails { identical(state, old state) }
 
-  if report is :departed(departure) { check_has_happened(departure.at, tx.now) }
+  if report is :departed(departure) { check_departure(airport, reported, departure.at, tx.now) }
   if report is :rebooked(next) { check_can_move(state, reported, next) }
 
   state.flights.put(reported.key(), FlightRow { report, by: tx.user_id, at: tx.now })

@@ -3,7 +3,9 @@ import zone { Zone }
 import ./access { Role }
 import ./samples { march }
 
-with settings.Given = settings.give(Airport { country: "DE", zone: Zone.new_utc() })
+fn home() -> Airport { Airport { country: "DE", zone: Zone.new_utc() } }
+
+with settings.Given = settings.give(home())
 
 test "a month can't close until the job has reached all that fell due in it" {
   april = Date { year: 2027, month: 4, day: 2 }
@@ -18,6 +20,36 @@ test "a month can't close until the job has reached all that fell due in it" {
   fall_due(edit state, edit tx, "r1")
   close_month(edit state, edit tx, march(1).year_month())
   expect state.closed_through == march(1).year_month()
+}
+
+test "a misdated departure that's already saved stands until it's replaced or withdrawn" {
+  lh400 = samples.flight("LH400")
+  now = march(20).start_of_day()
+  misdated: Report = :departed(flight.Departure { at: now, origin: "DE", destination: "US" })
+  var state = State {}, tx = saved_state.fake_tx("olga", now, Role.operations.number)
+  state.flights.put(lh400.key(), FlightRow { report: misdated, by: "olga", at: now })
+  state.sales.insert("r1", Sale { ..samples.sale(), proof: :exported_at(now) })
+
+  // Neither the rules nor a later change to its sale look at it again.
+  before = copy state
+  report_flight(edit state, edit tx, home(), samples.flight("LH1"), :rebooked(lh400))
+  _ = rebook(edit state, edit tx, "r1", samples.flight("LH1"))
+  expect report_flight(edit state, edit tx, home(), lh400, misdated) fails error.Error {
+    status: 400,
+    ..,
+  }
+
+  saved_state.run_rules(before, state, edit tx)
+  expect tx.broken_rule is none and state.sales.get("r1")?.standing() == :exported
+
+  if each(true, false) {
+    report_flight(edit state, edit tx, home(), lh400, :canceled)
+  } else {
+    withdraw_report(edit state, edit tx, lh400)
+  }
+
+  saved_state.run_rules(before, state, edit tx)
+  expect tx.broken_rule is none and state.sales.get("r1")?.standing() == :taxable
 }
 
 // The flight that each flight's passengers were moved to, by their numbers.
@@ -44,7 +76,10 @@ fn fault_in(moves: Moves) -> Str {
 fn try_move(edit state: State, from: Int, to: Int?) -> Text {
   var tx = saved_state.fake_tx("olga", march(1).start_of_day(), Role.operations.number)
   report: Report = if to is some(next) { :rebooked(samples.flight("LH{next}")) } else { :canceled }
-  report_flight(edit state, edit tx, samples.flight("LH{from}"), report) catch e { return e.code }
+  report_flight(edit state, edit tx, home(), samples.flight("LH{from}"), report) catch e {
+    return e.code
+  }
+
   ""
 }
 

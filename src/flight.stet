@@ -40,6 +40,14 @@ pub proof fn no_two_flights_share_a_key(a: Flight, b: Flight) {
   claim (a.key() == b.key()) == (a == b)
 }
 
+// The first and last days at the airport on which the flight can have left. The calendar's ends may
+// cut that short.
+pub fn Flight.window(self) -> (Date, Date) {
+  first = @date.plus_days(-1) else Date { year: 0, month: 1, day: 1 }
+  last = @date.plus_days(3) else Date { year: 9999, month: 12, day: 31 }
+  (first, last)
+}
+
 // `origin` is saved so that a later change to the COUNTRY setting can't alter what a flight proved.
 pub data Departure { at: Moment, origin: Country, destination: Country }
 

@@ -54,17 +54,16 @@ fn report(
   number: FlightNumber,
   status: Status,
 ) -> Response {
-  airport = settings.Given<Airport>.get()
+  origin = settings.Given<Airport>.get().country
   given: Report = match status {
-    :departed(left) =>
-      :departed(Departure { at: left.at, origin: airport.country, destination: left.destination })
+    :departed(left) => :departed(Departure { at: left.at, origin, destination: left.destination })
     :canceled => :canceled
     :rebooked(moved) => :rebooked(moved.to)
   }
 
   reported = Flight { number, date }
   database.write(request, staff.caller, (state, tx) => {
-    books.report_flight(edit state, edit tx, reported, given)
+    books.report_flight(edit state, edit tx, settings.Given<Airport>.get(), reported, given)
     http.json_of(200, view(state, reported))
   })
 }

@@ -47,6 +47,25 @@ test "a departure can't be in the future, or to a country that doesn't exist" {
   })
 }
 
+test "a flight can leave from a day early to three days late, by the airport's clock" {
+  destination = each("US", "DE")
+  with_shop_in_january(() => {
+    // The clocks go back on 2026-10-25.
+    for (on, inside, outside) in [
+      ("2026-11-02", "2026-10-31T23:00:00Z", "2026-10-31T22:59:59Z"),
+      ("2026-11-02", "2026-11-05T22:59:59Z", "2026-11-05T23:00:00Z"),
+      ("2026-10-24", "2026-10-22T22:00:00Z", "2026-10-22T21:59:59Z"),
+      ("2026-10-24", "2026-10-27T22:59:59Z", "2026-10-27T23:00:00Z"),
+    ] {
+      accepted = depart("LH400", destination, inside, on)
+      expect accepted.status() == 200
+      expect refusal(depart("LH400", destination, outside, on)) == "400 far_from_schedule"
+      expect refusal(depart("LH400", destination, "2027-11-02T10:00:00Z", on)) == "400 in_future"
+      expect till().get("/flights/{on}/LH400").body == accepted.body
+    }
+  })
+}
+
 test "a departure that's entered under a date months away clears nothing" {
   with_shop_in_january(() => {
     sell_in_november("r1", "LH2", on: "2027-06-01")

@@ -44,7 +44,8 @@ test "late proof and late returns end the tax, and losing a proof late brings it
     expect wine_of("r1") == "3 taxable" and wine_of("r2") == "3 exported"
 
     expect give_back("r1", "s1", [(1, 1)], at: "2027-03-19T08:00:00Z").json_at("tax") == "15.80"
-    expect depart("LH1", at: "2027-03-20T08:00:00Z").status() == 200
+    expect shop.postpone("LH1", on: "2027-03-01", to: "2027-03-20").status() == 200
+    expect depart("LH1", at: "2027-03-20T08:00:00Z", on: "2027-03-20").status() == 200
     expect wine_of("r1") == "2 exported, 1 returned"
     expect cancel("LH2").status() == 200 and wine_of("r2") == "3 taxable"
     expect sell("r3", "LH3").json_at("tax") == "17.70"
