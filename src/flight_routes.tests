@@ -117,6 +117,37 @@ test "exported goods can only have been returned before they left" {
   })
 }
 
+test "a return after the departure counts, whether it or the report is entered first" {
+  with_shop_in_january(() => {
+    noon = "2026-11-02T12:00:00Z"
+    for receipt in ["a", "b"] { sell_in_november(receipt) }
+    expect give_back("a", "s1", [(1, 1)], noon).status() == 201
+    expect depart("LH400", at: "2026-11-02T10:00:00Z", on: "2026-11-02").status() == 200
+    expect give_back("b", "s1", [(1, 1)], noon).status() == 201
+    for receipt in ["a", "b"] {
+      expect wine_of(receipt) == "2 exported, 1 returned" and tax_of(receipt) == "0.00"
+    }
+
+    expect shop.clerk().get("/missing-proofs").json_at("items") == "[]"
+
+    // A repeat still counts once, and the other refusals still apply.
+    expect give_back("b", "s1", [(1, 1)], noon).status() == 200
+    expect refusal(give_back("b", "s2", [(1, 3)], "2026-11-02T13:00:00Z")) == "409 too_many_units"
+    expect refusal(give_back("b", "s2", [(1, 1)], "2026-11-02T07:00:00Z")) == "409 before_sale"
+
+    // Exported units owed nothing, so there's nothing to adjust when they come back.
+    expect shop.close("2026-11").json_at("tax_owed") == "0.00"
+    expect give_back("b", "s2", [(1, 1)], "2026-12-10T09:00:00Z").status() == 201
+    expect wine_of("b") == "1 exported, 2 returned"
+    expect shop.clerk().get("/statements/2027-01/entries").json_at("items") == "[]"
+
+    // The units that were kept go on following their flight.
+    expect cancel("LH400", on: "2026-11-02").status() == 200
+    expect tax_of("a") == "3.80" and tax_of("b") == "1.90" and owed("2026-11") == "0.00"
+    expect shop.clerk().get("/statements/2027-01").json_at("tax_adjusted") == "5.70"
+  })
+}
+
 test "a sale follows its flight's replacements, even if it's submitted after them" {
   with_shop(() => {
     _ = sell("r1", "LH1")
