@@ -1,6 +1,7 @@
 import time { Date }
 import zone { Zone }
 import ./access { Role }
+import ./country { Country }
 import ./samples { march }
 
 fn home() -> Airport { Airport { country: "DE", zone: Zone.new_utc() } }
@@ -103,4 +104,76 @@ test "a flight is rebooked unless that makes a circle, or over 100 moves in a ro
     expect try_move(edit state, from, to) == fault
     if fault == "" { moves = wanted }
   }
+}
+
+// These are counted from the sample sale, so a return or a departure may come before it.
+type Hours = Int where -1 <= it <= 3
+type Few = Int where 1 <= it <= 3
+
+data Slip { number: Few, quantity: Few, at: Hours }
+type News = abroad(Hours) | domestic(Hours) | canceled | moved | passenger_moved | withdrawn
+
+fn after_sale(hours: Hours) -> Moment { samples.sale().sold_at + 1h * hours }
+
+fn departure(at: Hours, destination: Country) -> Report {
+  :departed(flight.Departure { at: after_sale(at), origin: "DE", destination })
+}
+
+// Those who are moved go on LH401.
+fn enter_news(edit state: State, edit tx: Tx, news: News) {
+  (lh400, lh401) = (samples.flight("LH400"), samples.flight("LH401"))
+  report: Report = match news {
+    :abroad(at) => departure(at, "US")
+    :domestic(at) => departure(at, "DE")
+    :canceled => :canceled
+    :moved => :rebooked(lh401)
+    :passenger_moved => {
+      _ = rebook(edit state, edit tx, "r1", lh401)
+      return
+    }
+    :withdrawn => {
+      if state.report_of(lh400) is not none { withdraw_report(edit state, edit tx, lh400) }
+      return
+    }
+  }
+
+  report_flight(edit state, edit tx, home(), lh400, report)
+}
+
+// Returns each one's outcome, or the code that it's refused with.
+fn enter_slips(edit state: State, edit tx: Tx, slips: [Slip]) -> List<Text> {
+  slips.map(slip => {
+    lines: ReturnedLines = [ReturnedLine { line: 1, quantity: slip.quantity }]
+    new = NewReturn { returned_at: after_sale(slip.at), lines }
+    outcome = take_back(edit state, edit tx, "r1", "s{slip.number}", new) catch e {
+      return "{e.code}"
+    }
+
+    "{outcome}"
+  })
+}
+
+test "returns and news of a flight come to the same, in whichever order they're entered" (
+  earlier: News,
+  news: News,
+  slips: List<Slip>,
+  is_overdue: Bool,
+) {
+  now = march(if is_overdue { 20 } else { 2 }).start_of_day()
+  ends = List.filled_by(slips.size + 1, place => {
+    var state = State {}, tx = saved_state.fake_tx("ann", now, Role.operations.number)
+    settle(edit state, edit tx, current_month(tx), :sale, "r1", samples.sale())
+    report_flight(edit state, edit tx, home(), samples.flight("LH401"), departure(1, "US"))
+    enter_news(edit state, edit tx, earlier)
+
+    var answers = enter_slips(edit state, edit tx, slips[..place])
+    enter_news(edit state, edit tx, news)
+    answers += enter_slips(edit state, edit tx, slips[place..])
+
+    sold = state.sales.get("r1") else panic("it was saved")
+    charged = state.entries.all().values().sum(entry => entry.tax())
+    (answers, sold.units(sold.lines[0]), sold.tax(), charged)
+  })
+
+  for end in ends { expect end == ends[0] }
 }

@@ -148,6 +148,21 @@ test "a return after the departure counts, whether it or the report is entered f
   })
 }
 
+test "returns that race with their flight's report all count" {
+  with_shop(() => {
+    _ = sell("r1", "LH400")
+    statuses = simulate(only: [], () => {
+      tasks.map_index(3, i => if i == 0 {
+        depart("LH400").status()
+      } else {
+        give_back("r1", "s{i}", [(1, 1)], at: "2027-03-01T08:45:00Z").status()
+      })
+    })
+
+    expect statuses == [200, 201, 201] and wine_of("r1") == "1 exported, 2 returned"
+  })
+}
+
 test "a sale follows its flight's replacements, even if it's submitted after them" {
   with_shop(() => {
     _ = sell("r1", "LH1")

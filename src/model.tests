@@ -156,8 +156,6 @@ fn Model.give_back(edit self, sale: Int, slip: Int, line: Int, quantity: Int, da
   }
 
   if day < bought.day { return "409 before_sale" }
-  has_left = @flights[@last_flight(bought.flight)] is :left(left, _) and left < day
-  if has_left and @reason(bought) is none { return "409 exported" }
   if line >= bought.items.size { return "409 no_such_line" }
   if quantity > bought.items[line].kept { return "409 too_many_units" }
   bought.items[line].kept -= quantity

@@ -156,6 +156,13 @@ pub spec fn Sale.may_return(self, given: Return) -> Bool {
     }
 }
 
+// Otherwise it would matter whether a return or a flight's report was entered first.
+pub proof fn no_flight_decides_a_return(one: Sale, other: Sale, given: Return) {
+  require one.sold_at == other.sold_at, one.lines == other.lines
+
+  claim one.may_return(given) == other.may_return(given)
+}
+
 pub fn Sale.take_back(edit self, given: Return) {
   claim never panics
   claim succeeds == (old self).may_return(given)
