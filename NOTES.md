@@ -9,7 +9,6 @@ The spec is silent on these. Each line says what the service does today.
 - **Which month owes the tax?** The month of the day after the deadline. A deadline of March 31 makes tax due in April.
 - **Who closes a month?** The customs clerk, once it has ended. Until then, late proof corrects that month itself.
 - **What is domestic?** A flight to the airport's own country. A customs union isn't treated as one country, and onward connections aren't followed. A territory that has its own code counts as abroad, so a flight from the US to Puerto Rico clears its sales.
-- **Does a return after the departure show that the passenger didn't fly?** It isn't taken that way, and the units that they kept stay exported. The return stands if it came in before the flight's report. If it comes after, it's refused until operations rebook that passenger or correct the report. The alternative is to accept it always, and list the sale as unproven.
 - **Should a flight take only so many sales?** There's no limit, since a refused sale would never be taxed. But a flight can then get too crowded to report (see the last rule below), and it keeps its old report, even a wrong one, until enough of its passengers are rebooked one by one.
 - **Should putting a fast clock right make sales pending again?** No. Those that it made overdue stay taxable until they're proved or returned.
 - **How long are records kept?** For ever, and in memory. Once that's three quarters full, new sales get 507.
@@ -23,6 +22,7 @@ The spec is silent on these. Each line says what the service does today.
 6. A sale or a return that is sent twice counts once, and nobody returns more than they bought.
 7. Only registers enter sales and returns, only operations staff enter flights and rebookings, and only the customs clerk sets terms and closes months.
 8. No new departure outside its flight's window is saved, and every one inside it is accepted unless it's over five minutes ahead. The window is the airport's days from one before the scheduled date to three after it, both included.
+9. The same returns and the same report give a sale the same units and tax, whether the report is entered before or after them.
 
 ## Other rules
 - Days and months are those of `TIME_ZONE`. Proof is in time until the deadline's day ends, and the sale turns taxable a few seconds later.

@@ -155,7 +155,6 @@ pub fn take_back(
   sale.take_back(given) catch refusal {
     fail match refusal {
       :before_sale => error.conflict("that time is before the sale", code: "before_sale")
-      :exported => error.conflict("the goods had left the country by then", code: "exported")
       :no_such_line => error.conflict("the sale has no such line", code: "no_such_line")
       :too_many => error.conflict("the customer doesn't have that many", code: "too_many_units")
     }

@@ -107,13 +107,14 @@ test "correcting or withdrawing a departure takes its proof away" {
   })
 }
 
-test "exported goods can only have been returned before they left" {
+test "exported goods can have been returned before their flight left, or after" {
   with_shop(() => {
     _ = sell("r1", "LH400")
     expect depart("LH400").status() == 200
-    expect refusal(give_back("r1", "s1", [(1, 1)], at: "2027-03-01T08:30:01Z")) == "409 exported"
     expect give_back("r1", "s1", [(1, 1)], at: "2027-03-01T08:29:00Z").status() == 201
     expect wine_of("r1") == "2 exported, 1 returned"
+    expect give_back("r1", "s2", [(1, 1)], at: "2027-03-01T08:30:01Z").status() == 201
+    expect wine_of("r1") == "1 exported, 2 returned"
   })
 }
 

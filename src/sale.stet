@@ -140,16 +140,15 @@ pub fn Sale.tax(self) -> Money {
 pub data ReturnedLine is Json { line: Int, quantity: Quantity }
 pub data Return { register: Text, returned_at: Moment, lines: List<ReturnedLine> }
 
-pub type ReturnRefusal = before_sale | exported | no_such_line | too_many
+pub type ReturnRefusal = before_sale | no_such_line | too_many
 
 pub spec fn quantity_of(returned: [ReturnedLine], line: Int) -> Int {
   returned.sum(each => if each.line == line { each.quantity } else { 0 })
 }
 
-// The goods can come back from the sale until they leave, if the customer still has them.
+// The goods can come back at any time from the sale on, if the customer still has them.
 pub spec fn Sale.may_return(self, given: Return) -> Bool {
   given.returned_at >= @sold_at
-    and not (@proof is :exported_at(left) and given.returned_at > left)
     and given.lines.all(each => 1 <= each.line <= @lines.size)
     and every at, line in @lines {
       line.returned + quantity_of(given.lines, at + 1) <= line.goods.quantity
@@ -179,9 +178,6 @@ pub fn Sale.take_back(edit self, given: Return) {
   }
 
   if given.returned_at < @sold_at { fail ReturnRefusal.before_sale }
-
-  // A register that was offline may send a return after the departure, if it happened before.
-  if @proof is :exported_at(left) and given.returned_at > left { fail ReturnRefusal.exported }
 
   var lines = @lines
   for returned in given.lines {
