@@ -1,17 +1,7 @@
 # Notes
 
 ## Open questions
-The spec is silent on these. Each line says what the service does today.
-
-- **Does a flight that leaves after the deadline still clear a sale?** Yes. The deadline is for the proof, and late proof takes the tax back, however late it is.
-- **Does a return after the deadline take the tax back?** Yes, as late proof does.
-- **Does a new rate or deadline apply to sales that are already in?** No. A sale keeps the ones that were in force on its day, as they stood when it was submitted. So a mistyped rate stays on the sales that were submitted under it.
-- **Which month owes the tax?** The month of the day after the deadline. A deadline of March 31 makes tax due in April.
-- **Who closes a month?** The customs clerk, once it has ended. Until then, late proof corrects that month itself.
-- **What is domestic?** A flight to the airport's own country. A customs union isn't treated as one country, and onward connections aren't followed. A territory that has its own code counts as abroad, so a flight from the US to Puerto Rico clears its sales.
-- **Should a flight take only so many sales?** There's no limit, since a refused sale would never be taxed. But a flight can then get too crowded to report (see the last rule below), and it keeps its old report, even a wrong one, until enough of its passengers are rebooked one by one.
-- **Should putting a fast clock right make sales pending again?** No. Those that it made overdue stay taxable until they're proved or returned.
-- **How long are records kept?** For ever, and in memory. Once that's three quarters full, new sales get 507.
+- **What if a flight is delayed past its window, to a date that has its own flight of that number?** Rebooking it to that date joins the two, so they share one report. If that date's own flight was canceled, entering the departure replaces the cancellation, and clears the sales of both. Operations can keep them apart by rebooking to a number with a letter, such as LH400D.
 
 ## Rules that must always hold
 1. Every unit sold is exported, returned, pending or taxable, and never two of these at once.
@@ -21,11 +11,14 @@ The spec is silent on these. Each line says what the service does today.
 5. A closed month's statement never changes. What arrives later is an adjustment in the current month.
 6. A sale or a return that is sent twice counts once, and nobody returns more than they bought.
 7. Only registers enter sales and returns, only operations staff enter flights and rebookings, and only the customs clerk sets terms and closes months.
-8. No new departure outside its flight's window is saved, and every one inside it is accepted unless it's over five minutes ahead. The window is the airport's days from one before the scheduled date to three after it, both included.
+8. No new departure outside its flight's window is saved, and every one inside it is accepted unless it's over five minutes ahead. The window is the airport's days from one before the scheduled date to three after it, both included. Like any report, it has to fit the limits in the last rule below.
 9. The same returns and the same report give a sale the same units and tax, whether the report is entered before or after them.
 
 ## Other rules
 - Days and months are those of `TIME_ZONE`. Proof is in time until the deadline's day ends, and the sale turns taxable a few seconds later.
+- A flight that leaves after the deadline still clears a sale. Late proof and late returns take the tax back, however late they are.
+- Tax is owed in the month of the day after the deadline, so a deadline of March 31 makes it due in April.
+- A sale keeps the rates and the deadline that were in force on its day, as they stood when it was submitted. So a mistyped rate stays on the sales that were submitted under it.
 - A sale is refused if no deadline, or no rate for one of its categories, is in force on its day. The register can send it again once the clerk has set them.
 - A rate or a deadline can be overwritten, but not removed.
 - Receipt numbers are unique across the shop, and a return's number within its sale. The same request from the same register again gets 200 and changes nothing. Anything else under a used number gets 409.
@@ -33,12 +26,15 @@ The spec is silent on these. Each line says what the service does today.
 - A departure that's over five minutes ahead gets `in_future`, even if it's outside its window too. One that's already saved outside its window stands until it's replaced or withdrawn, but sending it again is refused.
 - A flight is its number and its scheduled date. The number has up to four digits. Case, spaces and leading zeros don't matter, but a codeshare or an airline's three-letter code is another flight. Operations can join the two by rebooking one to the other.
 - A destination is an ISO 3166 country code in capitals, so GB and not UK.
+- A domestic flight is one to the airport's own country. A customs union isn't treated as one country, and onward connections aren't followed. A territory that has its own code counts as abroad, so a flight from the US to Puerto Rico clears its sales.
 - A flight's rebooking also applies to its sales that are submitted later, and undoing it moves them back. Rebookings can't go in a circle, or make a chain of more than 100. Operations can shorten a chain by rebooking its flights straight to the last one.
 - A passenger can be rebooked after their flight has left, since they may have missed it. The sale then depends on the new flight alone.
 - The last report or rebooking to arrive counts, so a late retry undoes a newer one, unless both tries have the same `idempotency-key` header.
 - Tax is worked out for each line of a receipt, and half a cent rounds up. There is one currency, with two decimal places.
 - Correcting a flight, a late return and a late sale make adjustments just as late proof does. A month's total can be negative.
-- A month can close once it has ended, all that fell due in it has been entered, and every earlier month that has entries is closed. That closes the empty months before it too.
-- If the clock is set back, overdue sales stay overdue, and adjustments go in the first open month.
+- The customs clerk can close a month once it has ended, all that fell due in it has been entered, and every earlier month that has entries is closed. That closes the empty months before it too. Until then, late proof corrects that month itself.
+- If the clock is set back, overdue sales stay overdue, and adjustments go in the first open month. So sales that a fast clock made overdue stay taxable until they're proved or returned.
+- Records are kept for ever, and in memory. Once that's three quarters full, new sales get 507.
+- A flight takes any number of sales. One that gets too crowded to report keeps its old report, even a wrong one, until enough of its passengers are rebooked one by one.
 - A sale has at most 200 lines of up to 10,000 units, is worth at most 1,000,000,000, and can be rebooked 100 times. An item's name is at most 200 bytes. A rate is at most 1,000% with three decimal places, and a deadline at most 3,650 days.
 - A flight's report changes all of its sales in one step, and other writes wait for it. It's refused, and changes nothing, if it needs over 10 s, 512 MiB of writing or more memory than is free. That's about 250,000 usual sales, or 6,500 of the longest.

@@ -24,6 +24,25 @@ test "rates are listed by category and day, and outlast a crash" {
   })
 }
 
+test "a garbled cursor gives the first page" {
+  with_shop(() => {
+    expect clerk().put("/deadlines/2027-03-01", `{"days":30}`).status() == 200
+    for number in 1..=2 {
+      _ = shop.sell("r{number}", "LH1", sold_at: "2027-02-01T08:00:00Z")
+      expect shop.give_back("r1", "s{number}", [(1, 1)]).status() == 201
+    }
+
+    for list in [
+      "/rates", "/deadlines", "/sales/r1/returns", "/missing-proofs", "/statements/2027-02/entries",
+    ] {
+      first = clerk().get("{list}?limit=1")
+      for cursor in ["nonsense", first.text_at("next")[1..]] {
+        expect clerk().get("{list}?limit=1&cursor={cursor}").body == first.body
+      }
+    }
+  })
+}
+
 test "a rate that makes no sense is refused" {
   with_server(() => {
     for body in [`{"percent":-1}`, `{"percent":1000.001}`, `{"percent":1.2345}`, `{}`] {
