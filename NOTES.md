@@ -1,18 +1,20 @@
 # Notes
 
 ## Open questions
-- **What if a flight is delayed past its window, to a date that has its own flight of that number?** Rebooking it to that date joins the two, so they share one report. If that date's own flight was canceled, entering the departure replaces the cancellation, and clears the sales of both. Operations can keep them apart by rebooking to a number with a letter, such as LH400D.
+None.
 
 ## Rules that must always hold
 1. Every unit sold is exported, returned, pending or taxable, and never two of these at once.
-2. A canceled or domestic flight clears nothing, and nor does one that left before the sale.
+2. A sale is cleared if and only if its legs left in order, none before the sale, up to one that left the territory. No canceled or domestic flight clears anything by itself.
 3. Tax is due on whatever is unproven past its deadline, and on nothing else.
 4. No unit is taxed twice: over all statements, a sale's entries add up to the tax on its taxable units.
 5. A closed month's statement never changes. What arrives later is an adjustment in the current month.
 6. A sale or a return that is sent twice counts once, and nobody returns more than they bought.
-7. Only registers enter sales and returns, only operations staff enter flights and rebookings, and only the customs clerk sets terms and closes months.
+7. Only registers enter sales and returns, only operations staff enter flights and rebookings, and only the customs clerk sets terms and the territory's lists, and closes months.
 8. No new departure outside its flight's window is saved, and every one inside it is accepted unless it's over five minutes ahead. The window is the airport's days from one before the scheduled date to three after it, both included. Like any report, it has to fit the limits in the last rule below.
 9. The same returns and the same report give a sale the same units and tax, whether the report is entered before or after them.
+10. Under the same lists, the order in which a sale and its legs' reports are entered never changes its units or tax.
+11. Data that's already saved opens with the same units, tax and statements.
 
 ## Other rules
 - Days and months are those of `TIME_ZONE`. Proof is in time until the deadline's day ends, and the sale turns taxable a few seconds later.
@@ -20,15 +22,28 @@
 - Tax is owed in the month of the day after the deadline, so a deadline of March 31 makes it due in April.
 - A sale keeps the rates and the deadline that were in force on its day, as they stood when it was submitted. So a mistyped rate stays on the sales that were submitted under it.
 - A sale is refused if no deadline, or no rate for one of its categories, is in force on its day. The register can send it again once the clerk has set them.
-- A rate or a deadline can be overwritten, but not removed.
-- Receipt numbers are unique across the shop, and a return's number within its sale. The same request from the same register again gets 200 and changes nothing. Anything else under a used number gets 409.
+- A rate, a deadline or a territory's list can be overwritten, but not removed.
+- Receipt numbers are unique across the shop, and a return's number within its sale. The same request from the same register again gets 200 and changes nothing. Anything else under a used number gets 409, even if only its onward flights differ.
 - A sale, a return or a departure may be dated up to five minutes ahead of the server's clock. A return can't be dated before its sale.
 - A departure that's over five minutes ahead gets `in_future`, even if it's outside its window too. One that's already saved outside its window stands until it's replaced or withdrawn, but sending it again is refused.
 - A flight is its number and its scheduled date. The number has up to four digits. Case, spaces and leading zeros don't matter, but a codeshare or an airline's three-letter code is another flight. Operations can join the two by rebooking one to the other.
-- A destination is an ISO 3166 country code in capitals, so GB and not UK.
-- A domestic flight is one to the airport's own country. A customs union isn't treated as one country, and onward connections aren't followed. A territory that has its own code counts as abroad, so a flight from the US to Puerto Rico clears its sales.
+- A destination, or a country on a list, is an ISO 3166 country code in capitals, so GB and not UK.
+- A departure is domestic if it goes to the airport's own country, or to one on the list that's in force on the airport's day when it left. A place that has its own code counts as abroad unless it's listed, so a flight from the US to Puerto Rico clears its sales.
+- That's decided when the departure is reported, and can't be sent with it. Changing a list alters no saved report, even one from before there were lists. Sending the report again decides it afresh.
+- A journey is a flight and up to three onward ones, as legs numbered from 1. A sale or a rebooking that has more, or names a flight twice, gets 400.
+- Legs are read in order, each after its rebookings. The first of these that fits a leg decides, and if none does, the next leg is read:
+  1. It has no report: `awaiting_departure`.
+  2. It's canceled: `canceled`.
+  3. It's domestic and the last leg: `domestic`.
+  4. It's leg 1 and left before the sale: `left_before_sale`. Or it's a later leg, and left no later than the one before: `missed_connection`.
+  5. It isn't domestic: the sale is cleared at this departure, and later legs don't matter.
+- Any time may pass between two legs. An onward flight's window, and its list, go by the days at this airport.
+- A whole flight's rebooking replaces just that leg, wherever it stands, even if two legs then are the same flight. If that flight is domestic, the second of them clears nothing and ends the journey, until the passenger is rebooked.
+- A flight's `sales` counts each sale once, whichever of its legs lead to or through that flight, even a leg that no longer matters.
+- Rebooking a long-delayed flight to the date on which it left joins it with that date's own flight of that number, so they share one report. If that one was canceled, entering the departure replaces the cancellation, and clears the sales of both. Operations can keep them apart by rebooking to a number with a letter, such as LH400D.
 - A flight's rebooking also applies to its sales that are submitted later, and undoing it moves them back. Rebookings can't go in a circle, or make a chain of more than 100. Operations can shorten a chain by rebooking its flights straight to the last one.
-- A passenger can be rebooked after their flight has left, since they may have missed it. The sale then depends on the new flight alone.
+- A passenger can be rebooked after their flight has left, since they may have missed it. The sale then depends on the new journey alone, so that has to name any leg that was already flown and should still count.
+- A passenger's rebooking gets 200 and changes nothing if it names the journey that they're booked on. That's the one in their sale or latest rebooking, as it was sent, whatever flights have replaced its legs since.
 - The last report or rebooking to arrive counts, so a late retry undoes a newer one, unless both tries have the same `idempotency-key` header.
 - Tax is worked out for each line of a receipt, and half a cent rounds up. There is one currency, with two decimal places.
 - Correcting a flight, a late return and a late sale make adjustments just as late proof does. A month's total can be negative.
