@@ -28,12 +28,14 @@ test "a garbled cursor gives the first page" {
   with_shop(() => {
     expect clerk().put("/deadlines/2027-03-01", `{"days":30}`).status() == 200
     for number in 1..=2 {
+      expect shop.set_territory("2027-01-0{number}", "FR").status() == 200
       _ = shop.sell("r{number}", "LH1", sold_at: "2027-02-01T08:00:00Z")
       expect shop.give_back("r1", "s{number}", [(1, 1)]).status() == 201
     }
 
     for list in [
-      "/rates", "/deadlines", "/sales/r1/returns", "/missing-proofs", "/statements/2027-02/entries",
+      "/rates", "/deadlines", "/territories", "/sales/r1/returns", "/missing-proofs",
+      "/statements/2027-02/entries",
     ] {
       first = clerk().get("{list}?limit=1")
       for cursor in ["nonsense", first.text_at("next")[1..]] {
@@ -62,12 +64,35 @@ test "the clerk sets how many days a proof may take" {
   })
 }
 
+test "the territory's lists are sorted, can be overwritten, and come earliest first" {
+  with_server(() => {
+    set = shop.set_territory("2026-11-03", "FR AT FR")
+    expect set.status() == 200 and set.body == `{"from":"2026-11-03","countries":["AT","FR"]}`
+    expect shop.set_territory("2026-01-01", "IT").status() == 200
+    expect shop.set_territory("2026-01-01", "").status() == 200
+
+    expect operations().put("/territories/2026-11-03", `{"countries":["FR"]}`).status() == 403
+    for body in [`{"countries":["FR","UK"]}`, `{"countries":["fr"]}`, `{"countries":null}`, `{}`] {
+      expect clerk().put("/territories/2026-11-03", body).status() == 400
+    }
+
+    kill()
+    start([])
+    first = till().get("/territories?limit=1")
+    expect first.json_at("items") == `[{"from":"2026-01-01","countries":[]}]`
+    second = till().get("/territories?limit=1&cursor={first.text_at("next")}")
+    expect second.json_at("items") == "[{set.body}]" and second.json_at("next") == "null"
+  })
+}
+
 // Each route, and the callers who may use it.
 const who_may_call: List<(Str, Str, Str)> = [
   ("PUT", "/rates/wine/2027-01-01", "clerk"),
   ("GET", "/rates", "till operations clerk"),
   ("PUT", "/deadlines/2027-01-01", "clerk"),
   ("GET", "/deadlines", "till operations clerk"),
+  ("PUT", "/territories/2027-01-01", "clerk"),
+  ("GET", "/territories", "till operations clerk"),
   ("PUT", "/sales/r1", "till"),
   ("GET", "/sales/r1", "till operations clerk"),
   ("PUT", "/sales/r1/returns/s1", "till"),
@@ -166,6 +191,7 @@ fn use_every_route(name: Str) -> Customer {
   _ = shop.sell("{name}-2", "LH2")
   _ = shop.give_back(name, "s1", [(1, 1)], at: "2027-02-01T08:10:00Z")
   _ = shop.close("2027-01")
+  _ = shop.set_territory("2027-01-01", "FR")
   _ = shop.rebook_flight("LH1", to: "LH3")
   _ = shop.rebook_sale("{name}-2", to: "LH1")
   _ = shop.depart("LH3")

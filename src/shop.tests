@@ -29,7 +29,13 @@ pub fn set_terms() {
   expect clerk().put("/deadlines/2027-01-01", `{"days":10}`).status() == 200
 }
 
-// Runs a scene on a new server that has those terms.
+// `countries` are codes with spaces between them.
+pub fn set_territory(from: Str, countries: Str) -> Reply {
+  codes = countries.words().map(code => json.quote(code)).join(",")
+  clerk().put("/territories/{from}", "\{\"countries\":[{codes}]}")
+}
+
+// Runs a scene on a new server that has the terms of `set_terms`.
 pub fn with_shop(scene: fn()) {
   scenarios.run(main.main, settings: shop_settings, () => {
     set_terms()

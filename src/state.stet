@@ -5,6 +5,7 @@ import server/saved_state { Tx }
 import server/store
 import ./access { Role }
 import ./airport { Airport }
+import ./country { Country }
 import ./flight { Flight, Report }
 import ./ledger { Entry, Figure }
 import ./sale { Return, Sale }
@@ -60,6 +61,8 @@ pub type State {
   pub rates: store.Table<(Text, Date), Percent> = store.Table(),
   // By first day, in the same way.
   pub deadlines: store.Table<Date, ProofDays> = store.Table(),
+  // The countries that count as home besides the airport's own, by first day in the same way.
+  pub territories: store.Table<Date, List<Country>> = store.Table(),
   // By receipt number.
   pub sales: store.Table<Text, Sale, store.InMemory, SaleIndexes> = store.Table(),
   // By the sale's receipt number and the return's own.
@@ -217,6 +220,7 @@ fn has_same_trade(before: State, after: State) -> Bool {
 fn guard_roles(before: State, after: State, same_trade: Bool, edit tx: Tx) {
   same_terms = after.rates.all_changes(before.rates, (_, _, _) => false)
     and after.deadlines.all_changes(before.deadlines, (_, _, _) => false)
+    and after.territories.all_changes(before.territories, (_, _, _) => false)
   tx.guard_rule("only the customs clerk sets terms", same_terms or Role.customs.made(tx))
 
   same_months = after.closed_through == before.closed_through
@@ -241,7 +245,16 @@ fn guard_roles(before: State, after: State, same_trade: Bool, edit tx: Tx) {
 pub State is saved_state.Stored {
   fn rules(before: State, after: State, edit tx: Tx) {
     // A new table won't compile until it's listed here.
-    State { rates: _, deadlines: _, sales, returns, flights, entries, closed_through } = after
+    State {
+      rates: _,
+      deadlines: _,
+      territories: _,
+      sales,
+      returns,
+      flights,
+      entries,
+      closed_through,
+    } = after
 
     // A flight's report may change thousands of sales, so three rules share this pass over them.
     same_trade = has_same_trade(before, after)

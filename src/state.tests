@@ -2,7 +2,6 @@
 // would notice if a rule were weakened or removed.
 
 import zone { Zone }
-import ./country { Country }
 import ./flight { Departure }
 import ./sale { Rebooking, ReturnedLine }
 import ./samples { march }
@@ -26,6 +25,7 @@ test "only the customs clerk sets terms" {
   expected = if role is :customs { "" } else { "only the customs clerk sets terms" }
   expect broken_rule(State {}, role, state => state.rates.put(("wine", march(1)), 19)) == expected
   expect broken_rule(State {}, role, state => state.deadlines.put(march(1), 30)) == expected
+  expect broken_rule(State {}, role, state => state.territories.put(march(1), ["FR"])) == expected
 }
 
 test "terms are in force from their first day until the next ones begin" {

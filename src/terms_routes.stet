@@ -4,6 +4,7 @@ import time { Date }
 import server/http { Request, Response, SignedIn }
 import server/verbs { Verbs }
 import ./access { Clerk }
+import ./country { Country }
 import ./paging { Page, Wanted }
 import ./state { database }
 import ./tax { Category, Percent, ProofDays }
@@ -13,6 +14,8 @@ pub fn add_routes(edit router: http.Router<Text>) {
   router.read("GET /rates", list_rates)
   router.write("PUT /deadlines/:from", set_deadline)
   router.read("GET /deadlines", list_deadlines)
+  router.write("PUT /territories/:from", set_territory)
+  router.read("GET /territories", list_territories)
 }
 
 data NewRate is Json { percent: Percent }
@@ -53,5 +56,24 @@ fn list_deadlines(_: SignedIn<Text>, request: Request, wanted: Wanted) -> Page<D
   database.read(request, state => {
     Page.of(state.deadlines.all()
       .page(wanted.cursor, wanted.limit, (from, days) => { DeadlineView { from, days } }))
+  })
+}
+
+data NewTerritory is Json { countries: List<Country> }
+data TerritoryView is Json { from: Date, countries: List<Country> }
+
+fn set_territory(clerk: Clerk, request: Request, from: Date, new: NewTerritory) -> Response {
+  countries = Set.of(new.countries).keys().sorted()
+  database.write(request, clerk.caller, (state, _) => {
+    state.territories.put(from, countries)
+    http.json_of(200, TerritoryView { from, countries })
+  })
+}
+
+fn list_territories(_: SignedIn<Text>, request: Request, wanted: Wanted) -> Page<TerritoryView> {
+  database.read(request, state => {
+    Page.of(state.territories.all().page(wanted.cursor, wanted.limit, (from, countries) => {
+      TerritoryView { from, countries }
+    }))
   })
 }
