@@ -1,7 +1,7 @@
 // Countries, by their two-letter codes from ISO 3166-1.
 
-// A flight clears sales if its destination isn't the airport's country, so only one spelling of
-// each country is accepted. Otherwise a flight from GB to "UK" would count as an export.
+// A flight clears sales if its destination is outside the territory, so only one spelling of each
+// country is accepted. Otherwise a flight from GB to "UK" would count as an export.
 pub type Country = Text where is_code(it), "must be an ISO 3166 country code, such as GB"
 
 fn is_code(text: Str) -> Bool {

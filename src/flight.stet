@@ -48,8 +48,12 @@ pub fn Flight.window(self) -> (Date, Date) {
   (first, last)
 }
 
-// `origin` is saved so that a later change to the COUNTRY setting can't alter what a flight proved.
-pub data Departure { at: Moment, origin: Country, destination: Country }
+// `origin` is the airport's country, and `is_listed` says whether the territory's list had the
+// destination. They're saved so that changing the setting or a list can't alter what a flight
+// proved.
+pub data Departure { at: Moment, origin: Country, destination: Country, is_listed: Bool = false }
+
+pub fn Departure.is_domestic(self) -> Bool { @destination == @origin or @is_listed }
 
 // What operations staff say became of a flight. `rebooked` means that it was canceled, and that all
 // of its passengers were moved to another.
@@ -62,17 +66,16 @@ pub type Proof = exported_at(Moment) | missing(Gap)
 
 pub fn proof_from(report: Report?, sold_at: Moment) -> Proof {
   claim (result is :exported_at(_))
-    == (report is some(:departed(left)) and left.destination != left.origin and left.at >= sold_at)
+    == (report is some(:departed(left)) and not left.is_domestic() and left.at >= sold_at)
   claim if result is :exported_at(moment) { report is some(:departed(left)) and left.at == moment }
   claim (result is :missing(:awaiting_departure)) == (report is none)
   claim (result is :missing(:canceled)) == (report is some(:canceled | :rebooked(_)))
-  claim (result is :missing(:domestic))
-    == (report is some(:departed(left)) and left.destination == left.origin)
+  claim (result is :missing(:domestic)) == (report is some(:departed(left)) and left.is_domestic())
 
   known = report else return :missing(:awaiting_departure)
   match known {
     :canceled | :rebooked(_) => :missing(:canceled)
-    :departed(departure) if departure.destination == departure.origin => :missing(:domestic)
+    :departed(departure) if departure.is_domestic() => :missing(:domestic)
     :departed(departure) if departure.at < sold_at => :missing(:left_before_sale)
     :departed(departure) => :exported_at(departure.at)
   }

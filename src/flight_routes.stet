@@ -27,9 +27,14 @@ data Rebooked { to: Flight }
 type Status = departed(Departed) | canceled | rebooked(Rebooked)
 Status is Json { tag = :member("status") }
 
+// This is a Status with what the service decided about it, which a caller can't send.
+data DepartedView { at: Moment, destination: Country, is_domestic: Bool }
+type StatusView = departed(DepartedView) | canceled | rebooked(Rebooked)
+StatusView is Json { tag = :member("status") }
+
 data FlightView is Json {
   flight: Flight,
-  report: Status,
+  report: StatusView,
   reported_by: Text,
   reported_at: Moment,
   sales: Int,
@@ -37,14 +42,31 @@ data FlightView is Json {
 
 fn view(state: State, wanted: Flight) -> FlightView {
   row = error.found(state.flights.get(wanted.key()))
-  status: Status = match row.report {
-    :departed(left) => :departed(Departed { at: left.at, destination: left.destination })
+  status: StatusView = match row.report {
+    :departed(left) => :departed(DepartedView {
+      at: left.at,
+      destination: left.destination,
+      is_domestic: left.is_domestic(),
+    })
     :canceled => :canceled
     :rebooked(to) => :rebooked(Rebooked { to })
   }
 
   sales = state.sales.count_by(it => it.flight, wanted.key())
   FlightView { flight: wanted, report: status, reported_by: row.by, reported_at: row.at, sales }
+}
+
+fn report_from(state: State, airport: Airport, status: Status) -> Report {
+  match status {
+    :departed(left) => :departed(Departure {
+      at: left.at,
+      origin: airport.country,
+      destination: left.destination,
+      is_listed: state.is_listed_on(left.destination, airport.day_of(left.at)),
+    })
+    :canceled => :canceled
+    :rebooked(moved) => :rebooked(moved.to)
+  }
 }
 
 fn report(
@@ -54,16 +76,11 @@ fn report(
   number: FlightNumber,
   status: Status,
 ) -> Response {
-  origin = settings.Given<Airport>.get().country
-  given: Report = match status {
-    :departed(left) => :departed(Departure { at: left.at, origin, destination: left.destination })
-    :canceled => :canceled
-    :rebooked(moved) => :rebooked(moved.to)
-  }
-
   reported = Flight { number, date }
   database.write(request, staff.caller, (state, tx) => {
-    books.report_flight(edit state, edit tx, settings.Given<Airport>.get(), reported, given)
+    airport = settings.Given<Airport>.get()
+    given = report_from(state, airport, status)
+    books.report_flight(edit state, edit tx, airport, reported, given)
     http.json_of(200, view(state, reported))
   })
 }

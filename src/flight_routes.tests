@@ -36,6 +36,46 @@ test "a canceled, domestic or earlier flight clears nothing, and nor does anothe
   })
 }
 
+test "a departure is domestic by the list of its day at the airport, until it's sent again" {
+  with_shop_in_january(() => {
+    on = "2026-11-02"
+    expect shop.set_territory("2026-11-03", "FR AT FR").status() == 200
+    sell_in_november("a", "AF1")
+    sell_in_november("b", "AF2")
+    expect depart("AF1", "FR", "2026-11-02T22:59:59Z", on).json_at("report.is_domestic") == "false"
+    listed = depart("AF2", "FR", "2026-11-02T23:00:00Z", on)
+    expect listed.json_at("report.is_domestic") == "true"
+    expect wine_of("a") == "3 exported" and gap_of("b") == "domestic" and tax_of("b") == "5.70"
+
+    expect shop.close("2026-11").json_at("tax_owed") == "5.70"
+    expect shop.set_territory("2026-11-03", "").status() == 200
+    expect tax_of("b") == "5.70" and till().get("/flights/{on}/AF2").body == listed.body
+    expect depart("AF2", "FR", "2026-11-02T23:00:00Z", on).json_at("report.is_domestic") == "false"
+    expect wine_of("b") == "3 exported" and owed("2026-11") == "5.70"
+    expect shop.clerk().get("/statements/2027-01").json_at("tax_adjusted") == "-5.70"
+  })
+}
+
+test "the airport's own country is always home, and operations can't say what else is" {
+  with_shop(() => {
+    expect depart("LH1", "DE").json_at("report.is_domestic") == "true"
+    expect shop.set_territory("2027-01-01", "FR").status() == 200
+    expect depart("LH1", "DE").json_at("report.is_domestic") == "true"
+    left =
+      `{"status":"departed","at":"2027-03-01T08:30:00Z","destination":"FR","is_domestic":false}`
+    expect operations().put("/flights/2027-03-01/LH1", left).status() == 400
+  })
+}
+
+test "a sale that's entered after a list has changed goes by its flight's saved report" {
+  with_shop(() => {
+    expect depart("AF1", "FR").status() == 200
+    expect shop.set_territory("2027-01-01", "FR").status() == 200
+    _ = sell("r1", "AF1")
+    expect wine_of("r1") == "3 exported"
+  })
+}
+
 test "a departure can't be in the future, or to a country that doesn't exist" {
   with_shop(() => {
     expect refusal(depart("LH400", at: "2027-03-01T10:00:00Z")) == "400 in_future"

@@ -215,6 +215,7 @@ test "times at the ends of the calendar are refused or handled" {
 
     expect shop.sell("r1", "LH1", sold_at: "0000-01-01T00:00:00Z").json_at("tax") == "380.00"
     expect shop.refusal(shop.depart("LH1", at: "0000-01-01T00:00:00Z")) == "400 far_from_schedule"
+    expect shop.refusal(shop.depart("LH1", at: "9999-12-31T23:59:59Z")) == "400 in_future"
     expect shop.depart("LH1", on: "0000-01-01").contains("from 0000-01-01 to 0000-01-04")
     expect shop.depart("LH1", on: "9999-12-30").contains("from 9999-12-29 to 9999-12-31")
     expect shop.postpone("LH1", on: "2027-03-01", to: "0000-01-01").status() == 200

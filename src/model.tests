@@ -27,6 +27,10 @@ fn flight_path(flight: Int) -> Text { "/flights/{date_of(flight)}/{number_of(fli
 const categories: List<Text> = ["wine", "tobacco", "gin"]
 const rates: List<Int> = [0, 7_500, 21_125]
 
+// The airport is in the first of these. The clerk chooses among the lists below.
+const destinations: List<Text> = ["DE", "FR", "US"]
+const territories: List<Text> = ["", "FR", "US AT FR"]
+
 // Each line is a category, a quantity and a price. At 19%, 0.50 has half a cent of tax.
 const baskets: List<List<(Text, Int, Int)>> = [
   [("wine", 3, 1_000), ("tobacco", 2, 400)],
@@ -37,10 +41,11 @@ const baskets: List<List<(Text, Int, Int)>> = [
 type Step =
   | set_rate(category: Few, rate: Few, days_ago: Days)
   | set_deadline(days: Days, days_ago: Days)
+  | set_territory(list: Few, days_ago: Days)
   | sell(sale: Few, flight: Flight, basket: Few, days_ago: Days)
   | give_back(sale: Few, slip: Few, line: Few, quantity: Few, days_ago: Few)
-  | depart(flight: Flight, is_abroad: Bool, days_ago: Days)
-  | depart_near_schedule(flight: Flight, is_abroad: Bool, delay: Delay)
+  | depart(flight: Flight, destination: Few, days_ago: Days)
+  | depart_near_schedule(flight: Flight, destination: Few, delay: Delay)
   | cancel(flight: Flight)
   | withdraw(flight: Flight)
   | move_flight(flight: Flight, to: Flight)
@@ -66,7 +71,7 @@ data Bought {
   slips: Map<Int, (Int, Int, Int)> = Map(),  // Each return's day, line and quantity.
 }
 
-// A category's rate, or with the name "deadline", the days that proof may take.
+// A category's rate, the days that proof may take ("deadline"), or which list it is ("territory").
 data Term { name: Text, from: Int, number: Int }
 
 // A change to one item's taxable units.
@@ -164,10 +169,11 @@ fn Model.give_back(edit self, sale: Int, slip: Int, line: Int, quantity: Int, da
   "201"
 }
 
-fn Model.depart(edit self, flight: Int, is_abroad: Bool, day: Int) -> Str {
+fn Model.depart(edit self, flight: Int, destination: Str, day: Int) -> Str {
   if day > @today { return "400 in_future" }
   if day < day_of(flight) - 1 or day > day_of(flight) + 3 { return "400 far_from_schedule" }
-  @flights[flight] = :left(day, is_abroad)
+  is_listed = @in_force("territory", day) is some(list) and territories[list].contains(destination)
+  @flights[flight] = :left(day, is_abroad: destination != "DE" and not is_listed)
   "200"
 }
 
@@ -178,13 +184,16 @@ fn Model.apply(edit self, step: Step) -> Str {
       @terms.push(Term { name: categories[category], from: @today - days_ago, number: rates[rate] })
     :set_deadline(days, days_ago) =>
       @terms.push(Term { name: "deadline", from: @today - days_ago, number: days })
+    :set_territory(list, days_ago) =>
+      @terms.push(Term { name: "territory", from: @today - days_ago, number: list })
     :sell(sale, flight, basket, days_ago) => return @sell(sale, flight, basket, @today - days_ago)
     :give_back(_, _, _, 0, _) => return "400 bad_request"
     :give_back(sale, slip, line, quantity, days_ago) =>
       return @give_back(sale, slip, line, quantity, @today - days_ago)
-    :depart(flight, is_abroad, days_ago) => return @depart(flight, is_abroad, @today - days_ago)
-    :depart_near_schedule(flight, is_abroad, delay) =>
-      return @depart(flight, is_abroad, day_of(flight) + delay)
+    :depart(flight, destination, days_ago) =>
+      return @depart(flight, destinations[destination], @today - days_ago)
+    :depart_near_schedule(flight, destination, delay) =>
+      return @depart(flight, destinations[destination], day_of(flight) + delay)
     :cancel(flight) => @flights[flight] = :canceled
     :withdraw(flight) => {
       if @flights[flight] is :unknown { return "404" }
@@ -250,9 +259,8 @@ fn sale_json(flight: Int, basket: Int, day: Int) -> Text {
   "\{\"sold_at\":\"{stamp(day)}\",\"flight\":{flight_json(flight)},\"lines\":[{lines.join(",")}]}"
 }
 
-fn send_departure(flight: Int, is_abroad: Bool, day: Int) -> Reply {
-  destination = if is_abroad { "US" } else { "DE" }
-  shop.depart(number_of(flight), destination, stamp(day), on: "{date_of(flight)}")
+fn send_departure(flight: Int, destination: Int, day: Int) -> Reply {
+  shop.depart(number_of(flight), destinations[destination], stamp(day), on: "{date_of(flight)}")
 }
 
 // Takes the step on the server, and returns what `Model.apply` should.
@@ -265,13 +273,15 @@ fn send(model: Model, step: Step) -> Text {
     )
     :set_deadline(days, days_ago) =>
       clerk().put("/deadlines/{date(today - days_ago)}", "\{\"days\":{days}}")
+    :set_territory(list, days_ago) =>
+      shop.set_territory("{date(today - days_ago)}", territories[list])
     :sell(sale, flight, basket, days_ago) =>
       till().put("/sales/r{sale}", sale_json(flight, basket, today - days_ago))
     :give_back(sale, slip, line, quantity, days_ago) =>
       shop.give_back("r{sale}", "s{slip}", [(line + 1, quantity)], stamp(today - days_ago))
-    :depart(flight, is_abroad, days_ago) => send_departure(flight, is_abroad, today - days_ago)
-    :depart_near_schedule(flight, is_abroad, delay) =>
-      send_departure(flight, is_abroad, day_of(flight) + delay)
+    :depart(flight, destination, days_ago) => send_departure(flight, destination, today - days_ago)
+    :depart_near_schedule(flight, destination, delay) =>
+      send_departure(flight, destination, day_of(flight) + delay)
     :cancel(flight) => operations().put(flight_path(flight), `{"status":"canceled"}`)
     :withdraw(flight) => operations().delete(flight_path(flight))
     :move_flight(flight, to) =>

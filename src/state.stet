@@ -6,7 +6,7 @@ import server/store
 import ./access { Role }
 import ./airport { Airport }
 import ./country { Country }
-import ./flight { Flight, Report }
+import ./flight { Departure, Flight, Report }
 import ./ledger { Entry, Figure }
 import ./sale { Return, Sale }
 import ./tax { Percent, ProofDays }
@@ -87,6 +87,12 @@ pub fn State.proof_days_on(self, day: Date) -> ProofDays? {
   @deadlines.all().through(day).reversed().limit(1).values().first()
 }
 
+// Whether the country is on the territory's list that's in force on `day`.
+pub fn State.is_listed_on(self, country: Country, day: Date) -> Bool {
+  latest = @territories.all().through(day).reversed().limit(1).values()
+  latest.first() is some(countries) and countries.has(country)
+}
+
 pub fn State.report_of(self, wanted: Flight) -> Report? {
   // The rules and the code both call this, so only this claim would notice a mistake in it.
   claim result == @flights.row(wanted.key())?.report
@@ -138,7 +144,7 @@ pub fn State.has_true_proof(self, sale: Sale) -> Bool {
 
   report = @report_of(sale.route[sale.route.size - 1])
   has_left = report is some(:departed(departure))
-    and departure.destination != departure.origin
+    and not departure.is_domestic()
     and departure.at >= sale.sold_at
   has_left == (sale.proof is :exported_at(_))
     and sale.proof == flight.proof_from(report, sale.sold_at)
@@ -205,6 +211,13 @@ fn State.has_terms_of_its_day(self, sale: Sale, airport: Airport) -> Bool {
     and day.plus_days(days) == sale.deadline
     and sale.due_at == airport.end_of(sale.deadline)
     and sale.lines.all(line => @rate_on(line.goods.category, day) == line.percent)
+}
+
+// Whether a departure is domestic just if it goes to the airport's country, or one on its day's
+// list.
+fn State.has_territory_of_its_day(self, left: Departure, airport: Airport) -> Bool {
+  is_listed = @is_listed_on(left.destination, airport.day_of(left.at))
+  left.is_domestic() == (left.destination == airport.country or is_listed)
 }
 
 // Whether nothing was sold or returned.
@@ -312,11 +325,21 @@ pub State is saved_state.Stored {
       tx.keeps_rule("a new departure is near its flight's scheduled date", near_schedule)
     proved require kept_schedule
 
+    // So does this one, since a report keeps the list that it was entered under.
+    in_territory = flights.all_changes(before.flights, (_, _, now) => {
+      some(:departed(left)) = now?.report else return true
+      before.has_territory_of_its_day(left, settings.Given<Airport>.get())
+    })
+
+    kept_territory =
+      tx.keeps_rule("a new departure is domestic just if it stays in the territory", in_territory)
+    proved require kept_territory
+
     // This takes two rules, since either a sale or a flight may change.
     true_proofs =
       sales.all_changes(before.sales, (_, _, now) => after.has_true_proof(now else return true))
     kept_proofs =
-      tx.keeps_rule("a sale is cleared just if its flight left the country after it", true_proofs)
+      tx.keeps_rule("a sale is cleared just if its flight left the territory after it", true_proofs)
     proved require kept_proofs
 
     sales_follow = flights.all_changes(before.flights, (key, _, _) => {

@@ -2,7 +2,6 @@
 // would notice if a rule were weakened or removed.
 
 import zone { Zone }
-import ./flight { Departure }
 import ./sale { Rebooking, ReturnedLine }
 import ./samples { march }
 
@@ -72,6 +71,21 @@ test "the terms in force are the latest that have begun" (changes: List<(Kind, D
       latest = begun.last_where(change => change.0 == kind)
       expect state.rate_on(kind.name, day_of(day))?.units == latest.map(change => Int(change.2))
     }
+  }
+}
+
+// The same goes for the rule on domestic departures, and `is_listed_on`.
+test "the list in force is the latest that has begun" (changes: List<(Day, Bool)>) {
+  var state = State {}
+  for (from, has_france) in changes {
+    state.territories.put(day_of(from), if has_france { ["AT", "FR"] } else { ["AT"] })
+  }
+
+  by_day = changes.sorted_by(change => change.0)
+  for day in 0..=40 {
+    latest = by_day.last_where(change => change.0 <= day)
+    expect state.is_listed_on("AT", day_of(day)) == (latest is not none)
+    expect state.is_listed_on("FR", day_of(day)) == (latest is some((_, true)))
   }
 }
 
@@ -230,7 +244,25 @@ test "a new departure is near its flight's scheduled date" {
   }
 }
 
-test "a sale is cleared just if its flight left the country after it" {
+test "a new departure is domestic just if it stays in the territory" {
+  rule = "a new departure is domestic just if it stays in the territory"
+  var before = State {}
+  before.territories.put(march(2), ["FR"])
+  to_france = Departure { at: march(2).start_of_day(), origin: "DE", destination: "FR" }
+  for (left, expected) in [
+    (to_france, rule),
+    (Departure { ..to_france, is_listed: true }, ""),
+    (Departure { ..to_france, is_listed: true, at: to_france.at - 1ms }, rule),
+    (Departure { ..to_france, is_listed: true, destination: "US" }, rule),
+    (Departure { ..to_france, origin: "AT", destination: "DE" }, rule),
+    (Departure { ..to_france, origin: "US", destination: "US" }, rule),
+  ] {
+    expect broken_rule(before, :operations, state => report(edit state, "LH400", :departed(left)))
+      == expected
+  }
+}
+
+test "a sale is cleared just if its flight left the territory after it" {
   february = Date { year: 2027, month: 2, day: 28 }
   given = each(Report.canceled, departure(march(2), "DE"), departure(february, "US"))
   rule = broken_rule(with_sale(), :operations, state => {
@@ -238,7 +270,7 @@ test "a sale is cleared just if its flight left the country after it" {
     edit_sale(edit state, sale => sale.proof = :exported_at(march(2).start_of_day()))
   })
 
-  expect rule == "a sale is cleared just if its flight left the country after it"
+  expect rule == "a sale is cleared just if its flight left the territory after it"
 }
 
 // LH400's passengers were moved to LH401 and then to LH402, which left the country, as LH403 did.
@@ -261,7 +293,7 @@ test "a sale's route follows each rebooking, from its booked flight to the end" 
   left: flight.Proof = :exported_at(march(2).start_of_day())
   expect rule_against_route("LH400 LH401 LH402", left) == ""
 
-  rule = "a sale is cleared just if its flight left the country after it"
+  rule = "a sale is cleared just if its flight left the territory after it"
   for numbers in [
     "",
     "LH401 LH402",
@@ -285,7 +317,7 @@ test "a rebooked passenger isn't cleared by the flight that they were sold for" 
     edit_sale(edit state, sale => sale.rebookings.push(moved))
   })
 
-  expect rule == "a sale is cleared just if its flight left the country after it"
+  expect rule == "a sale is cleared just if its flight left the territory after it"
 }
 
 test "a flight's report reaches all of its sales" {
