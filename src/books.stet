@@ -5,7 +5,7 @@ import settings
 import time { Date, YearMonth }
 import server/saved_state { Tx }
 import ./airport { Airport }
-import ./flight { Flight, Report }
+import ./flight { are_distinct, Flight, Onward, Report }
 import ./ledger { Cause, Entry }
 import ./sale { Goods, Line, Rebooking, Return, ReturnedLine, Sale, Standing }
 import ./state { FlightRow, is_near_schedule, State }
@@ -16,8 +16,8 @@ pub type Outcome = saved | repeated
 
 fn current_month(tx: Tx) -> YearMonth { settings.Given<Airport>.get().month_of(tx.now) }
 
-// Saves a sale, after bringing it up to date with its flight and the clock. Every change to a sale
-// ends here, so it doesn't matter whether a sale or its flight is entered first.
+// Saves a sale, after bringing it up to date with its flights and the clock. Every change to a sale
+// ends here, so it doesn't matter whether a sale or its flights are entered first.
 fn settle(
   edit state: State,
   edit tx: Tx,
@@ -26,8 +26,13 @@ fn settle(
   receipt: Str,
   take sale: Sale,
 ) {
-  sale.route = state.route_from(sale.booked())
-  sale.proof = flight.proof_from(state.report_of(sale.flight()), sale.sold_at)
+  (first, onward) = sale.booked()
+  sale.route = state.route_from(first)
+  sale.onward_routes = onward.map(leg => state.route_from(leg))
+  (proof, deciding_leg) =
+    flight.proof_from(sale.journey().map(leg => state.report_of(leg)), sale.sold_at)
+  sale.proof = proof
+  sale.deciding_leg = deciding_leg
   if tx.now >= sale.due_at { sale.is_overdue = true }
 
   lines = ledger.difference(state.sales.get(receipt), sale)
@@ -48,7 +53,9 @@ fn check_has_happened(moment: Moment, now: Moment) {
 }
 
 pub type Basket = List<Goods> where 1 <= it.size <= 200, "must have 1 to 200 lines"
-pub data NewSale is Json { sold_at: Moment, flight: Flight, lines: Basket }
+
+pub data NewSale is Json { sold_at: Moment, flight: Flight, onward: Onward = [], lines: Basket }
+  where are_distinct(flight, onward), "a journey can't name a flight twice"
 
 pub fn sell(edit state: State, edit tx: Tx, receipt: Str, new: NewSale) -> Outcome {
   claim if succeeds {
@@ -80,6 +87,7 @@ pub fn sell(edit state: State, edit tx: Tx, receipt: Str, new: NewSale) -> Outco
     register: tx.user_id,
     sold_at: new.sold_at,
     sold_for: new.flight,
+    onward: new.onward,
     deadline,
     due_at: airport.end_of(deadline),
     lines,
@@ -111,6 +119,7 @@ fn with_rates(state: State, basket: [Goods], day: Date) -> List<Line> {
 // This doesn't call `is_repeat`, since it's the check on that.
 spec fn is_as_sent(sale: Sale, register: Str, new: NewSale) -> Bool {
   (sale.register, sale.sold_at, sale.sold_for) == (register, new.sold_at, new.flight)
+    and sale.onward == new.onward
     and sale.lines.size == new.lines.size
     and every at, line in sale.lines { line.goods == new.lines[at] }
 }
@@ -119,6 +128,7 @@ fn is_repeat(earlier: Sale, register: Str, new: NewSale) -> Bool {
   earlier.register == register
     and earlier.sold_at == new.sold_at
     and earlier.sold_for == new.flight
+    and earlier.onward == new.onward
     and earlier.lines.map(line => line.goods) == new.lines
 }
 
@@ -168,15 +178,15 @@ pub fn take_back(
 // Moves one passenger. That's allowed even after their flight has left, since they may have missed
 // it.
 pub fn rebook(edit state: State, edit tx: Tx, receipt: Str, to: Flight) -> Outcome {
-  claim if succeeds { state.sales.row(receipt)?.booked() == to }
+  claim if succeeds { state.sales.row(receipt)?.booked() == (to, []) }
   claim state.sales.differs_only_at(old state.sales, receipt)
   claim identical(state.flights, old state.flights)
   claim succeeds
     == ((old state.sales).row(receipt) is some(sold)
-      and (sold.booked() == to or sold.rebookings.size < 100))
+      and (sold.booked() == (to, []) or sold.rebookings.size < 100))
 
   var sale = error.found(state.sales.get(receipt))
-  if sale.booked() == to { return :repeated }
+  if sale.booked() == (to, []) { return :repeated }
   if sale.rebookings.size >= 100 {
     fail error.conflict("a sale can be rebooked 100 times", code: "too_many_rebookings")
   }
@@ -187,13 +197,14 @@ pub fn rebook(edit state: State, edit tx: Tx, receipt: Str, to: Flight) -> Outco
 }
 
 fn check_can_move(state: State, from: Flight, to: Flight) {
-  onward = state.route_from(to)
-  if onward.has(from) {
+  rest = state.route_from(to)
+  if rest.has(from) {
     fail error.conflict("that would move the passengers back to this flight", code: "circular")
   }
 
-  // Each sale saves its whole route. The limit is kept here, so that no sale is refused for it.
-  if state.rebookings_before(from) + onward.size > 100 {
+  // Each sale saves its legs' whole routes. The limit is kept here, so that no sale is refused for
+  // it.
+  if state.rebookings_before(from) + rest.size > 100 {
     fail error.conflict("flights can be rebooked 100 times in a row", code: "too_many_rebookings")
   }
 }
@@ -260,8 +271,7 @@ fn settle_sales_on(edit state: State, edit tx: Tx, reported: Flight) {
   claim every receipt: Text {
     if state.sales.row(receipt) is some(sale) {
       state.has_true_proof(sale)
-        or (old state.sales).row(receipt) == sale
-          and not sale.route.any(leg => leg.key() == reported.key())
+        or (old state.sales).row(receipt) == sale and not sale.depends_on(reported.key())
     }
   }
 

@@ -18,6 +18,7 @@ data Filter is http.Query { standing: Unproven? }
 data MissingProof is Json {
   receipt: Text,
   flight: Flight,
+  leg: Int,
   reason: Gap,
   deadline: Date,
   standing: Standing,
@@ -32,7 +33,8 @@ fn list(_: BackOffice, request: Request, filter: Filter, wanted: Wanted) -> Page
     Page.of(sales.page(wanted.cursor, wanted.limit, (receipt, sale) => {
       MissingProof {
         receipt,
-        flight: sale.flight(),
+        flight: sale.journey()[sale.deciding_leg - 1],
+        leg: sale.deciding_leg,
         reason: sale.gap() else panic("the index has only unproven sales"),
         deadline: sale.deadline,
         standing: sale.standing(),

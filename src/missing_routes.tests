@@ -66,7 +66,7 @@ test "missing proofs are listed by deadline, without what has left or come back"
     expect missing("?standing=pending") == ["recent"] and missing("?standing=taxable") == ["stale"]
     first = clerk().get("/missing-proofs?limit=1")
     expect first.json_at("items.0")
-      == `{"receipt":"stale","flight":{"number":"LH2","date":"2027-03-01"},`
+      == `{"receipt":"stale","flight":{"number":"LH2","date":"2027-03-01"},"leg":1,`
         + `"reason":"canceled","deadline":"2027-02-11","standing":"taxable","units":2,"tax_at_stake":12.00}`
     expect missing("?cursor={first.text_at("next")}") == ["recent"]
   })

@@ -29,15 +29,18 @@ pub data Sale {
   register: Text,
   sold_at: Moment,
   sold_for: Flight,
+  onward: List<Flight> = [],
   deadline: Date,  // The last day for proof.
   due_at: Moment,  // When that day ends at the airport.
   lines: List<Line>,
   rebookings: List<Rebooking> = [],
 
-  // These two are worked out from the flights' reports. `route` is the booked flight, and then each
-  // one that replaced it.
+  // These four are worked out from the flights' reports. A leg's route is its booked flight, and
+  // then each one that replaced it. `route` is that of leg 1.
   route: List<Flight> = [],
+  onward_routes: List<List<Flight>> = [],
   proof: Proof = :missing(:awaiting_departure),
+  deciding_leg: Int = 1,
 
   // This is saved, and not read off the clock, so that setting the clock back can't undo it.
   is_overdue: Bool = false,
@@ -48,16 +51,30 @@ pub fn Sale.is_same_sale(self, other: Sale) -> Bool {
   @register == other.register
     and @sold_at == other.sold_at
     and @sold_for == other.sold_for
+    and @onward == other.onward
     and @deadline == other.deadline
     and @due_at == other.due_at
     and @lines.map(line => (line.goods, line.percent))
       == other.lines.map(line => (line.goods, line.percent))
 }
 
-pub fn Sale.booked(self) -> Flight { @rebookings.last()?.to else @sold_for }
+// The first flight that the passenger is booked on, and the onward ones.
+pub fn Sale.booked(self) -> (Flight, List<Flight>) {
+  if @rebookings.last() is some(latest) { (latest.to, []) } else { (@sold_for, @onward) }
+}
 
-// The flight that the goods should leave on.
-pub fn Sale.flight(self) -> Flight { @route.last() else @booked() }
+// The flight that each leg now depends on.
+pub fn Sale.journey(self) -> List<Flight> {
+  [end_of(@route)] + @onward_routes.map(route => end_of(route))
+}
+
+fn end_of(route: [Flight]) -> Flight { route.last() else panic("a route has its booked flight") }
+
+// Whether any leg leads to or through the flight that has this key.
+pub spec fn Sale.depends_on(self, key: (Date, Text)) -> Bool {
+  @route.any(flight => flight.key() == key)
+    or @onward_routes.any(route => route.any(flight => flight.key() == key))
+}
 
 pub fn Sale.returned_counts(self) -> List<Int> { @lines.map(line => line.returned) }
 

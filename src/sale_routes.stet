@@ -35,8 +35,10 @@ data SaleView is Json {
   register: Text,
   sold_at: Moment,
   sold_for: Flight,
+  onward: List<Flight>,
   rebookings: List<Rebooking>,
   route: List<Flight>,
+  journey: List<Flight>,
   deadline: Date,
   exported_at: Moment?,
   missing_proof: Gap?,
@@ -64,8 +66,10 @@ fn view(state: State, receipt: Str) -> SaleView {
     register: sale.register,
     sold_at: sale.sold_at,
     sold_for: sale.sold_for,
+    onward: sale.onward,
     rebookings: sale.rebookings,
     route: sale.route,
+    journey: sale.journey(),
     deadline: sale.deadline,
     exported_at: if sale.proof is :exported_at(left) { left } else { none },
     missing_proof: sale.gap(),

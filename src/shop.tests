@@ -59,6 +59,8 @@ pub const basket = `
   {"item":"Cigar","category":"tobacco","quantity":2,"unit_price":4.00}]
   `
 
+pub const wine = `[{"item":"Riesling","category":"wine","quantity":3,"unit_price":10.00}]`
+
 // Here and below, `on` is a flight's scheduled date.
 pub fn flight_json(number: Str, on: Str = "2027-03-01") -> Text {
   "\{\"number\":\"{number}\",\"date\":\"{on}\"}"
@@ -82,7 +84,6 @@ pub fn sell(receipt: Str, number: Str, sold_at: Str = "2027-03-01T08:00:00Z") ->
 
 // Sells just the basket's wine, on 2026-11-02.
 pub fn sell_in_november(receipt: Str, number: Str = "LH400", on: Str = "2026-11-02") {
-  wine = `[{"item":"Riesling","category":"wine","quantity":3,"unit_price":10.00}]`
   body = sale_json(number, "2026-11-02T08:00:00Z", wine, on)
   expect till().put("/sales/{receipt}", body).status() == 201
 }
@@ -112,9 +113,9 @@ pub fn cancel(number: Str, on: Str = "2027-03-01") -> Reply {
   operations().put("/flights/{on}/{number}", `{"status":"canceled"}`)
 }
 
-pub fn rebook_flight(number: Str, to: Str) -> Reply {
-  body = "\{\"status\":\"rebooked\",\"to\":{flight_json(to)}}"
-  operations().put("/flights/2027-03-01/{number}", body)
+pub fn rebook_flight(number: Str, to: Str, on: Str = "2027-03-01") -> Reply {
+  body = "\{\"status\":\"rebooked\",\"to\":{flight_json(to, on)}}"
+  operations().put("/flights/{on}/{number}", body)
 }
 
 // Rebooks a flight to the one that has its number on another date.

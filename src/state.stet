@@ -34,7 +34,7 @@ pub const any_standing = ""
 pub SaleIndexes is store.Indexes<Text, Sale> {
   fn add_keys(edit self, _receipt: Text, sale: Sale) {
     claim every key: (Date, Text) {
-      @flight.has(key) == ((old @flight).has(key) or sale.route.any(leg => leg.key() == key))
+      @flight.has(key) == ((old @flight).has(key) or sale.depends_on(key))
     }
 
     // The list of missing proofs has each unproven sale, and no other.
@@ -48,7 +48,11 @@ pub SaleIndexes is store.Indexes<Text, Sale> {
     // No unproven sale is hidden from the job that makes it overdue.
     claim if sale.gap() is not none and not sale.is_overdue { @falls_due.index.has(sale.due_at) }
 
-    for leg in sale.route { @flight.add(leg.key()) }
+    for each in sale.route { @flight.add(each.key()) }
+    for route in sale.onward_routes {
+      for each in route { @flight.add(each.key()) }
+    }
+
     if sale.gap() is none { return }
     @unproven.add((any_standing, sale.deadline))
     @unproven.add((sale.standing().name, sale.deadline))
@@ -135,19 +139,21 @@ fn State.is_route(self, first: Flight, route: [Flight]) -> Bool {
   }
 }
 
-// This finds the sale's flight for itself, and says what clears a sale without `flight.proof_from`,
-// since it's the check on both.
+// This finds the sale's flights for itself, without `Sale.booked` or `Sale.journey`, and says what
+// clears a sale without `flight.proof_from`, since it's the check on those.
 pub fn State.has_true_proof(self, sale: Sale) -> Bool {
   moves = sale.rebookings
-  booked = if moves.is_empty() { sale.sold_for } else { moves[moves.size - 1].to }
-  if not @is_route(booked, sale.route) { return false }
+  first = if moves.is_empty() { sale.sold_for } else { moves[moves.size - 1].to }
+  onward: List<Flight> = if moves.is_empty() { sale.onward } else { [] }
+  has_routes = @is_route(first, sale.route)
+    and sale.onward_routes.size == onward.size
+    and every at, route in sale.onward_routes { @is_route(onward[at], route) }
+  if not has_routes { return false }
 
-  report = @report_of(sale.route[sale.route.size - 1])
-  has_left = report is some(:departed(departure))
-    and not departure.is_domestic()
-    and departure.at >= sale.sold_at
-  has_left == (sale.proof is :exported_at(_))
-    and sale.proof == flight.proof_from(report, sale.sold_at)
+  reports = [@report_of(sale.route[sale.route.size - 1])]
+    + sale.onward_routes.map(route => @report_of(route[route.size - 1]))
+  flight.leaves_territory(reports, sale.sold_at) == (sale.proof is :exported_at(_))
+    and (sale.proof, sale.deciding_leg) == flight.proof_from(reports, sale.sold_at)
 }
 
 // No sale is out of date with the flights' reports.
@@ -338,8 +344,10 @@ pub State is saved_state.Stored {
     // This takes two rules, since either a sale or a flight may change.
     true_proofs =
       sales.all_changes(before.sales, (_, _, now) => after.has_true_proof(now else return true))
-    kept_proofs =
-      tx.keeps_rule("a sale is cleared just if its flight left the territory after it", true_proofs)
+    kept_proofs = tx.keeps_rule(
+      "a sale is cleared just if its journey left the territory after it",
+      true_proofs,
+    )
     proved require kept_proofs
 
     sales_follow = flights.all_changes(before.flights, (key, _, _) => {

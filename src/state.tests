@@ -187,7 +187,7 @@ test "a return is never edited or removed" {
 }
 
 test "what was sold, and on what terms, never changes" {
-  change = each(0..10)
+  change = each(0..11)
   rule = broken_rule(with_sale(), :register, state => match change {
     0 => state.sales.remove("r1")
     1 => edit_sale(edit state, sale => sale.lines[0].percent = 7)
@@ -198,6 +198,7 @@ test "what was sold, and on what terms, never changes" {
     6 => edit_sale(edit state, sale => sale.due_at += 1h)
     7 => edit_sale(edit state, sale => sale.lines[0].goods.unit_price = 1)
     8 => edit_sale(edit state, sale => sale.lines.clear())
+    9 => edit_sale(edit state, sale => sale.onward.push(samples.flight("LH410")))
     else => edit_sale(edit state, sale => sale.deadline = march(30))
   })
 
@@ -262,7 +263,7 @@ test "a new departure is domestic just if it stays in the territory" {
   }
 }
 
-test "a sale is cleared just if its flight left the territory after it" {
+test "a sale is cleared just if its journey left the territory after it" {
   february = Date { year: 2027, month: 2, day: 28 }
   given = each(Report.canceled, departure(march(2), "DE"), departure(february, "US"))
   rule = broken_rule(with_sale(), :operations, state => {
@@ -270,7 +271,7 @@ test "a sale is cleared just if its flight left the territory after it" {
     edit_sale(edit state, sale => sale.proof = :exported_at(march(2).start_of_day()))
   })
 
-  expect rule == "a sale is cleared just if its flight left the territory after it"
+  expect rule == "a sale is cleared just if its journey left the territory after it"
 }
 
 // LH400's passengers were moved to LH401 and then to LH402, which left the country, as LH403 did.
@@ -293,7 +294,7 @@ test "a sale's route follows each rebooking, from its booked flight to the end" 
   left: flight.Proof = :exported_at(march(2).start_of_day())
   expect rule_against_route("LH400 LH401 LH402", left) == ""
 
-  rule = "a sale is cleared just if its flight left the territory after it"
+  rule = "a sale is cleared just if its journey left the territory after it"
   for numbers in [
     "",
     "LH401 LH402",
@@ -308,6 +309,51 @@ test "a sale's route follows each rebooking, from its booked flight to the end" 
   expect rule_against_route("LH400 LH401 LH402", :exported_at(march(3).start_of_day())) == rule
 }
 
+// The sample sale goes to Munich on LH100, and then on by LH401, which was rebooked to LH402.
+fn with_connection() -> (State, Sale) {
+  var state = with_rebooked_flights()
+  report(edit state, "LH100", departure(march(1), "DE"))
+  sale = Sale {
+    ..samples.sale(),
+    sold_for: samples.flight("LH100"),
+    onward: [samples.flight("LH401")],
+    route: [samples.flight("LH100")],
+    onward_routes: [[samples.flight("LH401"), samples.flight("LH402")]],
+    proof: :exported_at(march(2).start_of_day()),
+    deciding_leg: 2,
+  }
+
+  (state, sale)
+}
+
+test "an onward flight only clears a sale that's booked on it, and got there" {
+  (state, sale) = with_connection()
+  expect broken_rule(state, :register, after => after.sales.insert("r1", sale)) == ""
+
+  var before = state, wrong = sale
+  match each(0..8) {
+    0 => report(edit before, "LH100", :canceled)
+    1 => report(edit before, "LH100", departure(march(2), "DE"))
+    2 => report(edit before, "LH100", departure(march(1), "CH"))
+    3 => wrong.onward.clear()
+    4 => wrong.onward.push(samples.flight("LH403"))
+    5 => wrong.onward_routes[0][1] = samples.flight("LH403")
+    6 => wrong.deciding_leg = 1
+    else => wrong.proof = :missing(:missed_connection)
+  }
+
+  expect broken_rule(before, :register, after => after.sales.insert("r1", wrong))
+    == "a sale is cleared just if its journey left the territory after it"
+}
+
+test "a report reaches a sale by any flight of any leg" {
+  var before = with_connection().0
+  before.sales.insert("r1", with_connection().1)
+  number = each("LH100", "LH401", "LH402")
+  expect broken_rule(before, :operations, state => report(edit state, number, :canceled))
+    == "a flight's report reaches all of its sales"
+}
+
 test "a rebooked passenger isn't cleared by the flight that they were sold for" {
   var before = State {}
   report(edit before, "LH400", departure(march(2), "US"))
@@ -317,7 +363,7 @@ test "a rebooked passenger isn't cleared by the flight that they were sold for" 
     edit_sale(edit state, sale => sale.rebookings.push(moved))
   })
 
-  expect rule == "a sale is cleared just if its flight left the territory after it"
+  expect rule == "a sale is cleared just if its journey left the territory after it"
 }
 
 test "a flight's report reaches all of its sales" {
