@@ -175,23 +175,26 @@ pub fn take_back(
   :saved
 }
 
-// Moves one passenger. That's allowed even after their flight has left, since they may have missed
-// it.
-pub fn rebook(edit state: State, edit tx: Tx, receipt: Str, to: Flight) -> Outcome {
-  claim if succeeds { state.sales.row(receipt)?.booked() == (to, []) }
+pub data NewRebooking is Json { to: Flight, onward: Onward = [] }
+  where are_distinct(to, onward), "a journey can't name a flight twice"
+
+// Replaces one passenger's whole journey. That's allowed even after their flight has left, since
+// they may have missed it.
+pub fn rebook(edit state: State, edit tx: Tx, receipt: Str, new: NewRebooking) -> Outcome {
+  claim if succeeds { state.sales.row(receipt)?.booked() == (new.to, new.onward) }
   claim state.sales.differs_only_at(old state.sales, receipt)
   claim identical(state.flights, old state.flights)
   claim succeeds
     == ((old state.sales).row(receipt) is some(sold)
-      and (sold.booked() == (to, []) or sold.rebookings.size < 100))
+      and (sold.booked() == (new.to, new.onward) or sold.rebookings.size < 100))
 
   var sale = error.found(state.sales.get(receipt))
-  if sale.booked() == (to, []) { return :repeated }
+  if sale.booked() == (new.to, new.onward) { return :repeated }
   if sale.rebookings.size >= 100 {
     fail error.conflict("a sale can be rebooked 100 times", code: "too_many_rebookings")
   }
 
-  sale.rebookings.push(Rebooking { to, by: tx.user_id, at: tx.now })
+  sale.rebookings.push(Rebooking { to: new.to, onward: new.onward, by: tx.user_id, at: tx.now })
   settle(edit state, edit tx, current_month(tx), :rebooking, receipt, sale)
   :saved
 }

@@ -34,7 +34,7 @@ test "a misdated departure that's already saved stands until it's replaced or wi
   // Neither the rules nor a later change to its sale look at it again.
   before = copy state
   report_flight(edit state, edit tx, home(), samples.flight("LH1"), :rebooked(lh400))
-  _ = rebook(edit state, edit tx, "r1", samples.flight("LH1"))
+  _ = rebook(edit state, edit tx, "r1", NewRebooking { to: samples.flight("LH1") })
   expect report_flight(edit state, edit tx, home(), lh400, misdated) fails error.Error {
     status: 400,
     ..,
@@ -128,7 +128,7 @@ fn enter_news(edit state: State, edit tx: Tx, news: News) {
     :canceled => :canceled
     :moved => :rebooked(lh401)
     :passenger_moved => {
-      _ = rebook(edit state, edit tx, "r1", lh401)
+      _ = rebook(edit state, edit tx, "r1", NewRebooking { to: lh401 })
       return
     }
     :withdrawn => {

@@ -194,6 +194,9 @@ fn use_every_route(name: Str) -> Customer {
   _ = shop.set_territory("2027-01-01", "FR")
   _ = shop.rebook_flight("LH1", to: "LH3")
   _ = shop.rebook_sale("{name}-2", to: "LH1")
+  connection = "\{\"to\":{shop.flight_json("LH4")},\"onward\":[{shop.flight_json("LH1")}]}"
+  _ = operations().post("/sales/{name}/rebookings", connection)
+  _ = shop.depart("LH4", "FR", at: "2027-03-01T08:20:00Z")
   _ = shop.depart("LH3")
   _ = operations().delete("/flights/2027-03-01/LH3")
   Customer { people: [clerk(), operations(), till()] }

@@ -22,8 +22,8 @@ pub data Line { goods: Goods, percent: Percent, returned: Int = 0 }
 // The units that the customer still has.
 pub fn Line.kept(self) -> Count { @goods.quantity - @returned }
 
-// One passenger's move to another flight, with who entered it and when.
-pub data Rebooking is Json { to: Flight, by: Text, at: Moment }
+// One passenger's move to another journey, with who entered it and when.
+pub data Rebooking is Json { to: Flight, onward: List<Flight> = [], by: Text, at: Moment }
 
 pub data Sale {
   register: Text,
@@ -60,7 +60,7 @@ pub fn Sale.is_same_sale(self, other: Sale) -> Bool {
 
 // The first flight that the passenger is booked on, and the onward ones.
 pub fn Sale.booked(self) -> (Flight, List<Flight>) {
-  if @rebookings.last() is some(latest) { (latest.to, []) } else { (@sold_for, @onward) }
+  if @rebookings.last() is some(latest) { (latest.to, latest.onward) } else { (@sold_for, @onward) }
 }
 
 // The flight that each leg now depends on.

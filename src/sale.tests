@@ -22,6 +22,11 @@ fn sell(receipt: Str, first: Str, onward: [Str]? = none) -> Reply {
   till().put("/sales/{receipt}", with_onward(body, onward))
 }
 
+fn rebook(receipt: Str, to: Str, onward: [Str]? = none) -> Reply {
+  body = "\{\"to\":{shop.flight_json(to, on)}}"
+  operations().post("/sales/{receipt}/rebookings", with_onward(body, onward))
+}
+
 fn leave(number: Str, destination: Str, time: Str) {
   expect shop.depart(number, destination, "{on}T{time}Z", on).status() == 200
 }
@@ -135,6 +140,51 @@ test "a sale has up to three onward flights, and names none twice" {
     next_day =
       with_onward(shop.sale_json("LH100", "{on}T08:00:00Z", shop.wine, "2026-11-01"), ["LH100"])
     expect till().put("/sales/b", next_day).status() == 201
+  })
+}
+
+test "a passenger's rebooking has up to three onward flights, and names none twice" {
+  with_shop_in_january(() => {
+    expect sell("a", "LH100").status() == 201
+    for onward in wrong_after_lh100 {
+      expect refusal(rebook("a", "LH100", onward)) == "400 bad_request"
+    }
+
+    expect rebook("a", "LH100", []).status() == 200
+    expect rebook("a", "LH100", ["LH1", "LH2", "LH3"]).status() == 201
+  })
+}
+
+test "a passenger's rebooking replaces their whole journey" {
+  with_shop_in_january(() => {
+    for receipt in ["a", "b"] { expect sell(receipt, "LH100", ["LH410"]).status() == 201 }
+    leave("LH100", "DE", "10:00:00")
+    expect cancel("LH410", on).status() == 200
+    leave("LH412", "US", "18:00:00")
+
+    moved = rebook("a", "LH100", ["LH412"])
+    expect moved.status() == 201 and wine_of("a") == "3 exported"
+    again = rebook("a", "LH100", ["LH412"])
+    expect again.status() == 200 and again.body == moved.body
+    expect numbers_in("a", "onward") == "LH410"
+      and numbers_in("a", "rebookings.0.onward") == "LH412"
+    expect missing() == ["canceled LH410 2"]
+
+    shortened = rebook("b", "LH100")
+    expect shortened.status() == 201 and shortened.json_at("rebookings.0.onward") == "[]"
+    expect missing() == ["domestic LH100 1"] and sales_on("LH410") == 0
+
+    // A late repeat of the sale is compared with what was sold, and doesn't undo the rebooking.
+    expect sell("a", "LH100", ["LH410"]).status() == 200 and wine_of("a") == "3 exported"
+  })
+}
+
+test "a passenger is booked on the flights that were sent, and not on their replacements" {
+  with_shop_in_january(() => {
+    expect sell("a", "LH100", ["LH410"]).status() == 201
+    expect rebook_flight("LH410", "LH412", on).status() == 200
+    expect rebook("a", "LH100", ["LH410"]).status() == 200
+    expect rebook("a", "LH100", ["LH412"]).status() == 201 and sales_on("LH410") == 0
   })
 }
 

@@ -5,7 +5,7 @@ import time { Date }
 import server/http { Request, Response, SignedIn }
 import server/verbs { Verbs }
 import ./access { Operations, Register }
-import ./books { NewReturn, NewSale, Outcome }
+import ./books { NewRebooking, NewReturn, NewSale, Outcome }
 import ./flight { Flight, Gap }
 import ./paging { Page, Wanted }
 import ./sale { Rebooking, Receipt, ReturnedLine, Units }
@@ -134,11 +134,9 @@ fn list_returns(
   })
 }
 
-data NewRebooking is Json { to: Flight }
-
 fn rebook(staff: Operations, request: Request, receipt: Receipt, new: NewRebooking) -> Response {
   database.write(request, staff.caller, (state, tx) => {
-    outcome = books.rebook(edit state, edit tx, receipt, new.to)
+    outcome = books.rebook(edit state, edit tx, receipt, new)
     http.json_of(status_of(outcome), view(state, receipt))
   })
 }

@@ -144,7 +144,7 @@ fn State.is_route(self, first: Flight, route: [Flight]) -> Bool {
 pub fn State.has_true_proof(self, sale: Sale) -> Bool {
   moves = sale.rebookings
   first = if moves.is_empty() { sale.sold_for } else { moves[moves.size - 1].to }
-  onward: List<Flight> = if moves.is_empty() { sale.onward } else { [] }
+  onward = if moves.is_empty() { sale.onward } else { moves[moves.size - 1].onward }
   has_routes = @is_route(first, sale.route)
     and sale.onward_routes.size == onward.size
     and every at, route in sale.onward_routes { @is_route(onward[at], route) }

@@ -346,6 +346,19 @@ test "an onward flight only clears a sale that's booked on it, and got there" {
     == "a sale is cleared just if its journey left the territory after it"
 }
 
+test "a rebooked passenger only has the onward flights of their rebooking" {
+  var before = with_connection().0
+  sale = with_connection().1
+  before.sales.insert("r1", sale)
+  rule = "a sale is cleared just if its journey left the territory after it"
+  for (onward, expected) in [(sale.onward, ""), (List<Flight>(), rule)] {
+    moved = Rebooking { to: sale.sold_for, onward, by: "olga", at: Moment.epoch() }
+    expect broken_rule(before, :operations, state => {
+      edit_sale(edit state, saved => saved.rebookings.push(moved))
+    }) == expected
+  }
+}
+
 test "a report reaches a sale by any flight of any leg" {
   var before = with_connection().0
   before.sales.insert("r1", with_connection().1)
