@@ -13,12 +13,30 @@ type Days = Int where 0 <= it <= 25
 type Flight = Int where 0 <= it <= 3
 type Delay = Int where -2 <= it <= 4  // That's one day more each way than a departure may be off.
 
+// A journey is a flight, and those that come these many places after it. The last two are refused.
+const onwards: List<List<Int>> = [[], [], [], [1], [2], [3, 1], [1, 2, 3], [1, 0], [1, 2, 3, 1]]
+type Onward = Int where 0 <= it <= 8
+
+fn journey_of(flight: Int, onward: Int) -> List<Int> {
+  [flight] + onwards[onward].map(places => (flight + places) % 4)
+}
+
+fn is_journey(legs: [Int]) -> Bool { legs.size <= 4 and Set.of(legs).size == legs.size }
+
 fn number_of(flight: Int) -> Text { "LH{flight / 2}" }
 fn day_of(flight: Int) -> Int { 34 + flight % 2 }
 fn date_of(flight: Int) -> Date { date(day_of(flight)) }
+fn name_of(flight: Int) -> Text { "{number_of(flight)} {date_of(flight)}" }
 
 fn flight_json(flight: Int) -> Text {
   json.object().put("number", number_of(flight)).put("date", "{date_of(flight)}").finish()
+}
+
+// The members of a body that name a journey, with its first flight under `name`.
+fn journey_json(name: Str, legs: [Int]) -> Text {
+  first = "\"{name}\":{flight_json(legs[0])}"
+  if legs.size == 1 { return first }
+  "{first},\"onward\":[{legs[1..].map(leg => flight_json(leg)).join(",")}]"
 }
 
 fn flight_path(flight: Int) -> Text { "/flights/{date_of(flight)}/{number_of(flight)}" }
@@ -42,14 +60,14 @@ type Step =
   | set_rate(category: Few, rate: Few, days_ago: Days)
   | set_deadline(days: Days, days_ago: Days)
   | set_territory(list: Few, days_ago: Days)
-  | sell(sale: Few, flight: Flight, basket: Few, days_ago: Days)
+  | sell(sale: Few, flight: Flight, onward: Onward, basket: Few, days_ago: Days)
   | give_back(sale: Few, slip: Few, line: Few, quantity: Few, days_ago: Few)
   | depart(flight: Flight, destination: Few, days_ago: Days)
   | depart_near_schedule(flight: Flight, destination: Few, delay: Delay)
   | cancel(flight: Flight)
   | withdraw(flight: Flight)
   | move_flight(flight: Flight, to: Flight)
-  | move_sale(sale: Few, to: Flight)
+  | move_sale(sale: Few, to: Flight, onward: Onward)
   | pass(days: Days)
   | close(months_ago: Few)
   | restart
@@ -63,10 +81,10 @@ fn Item.tax(self, units: Int) -> Int { (@price * units * @rate + 50_000) / 100_0
 
 data Bought {
   day: Int,
-  sold_for: Int,
+  sold_for: List<Int>,
   basket: Int,
   deadline: Int,
-  flight: Int,
+  booked: List<Int>,
   items: List<Item>,
   slips: Map<Int, (Int, Int, Int)> = Map(),  // Each return's day, line and quantity.
 }
@@ -116,14 +134,26 @@ fn Model.last_flight(self, flight: Int) -> Int {
   if @flights[flight] is :moved(next) { @last_flight(next) } else { flight }
 }
 
-// Why the sale has no proof, or none if it has.
-fn Model.reason(self, sale: Bought) -> Str? {
-  match @flights[@last_flight(sale.flight)] {
-    :unknown => "awaiting_departure"
-    :canceled | :moved(_) => "canceled"
-    :left(_, false) => "domestic"
-    :left(day, true) => if day < sale.day { "left_before_sale" } else { none }
+// Why the sale has no proof, or none if it has, and the leg that decides that. This reads the legs
+// from `leg` on, and `since` is the day of the sale or of the leg before.
+fn Model.read_legs(self, sale: Bought, leg: Int, since: Int) -> (Str?, Int) {
+  match @flights[@last_flight(sale.booked[leg - 1])] {
+    :unknown => ("awaiting_departure", leg)
+    :canceled | :moved(_) => ("canceled", leg)
+    :left(_, false) if leg == sale.booked.size => ("domestic", leg)
+    :left(day, _) if leg == 1 and day < since => ("left_before_sale", leg)
+    :left(day, _) if leg > 1 and day <= since => ("missed_connection", leg)
+    :left(_, true) => (none, leg)
+    :left(day, false) => @read_legs(sale, leg + 1, day)
   }
+}
+
+fn Model.reason(self, sale: Bought) -> Str? { @read_legs(sale, 1, sale.day).0 }
+
+// The flight that the deciding leg now depends on, and that leg's number.
+fn Model.decider(self, sale: Bought) -> (Int, Int) {
+  leg = @read_legs(sale, 1, sale.day).1
+  (@last_flight(sale.booked[leg - 1]), leg)
 }
 
 fn Model.standing(self, sale: Bought) -> Str {
@@ -137,9 +167,10 @@ fn Model.in_force(self, name: Str, day: Int) -> Int? {
   begun.sorted_by(term => term.from).last()?.number
 }
 
-fn Model.sell(edit self, sale: Int, flight: Int, basket: Int, day: Int) -> Str {
+fn Model.sell(edit self, sale: Int, legs: List<Int>, basket: Int, day: Int) -> Str {
+  if not is_journey(legs) { return "400 bad_request" }
   if @sales.get(sale) is some(earlier) {
-    is_repeat = (earlier.day, earlier.sold_for, earlier.basket) == (day, flight, basket)
+    is_repeat = (earlier.day, earlier.sold_for, earlier.basket) == (day, legs, basket)
     return if is_repeat { "200" } else { "409 receipt_taken" }
   }
 
@@ -150,7 +181,7 @@ fn Model.sell(edit self, sale: Int, flight: Int, basket: Int, day: Int) -> Str {
     items.push(Item { category, price, rate, sold, kept: sold })
   }
 
-  @sales[sale] = Bought { day, sold_for: flight, basket, deadline: day + days, flight, items }
+  @sales[sale] = Bought { day, sold_for: legs, basket, deadline: day + days, booked: legs, items }
   "201"
 }
 
@@ -186,7 +217,8 @@ fn Model.apply(edit self, step: Step) -> Str {
       @terms.push(Term { name: "deadline", from: @today - days_ago, number: days })
     :set_territory(list, days_ago) =>
       @terms.push(Term { name: "territory", from: @today - days_ago, number: list })
-    :sell(sale, flight, basket, days_ago) => return @sell(sale, flight, basket, @today - days_ago)
+    :sell(sale, flight, onward, basket, days_ago) =>
+      return @sell(sale, journey_of(flight, onward), basket, @today - days_ago)
     :give_back(_, _, _, 0, _) => return "400 bad_request"
     :give_back(sale, slip, line, quantity, days_ago) =>
       return @give_back(sale, slip, line, quantity, @today - days_ago)
@@ -204,9 +236,11 @@ fn Model.apply(edit self, step: Step) -> Str {
       if @leads_to(to, flight) { return "409 circular" }
       @flights[flight] = :moved(to)
     }
-    :move_sale(sale, to) => {
+    :move_sale(sale, to, onward) => {
+      legs = journey_of(to, onward)
+      if not is_journey(legs) { return "400 bad_request" }
       edit bought = @sales.get(sale) else return "404"
-      if replace(edit bought.flight, to) != to { return "201" }
+      if replace(edit bought.booked, legs) != legs { return "201" }
     }
     :pass(days) => @today += days
     :restart => {}
@@ -250,13 +284,13 @@ fn Model.charge(edit self) {
   }
 }
 
-fn sale_json(flight: Int, basket: Int, day: Int) -> Text {
+fn sale_json(legs: [Int], basket: Int, day: Int) -> Text {
   lines = baskets[basket].map(((category, quantity, price)) => {
     goods = "\"item\":\"Gift\",\"category\":\"{category}\""
     "\{{goods},\"quantity\":{quantity},\"unit_price\":{money(price)}}"
   })
 
-  "\{\"sold_at\":\"{stamp(day)}\",\"flight\":{flight_json(flight)},\"lines\":[{lines.join(",")}]}"
+  "\{\"sold_at\":\"{stamp(day)}\",{journey_json("flight", legs)},\"lines\":[{lines.join(",")}]}"
 }
 
 fn send_departure(flight: Int, destination: Int, day: Int) -> Reply {
@@ -275,8 +309,8 @@ fn send(model: Model, step: Step) -> Text {
       clerk().put("/deadlines/{date(today - days_ago)}", "\{\"days\":{days}}")
     :set_territory(list, days_ago) =>
       shop.set_territory("{date(today - days_ago)}", territories[list])
-    :sell(sale, flight, basket, days_ago) =>
-      till().put("/sales/r{sale}", sale_json(flight, basket, today - days_ago))
+    :sell(sale, flight, onward, basket, days_ago) =>
+      till().put("/sales/r{sale}", sale_json(journey_of(flight, onward), basket, today - days_ago))
     :give_back(sale, slip, line, quantity, days_ago) =>
       shop.give_back("r{sale}", "s{slip}", [(line + 1, quantity)], stamp(today - days_ago))
     :depart(flight, destination, days_ago) => send_departure(flight, destination, today - days_ago)
@@ -286,8 +320,8 @@ fn send(model: Model, step: Step) -> Text {
     :withdraw(flight) => operations().delete(flight_path(flight))
     :move_flight(flight, to) =>
       operations().put(flight_path(flight), "\{\"status\":\"rebooked\",\"to\":{flight_json(to)}}")
-    :move_sale(sale, to) =>
-      operations().post("/sales/r{sale}/rebookings", "\{\"to\":{flight_json(to)}}")
+    :move_sale(sale, to, onward) => operations()
+      .post("/sales/r{sale}/rebookings", "\{{journey_json("to", journey_of(to, onward))}}")
     :restart => {
       scenarios.kill()
       scenarios.start([])
@@ -330,6 +364,23 @@ fn expect_same_sales(model: Model) {
 
     expect shown.text_at("deadline") == "{date(sale.deadline)}"
     expect shown.json_at("tax") == money(sale.items.sum(item => item.tax(item.charged)))
+    expect rows(shown, "journey", "number date")
+      == sale.booked.map(leg => name_of(model.last_flight(leg)))
+    if model.reason(sale) is none and model.flights[model.decider(sale).0] is :left(day, _) {
+      expect shown.text_at("exported_at") == "{date(day)}T08:00:00.000Z"
+    }
+  }
+}
+
+fn expect_same_flights(model: Model) {
+  for flight, fate in model.flights {
+    if fate is :unknown { continue }
+    shown = till().get(flight_path(flight))
+    expect shown.int_at("sales")
+      == model.sales.count((_, sale) => sale.booked.any(leg => model.leads_to(leg, flight)))
+    if fate is :left(_, is_abroad) {
+      expect shown.json_at("report.is_domestic") == "{not is_abroad}"
+    }
   }
 }
 
@@ -342,8 +393,8 @@ fn Model.missing_proofs(self, wanted: Str) -> List<Text> {
     standing = @standing(sale)
     units = sale.items.sum(item => item.kept)
     if units == 0 or (wanted != "" and wanted != standing) { continue }
-    last = @last_flight(sale.flight)
-    flight = "{number_of(last)} {date_of(last)}"
+    (decider, leg) = @decider(sale)
+    flight = "{name_of(decider)} {leg}"
     tax = money(sale.items.sum(item => item.tax(item.kept)))
     found.push("r{entry.key} {flight} {reason} {date(sale.deadline)} {standing} {units} {tax}")
   }
@@ -352,7 +403,7 @@ fn Model.missing_proofs(self, wanted: Str) -> List<Text> {
 }
 
 fn expect_same_missing_proofs(model: Model) {
-  fields = "receipt flight.number flight.date reason deadline standing units tax_at_stake"
+  fields = "receipt flight.number flight.date leg reason deadline standing units tax_at_stake"
   for wanted in ["", "pending", "taxable"] {
     var page = clerk().get("/missing-proofs?standing={wanted}&limit=2")
     var listed = rows(page, "items", fields)
@@ -399,35 +450,64 @@ fn expect_same_statements(model: Model) {
 // A step that's marked true is sent twice, as by a caller who got no reply.
 type Steps = List<(Step, Bool)> where it.size <= 40
 
-test "the server agrees with a plain model" (first: Days, days: Days, rate: Few, steps: Steps)
-    with scenarios {
-  set_time_limit(120s)
+fn expect_same_history(opening: [Step], steps: Steps) {
+  var history = copy opening
+  for (step, is_repeated) in steps {
+    history.grow_by(if is_repeated { 2 } else { 1 }, step)
+  }
+
   shop.with_shop(() => {
     var model = Model {}
-
-    // Few random steps would get as far as a closed month that has tax in it, or as two sales that
-    // are on different terms.
-    var history: List<Step> = [
-      :sell(0, 0, 0, first),
-      :pass(25),
-      :pass(10),
-      :close(1),
-      :set_rate(0, rate, 0),
-      :set_deadline(days, 0),
-      :sell(1, 1, 1, first % 2),
-      :pass(first),
-    ]
-    for (step, is_repeated) in steps {
-      history.grow_by(if is_repeated { 2 } else { 1 }, step)
-    }
-
     for step in history {
       answer = send(model, step)
       expect answer == model.apply(step)
       model.charge()
       expect_same_sales(model)
+      expect_same_flights(model)
       expect_same_missing_proofs(model)
       expect_same_statements(model)
     }
   })
+}
+
+test "the server agrees with a plain model" (first: Days, days: Days, rate: Few, steps: Steps)
+    with scenarios {
+  set_time_limit(120s)
+
+  // Few random steps would get as far as a closed month that has tax in it, or as two sales that
+  // are on different terms.
+  opening: List<Step> = [
+    :sell(0, 0, 0, 0, first),
+    :pass(25),
+    :pass(10),
+    :close(1),
+    :set_rate(0, rate, 0),
+    :set_deadline(days, 0),
+    :sell(1, 1, 0, 1, first % 2),
+    :pass(first),
+  ]
+
+  expect_same_history(opening, steps)
+}
+
+test "it agrees on journeys whose flights have all left" (fates: [(Few, Bool); 4], steps: Steps)
+    with scenarios {
+  set_time_limit(120s)
+
+  // Few random steps would get past a journey's first leg, either. These flights mostly stay in the
+  // territory, and mostly leave in the order of their numbers.
+  var opening: List<Step> = [
+    :sell(0, 0, 6, 0, 0),
+    :pass(25),
+    :pass(14),
+    :close(1),
+    :set_territory(1, 25),
+    :sell(1, 1, 3, 1, 4),
+  ]
+
+  for flight, (destination, is_late) in fates {
+    opening.push(:depart(flight, destination, (if is_late { 5 } else { 6 }) - flight))
+  }
+
+  expect_same_history(opening, steps)
 }
