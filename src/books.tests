@@ -177,3 +177,43 @@ test "returns and news of a flight come to the same, in whichever order they're 
 
   for end in ends { expect end == ends[0] }
 }
+
+// LH0 to LH3 are the legs of a journey, and LH4 may replace one. Each of the five has one of these.
+type Fate = abroad(Hours) | domestic(Hours) | on_time | canceled | moved_to_next | unknown
+
+fn enter_fate(edit state: State, edit tx: Tx, number: Int, fate: Fate) {
+  report: Report = match fate {
+    :abroad(at) => departure(at, "US")
+    :domestic(at) => departure(at, "DE")
+    :on_time => departure(min(number, 3), if number < 3 { "DE" } else { "US" })
+    :canceled => :canceled
+    :moved_to_next => :rebooked(samples.flight("LH{number + 1}"))
+    :unknown => return
+  }
+
+  report_flight(edit state, edit tx, home(), samples.flight("LH{number}"), report)
+}
+
+test "a sale and its legs' reports come to the same, in whichever order they're entered" (
+  fates: [Fate; 5],
+  onward_count: Few,
+  ranks: [u8; 5],
+  is_overdue: Bool,
+) {
+  now = march(if is_overdue { 20 } else { 2 }).start_of_day()
+  onward = List.filled_by(onward_count, at => samples.flight("LH{at + 1}"))
+  sale = Sale { ..samples.sale(), sold_for: samples.flight("LH0"), onward }
+
+  in_order: List<Int> = [0, 1, 2, 3, 4]
+  orders = [in_order, in_order.reversed(), in_order.sorted_by(number => ranks[number])]
+  ends = orders.flat_map(order => List.filled_by(6, place => {
+    var state = State {}, tx = saved_state.fake_tx("ann", now, Role.operations.number)
+    for number in order[..place] { enter_fate(edit state, edit tx, number, fates[number]) }
+    settle(edit state, edit tx, current_month(tx), :sale, "r1", sale)
+    for number in order[place..] { enter_fate(edit state, edit tx, number, fates[number]) }
+
+    (state.sales.get("r1"), state.entries.all().values().sum(entry => entry.tax()))
+  }))
+
+  for end in ends { expect end == ends[0] }
+}

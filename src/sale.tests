@@ -1,5 +1,6 @@
 // Journeys of several legs. Each sale is three bottles of wine, sold at 08:00 UTC on the day of all
 // the flights, and overdue by now.
+import tasks
 import server/scenarios { Reply }
 import ./shop {
   cancel, clerk, operations, owed, rebook_flight, refusal, tax_of, till, wine_of,
@@ -66,6 +67,37 @@ test "a connection abroad clears a sale once both legs are reported, in either o
 
     expect wine_of("a") == "3 exported" and exported_at("a") == "{on}T14:00:00.000Z"
     expect sales_on("LH100") == 1 and sales_on("LH410") == 1
+  })
+}
+
+test "a sale that races with its legs' reports is cleared, and nothing stays owed" {
+  with_shop_in_january(() => {
+    _ = simulate(only: [], () => {
+      tasks.map_index(4, i => match i {
+        0 => expect sell("a", "LH100", ["LH410"]).status() == 201
+        1 => leave("LH100", "DE", "10:00:00")
+        2 => expect rebook_flight("LH410", "LH412", on).status() == 200
+        else => leave("LH412", "US", "14:00:00")
+      })
+    })
+
+    expect wine_of("a") == "3 exported" and owed("2026-11") == "0.00"
+  })
+}
+
+test "a departure that races with a new list agrees with its sales, whichever comes first" {
+  with_shop_in_january(() => {
+    expect sell("a", "AF1").status() == 201
+    replies = simulate(only: [], () => {
+      tasks.map_index(2, i => if i == 0 {
+        shop.depart("AF1", "FR", "{on}T10:00:00Z", on)
+      } else {
+        shop.set_territory("2026-01-01", "FR")
+      })
+    })
+
+    end = (replies[0].json_at("report.is_domestic"), wine_of("a"), owed("2026-11"))
+    expect end == ("true", "3 taxable", "5.70") or end == ("false", "3 exported", "0.00")
   })
 }
 
