@@ -8,13 +8,31 @@ import ./airport { Airport }
 import ./flight { are_distinct, Flight, Onward, Report }
 import ./ledger { Cause, Entry }
 import ./sale { Goods, Line, Rebooking, Return, ReturnedLine, Sale, Standing }
-import ./state { FlightRow, is_near_schedule, State }
+import ./state { FlightRow, is_near_schedule, other_flights_dont_matter, State }
 import ./tax { Price }
 
 // Whether a request changed anything, or only repeated one that was already saved.
 pub type Outcome = saved | repeated
 
 fn current_month(tx: Tx) -> YearMonth { settings.Given<Airport>.get().month_of(tx.now) }
+
+fn follow_journey(state: State, edit sale: Sale) {
+  claim state.has_true_proof(sale)
+  claim sale == Sale {
+    ..old sale,
+    route: sale.route,
+    onward_routes: sale.onward_routes,
+    proof: sale.proof,
+    deciding_leg: sale.deciding_leg,
+  }
+
+  (first, onward) = sale.booked()
+  sale.route = state.route_from(first)
+  sale.onward_routes = onward.map(leg => state.route_from(leg))
+  (proof, deciding_leg) = state.read_legs(sale)
+  sale.proof = proof
+  sale.deciding_leg = deciding_leg
+}
 
 // Saves a sale, after bringing it up to date with its flights and the clock. Every change to a sale
 // ends here, so it doesn't matter whether a sale or its flights are entered first.
@@ -26,13 +44,7 @@ fn settle(
   receipt: Str,
   take sale: Sale,
 ) {
-  (first, onward) = sale.booked()
-  sale.route = state.route_from(first)
-  sale.onward_routes = onward.map(leg => state.route_from(leg))
-  (proof, deciding_leg) =
-    flight.proof_from(sale.journey().map(leg => state.report_of(leg)), sale.sold_at)
-  sale.proof = proof
-  sale.deciding_leg = deciding_leg
+  follow_journey(state, edit sale)
   if tx.now >= sale.due_at { sale.is_overdue = true }
 
   lines = ledger.difference(state.sales.get(receipt), sale)
@@ -257,6 +269,7 @@ pub fn report_flight(
 
   state.flights.put(reported.key(), FlightRow { report, by: tx.user_id, at: tx.now })
   settle_sales_on(edit state, edit tx, reported)
+  proof all_sales_follow(old state, state, reported)
 }
 
 pub fn withdraw_report(edit state: State, edit tx: Tx, reported: Flight) {
@@ -267,6 +280,32 @@ pub fn withdraw_report(edit state: State, edit tx: Tx, reported: Flight) {
   if not state.flights.has(reported.key()) { fail error.not_found() }
   state.flights.remove(reported.key())
   settle_sales_on(edit state, edit tx, reported)
+  proof all_sales_follow(old state, state, reported)
+}
+
+// The sales that `settle_sales_on` leaves alone are as up to date as they were.
+proof fn all_sales_follow(before: State, after: State, reported: Flight) {
+  require after.flights.differs_only_at(before.flights, reported.key())
+  require every receipt: Text {
+    if after.sales.row(receipt) is some(sale) {
+      after.has_true_proof(sale)
+        or before.sales.row(receipt) == sale and not sale.depends_on(reported.key())
+    }
+  }
+
+  claim if before.has_true_proofs() { after.has_true_proofs() }
+
+  if before.has_true_proofs() {
+    prove every receipt: Text {
+      if after.sales.row(receipt) is some(sale) { after.has_true_proof(sale) }
+    } by {
+      if after.sales.row(receipt) is some(kept)
+          and before.sales.row(receipt) == kept
+          and not kept.depends_on(reported.key()) {
+        other_flights_dont_matter(before, after, kept)
+      }
+    }
+  }
 }
 
 fn settle_sales_on(edit state: State, edit tx: Tx, reported: Flight) {

@@ -40,6 +40,10 @@ pub proof fn no_two_flights_share_a_key(a: Flight, b: Flight) {
   claim (a.key() == b.key()) == (a == b)
 }
 
+pub spec fn is_on(route: [Flight], key: (Date, Text)) -> Bool {
+  route.any(each => each.key() == key)
+}
+
 // The flights of a journey that come after its first.
 pub type Onward = List<Flight> where it.size <= 3, "must have at most 3 flights"
 
@@ -71,61 +75,29 @@ pub type Gap = awaiting_departure | canceled | domestic | left_before_sale | mis
 
 pub type Proof = exported_at(Moment) | missing(Gap)
 
-// What the reports of a journey's legs prove, and the number of the leg that decides it.
-pub fn proof_from(reports: [Report?], sold_at: Moment) -> (Proof, Int) {
-  claim (result.0 is :exported_at(_)) == leaves_territory(reports, sold_at)
-
-  // The legs before the one that decides stayed in the territory, and left in order.
-  claim 1 <= result.1 <= reports.size
-  claim every at in 0..result.1 - 1 {
-    is_domestic(reports[at]) and left_in_turn(reports, at, sold_at)
+// What one leg's report proves, or none if that depends on the next leg. `previous` is when the leg
+// before it left, and is none for leg 1.
+pub fn proof_from(report: Report?, sold_at: Moment, previous: Moment?, is_last: Bool) -> Proof? {
+  claim (result is some(:missing(:awaiting_departure))) == (report is none)
+  claim (result is some(:missing(:canceled))) == (report is some(:canceled | :rebooked(_)))
+  claim if report is some(:departed(left)) {
+    ends_at_home = left.is_domestic() and is_last
+    is_early = if previous is some(before) { left.at <= before } else { left.at < sold_at }
+    (result is some(:missing(:domestic))) == ends_at_home
+      and (result is some(:missing(:left_before_sale)))
+        == (not ends_at_home and is_early and previous is none)
+      and (result is some(:missing(:missed_connection)))
+        == (not ends_at_home and is_early and previous is not none)
+      and (result == :exported_at(left.at)) == (not left.is_domestic() and not is_early)
+      and (result is none) == (left.is_domestic() and not is_last and not is_early)
   }
 
-  spec report = reports[result.1 - 1]
-  spec ends_at_home = is_domestic(report) and result.1 == reports.size
-  spec is_early = report is some(:departed(_)) and not left_in_turn(reports, result.1 - 1, sold_at)
-  claim (result.0 is :missing(:awaiting_departure)) == (report is none)
-  claim (result.0 is :missing(:canceled)) == (report is some(:canceled | :rebooked(_)))
-  claim (result.0 is :missing(:domestic)) == ends_at_home
-  claim (result.0 is :missing(:left_before_sale))
-    == (is_early and not ends_at_home and result.1 == 1)
-  claim (result.0 is :missing(:missed_connection))
-    == (is_early and not ends_at_home and result.1 > 1)
-  claim if result.0 is :exported_at(moment) {
-    report is some(:departed(left)) and not left.is_domestic() and left.at == moment
+  known = report else return :missing(:awaiting_departure)
+  :departed(departure) = known else return :missing(:canceled)
+  if departure.is_domestic() and is_last { return :missing(:domestic) }
+  match previous {
+    none if departure.at < sold_at => :missing(:left_before_sale)
+    some(earlier) if departure.at <= earlier => :missing(:missed_connection)
+    else => if departure.is_domestic() { none } else { :exported_at(departure.at) }
   }
-
-  var previous: Moment? = none
-  for at, reported in reports {
-    leg = at + 1
-    known = reported else return (:missing(:awaiting_departure), leg)
-    :departed(left) = known else return (:missing(:canceled), leg)
-    if left.is_domestic() and leg == reports.size { return (:missing(:domestic), leg) }
-    if leg == 1 and left.at < sold_at { return (:missing(:left_before_sale), leg) }
-    if previous is some(before) and left.at <= before { return (:missing(:missed_connection), leg) }
-    if not left.is_domestic() { return (:exported_at(left.at), leg) }
-    previous = left.at
-  }
-
-  panic("a journey has a last leg, and that always decides")
-}
-
-// Whether the legs left in order, none before the sale, up to one that left the territory. This
-// doesn't call `proof_from`, since it's the check on that.
-pub fn leaves_territory(reports: [Report?], sold_at: Moment) -> Bool {
-  any last in 0..reports.size {
-    reports[last] is some(:departed(left))
-      and not left.is_domestic()
-      and every at in 0..=last { left_in_turn(reports, at, sold_at) }
-  }
-}
-
-fn left_in_turn(reports: [Report?], at: Int, sold_at: Moment) -> Bool {
-  reports[at] is some(:departed(left))
-    and left.at >= sold_at
-    and (at == 0 or (reports[at - 1] is some(:departed(before)) and before.at < left.at))
-}
-
-spec fn is_domestic(report: Report?) -> Bool {
-  report is some(:departed(left)) and left.is_domestic()
 }

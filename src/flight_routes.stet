@@ -57,6 +57,8 @@ fn view(state: State, wanted: Flight) -> FlightView {
 }
 
 fn report_from(state: State, airport: Airport, status: Status) -> Report {
+  claim if result is :departed(left) { state.has_territory_of_its_day(left, airport) }
+
   match status {
     :departed(left) => :departed(Departure {
       at: left.at,

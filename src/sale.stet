@@ -63,6 +63,8 @@ pub fn Sale.booked(self) -> (Flight, List<Flight>) {
   if @rebookings.last() is some(latest) { (latest.to, latest.onward) } else { (@sold_for, @onward) }
 }
 
+pub fn Sale.leg_count(self) -> Int { 1 + @onward_routes.size }
+
 // The flight that each leg now depends on.
 pub fn Sale.journey(self) -> List<Flight> {
   [end_of(@route)] + @onward_routes.map(route => end_of(route))
@@ -72,8 +74,7 @@ fn end_of(route: [Flight]) -> Flight { route.last() else panic("a route has its 
 
 // Whether any leg leads to or through the flight that has this key.
 pub spec fn Sale.depends_on(self, key: (Date, Text)) -> Bool {
-  @route.any(flight => flight.key() == key)
-    or @onward_routes.any(route => route.any(flight => flight.key() == key))
+  flight.is_on(@route, key) or any route in @onward_routes { flight.is_on(route, key) }
 }
 
 pub fn Sale.returned_counts(self) -> List<Int> { @lines.map(line => line.returned) }

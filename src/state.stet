@@ -6,7 +6,7 @@ import server/store
 import ./access { Role }
 import ./airport { Airport }
 import ./country { Country }
-import ./flight { Departure, Flight, Report }
+import ./flight { Departure, Flight, Proof, Report }
 import ./ledger { Entry, Figure }
 import ./sale { Return, Sale }
 import ./tax { Percent, ProofDays }
@@ -31,6 +31,14 @@ pub data SaleIndexes {
 
 pub const any_standing = ""
 
+fn add_route(edit index: store.Index<(Date, Text)>, route: [Flight]) {
+  claim every key: (Date, Text) {
+    index.has(key) == ((old index).has(key) or flight.is_on(route, key))
+  }
+
+  for each in route { index.add(each.key()) }
+}
+
 pub SaleIndexes is store.Indexes<Text, Sale> {
   fn add_keys(edit self, _receipt: Text, sale: Sale) {
     claim every key: (Date, Text) {
@@ -48,9 +56,16 @@ pub SaleIndexes is store.Indexes<Text, Sale> {
     // No unproven sale is hidden from the job that makes it overdue.
     claim if sale.gap() is not none and not sale.is_overdue { @falls_due.index.has(sale.due_at) }
 
-    for each in sale.route { @flight.add(each.key()) }
-    for route in sale.onward_routes {
-      for each in route { @flight.add(each.key()) }
+    add_route(edit @flight, sale.route)
+    for done, route in sale.onward_routes {
+      invariant every key: (Date, Text) {
+        @flight.has(key)
+          == ((old @flight).has(key)
+            or flight.is_on(sale.route, key)
+            or any at in 0..done { flight.is_on(sale.onward_routes[at], key) })
+      }
+
+      add_route(edit @flight, route)
     }
 
     if sale.gap() is none { return }
@@ -104,6 +119,52 @@ pub fn State.report_of(self, wanted: Flight) -> Report? {
   @flights.get(wanted.key())?.report
 }
 
+// The report of the flight that a leg now depends on. It's none if the sale has no such leg.
+fn State.report_on(self, sale: Sale, leg: Int) -> Report? {
+  // The same goes for this.
+  claim if leg == 1 and sale.route.last() is some(last) { result == @report_of(last) }
+  claim every at, route in sale.onward_routes {
+    if leg == at + 2 and route.last() is some(last) { result == @report_of(last) }
+  }
+
+  if not 1 <= leg <= sale.leg_count() { return none }
+  route = if leg == 1 { sale.route } else { sale.onward_routes[leg - 2] }
+  @report_of(try route.last())
+}
+
+// What a leg proves once the goods have got as far as it, or none if they go on to the next.
+fn State.proof_on(self, sale: Sale, leg: Int) -> Proof? {
+  previous = if leg > 1 and @report_on(sale, leg - 1) is some(:departed(left)) {
+    some(left.at)
+  } else {
+    none
+  }
+
+  flight.proof_from(@report_on(sale, leg), sale.sold_at, previous, is_last: leg == sale.leg_count())
+}
+
+// What the first leg that proves anything proves, and that leg's number.
+pub fn State.read_legs(self, sale: Sale) -> (Proof, Int) {
+  claim never panics
+  claim (result.0 is :exported_at(_)) == @leaves_territory(sale)
+  claim 1 <= result.1 <= sale.leg_count() and @proof_on(sale, result.1) == result.0
+  claim every leg in 1..result.1 { @proof_on(sale, leg) is none }
+
+  for leg in 1..sale.leg_count() + 1 {
+    invariant leg <= sale.leg_count()
+    invariant every done in 1..leg { @proof_on(sale, done) is none }
+    invariant every done in 1..leg {
+      @left_in_turn(sale, done)
+        and @report_on(sale, done) is some(:departed(left))
+        and left.is_domestic()
+    }
+
+    if @proof_on(sale, leg) is some(proof) { return (proof, leg) }
+  }
+
+  panic("the last leg always decides")
+}
+
 // `first`, and then each flight that its passengers were moved to.
 pub fn State.route_from(self, first: Flight) -> List<Flight> {
   claim @is_route(first, result)
@@ -139,21 +200,68 @@ fn State.is_route(self, first: Flight, route: [Flight]) -> Bool {
   }
 }
 
-// This finds the sale's flights for itself, without `Sale.booked` or `Sale.journey`, and says what
-// clears a sale without `flight.proof_from`, since it's the check on those.
-pub fn State.has_true_proof(self, sale: Sale) -> Bool {
+// This finds the sale's flights without `Sale.booked`, since it's the check on that.
+fn State.has_true_routes(self, sale: Sale) -> Bool {
   moves = sale.rebookings
   first = if moves.is_empty() { sale.sold_for } else { moves[moves.size - 1].to }
   onward = if moves.is_empty() { sale.onward } else { moves[moves.size - 1].onward }
-  has_routes = @is_route(first, sale.route)
+  @is_route(first, sale.route)
     and sale.onward_routes.size == onward.size
     and every at, route in sale.onward_routes { @is_route(onward[at], route) }
-  if not has_routes { return false }
+}
 
-  reports = [@report_of(sale.route[sale.route.size - 1])]
-    + sale.onward_routes.map(route => @report_of(route[route.size - 1]))
-  flight.leaves_territory(reports, sale.sold_at) == (sale.proof is :exported_at(_))
-    and (sale.proof, sale.deciding_leg) == flight.proof_from(reports, sale.sold_at)
+// Whether the legs left in order, none before the sale, up to one that left the territory. This
+// doesn't call `proof_on`, since it's the check on that.
+fn State.leaves_territory(self, sale: Sale) -> Bool {
+  any last in 1..=sale.onward_routes.size + 1 {
+    @report_on(sale, last) is some(:departed(left))
+      and not left.is_domestic()
+      and every leg in 1..=last { @left_in_turn(sale, leg) }
+  }
+}
+
+fn State.left_in_turn(self, sale: Sale, leg: Int) -> Bool {
+  @report_on(sale, leg) is some(:departed(left))
+    and left.at >= sale.sold_at
+    and (leg <= 1 or (@report_on(sale, leg - 1) is some(:departed(before)) and before.at < left.at))
+}
+
+// A proof has to show that this returns, which it couldn't if this built a list.
+pub fn State.has_true_proof(self, sale: Sale) -> Bool {
+  @has_true_routes(sale)
+    and @leaves_territory(sale) == (sale.proof is :exported_at(_))
+    and 1 <= sale.deciding_leg <= sale.onward_routes.size + 1
+    and @proof_on(sale, sale.deciding_leg) == sale.proof
+    and every leg in 1..sale.deciding_leg { @proof_on(sale, leg) is none }
+}
+
+// Nothing but the reports of its own flights can put a sale out of date.
+pub proof fn other_flights_dont_matter(before: State, after: State, sale: Sale) {
+  require before.has_true_proof(sale)
+  require every key: (Date, Text) {
+    if sale.depends_on(key) { after.flights.row(key) == before.flights.row(key) }
+  }
+
+  claim after.has_true_proof(sale)
+
+  prove every each in sale.route {
+    sale.depends_on(each.key()) and after.report_of(each) == before.report_of(each)
+  }
+
+  prove every route in sale.onward_routes {
+    every each in route {
+      sale.depends_on(each.key()) and after.report_of(each) == before.report_of(each)
+    }
+  }
+
+  prove after.has_true_routes(sale)
+  prove every leg: Int { after.report_on(sale, leg) == before.report_on(sale, leg) }
+  prove every leg: Int { after.proof_on(sale, leg) == before.proof_on(sale, leg) }
+  prove every leg: Int {
+    after.left_in_turn(sale, leg) == before.left_in_turn(sale, leg)
+  }
+
+  prove after.leaves_territory(sale) == before.leaves_territory(sale)
 }
 
 // No sale is out of date with the flights' reports.
@@ -221,7 +329,7 @@ fn State.has_terms_of_its_day(self, sale: Sale, airport: Airport) -> Bool {
 
 // Whether a departure is domestic just if it goes to the airport's country, or one on its day's
 // list.
-fn State.has_territory_of_its_day(self, left: Departure, airport: Airport) -> Bool {
+pub fn State.has_territory_of_its_day(self, left: Departure, airport: Airport) -> Bool {
   is_listed = @is_listed_on(left.destination, airport.day_of(left.at))
   left.is_domestic() == (left.destination == airport.country or is_listed)
 }
