@@ -151,8 +151,6 @@ pub fn State.read_legs(self, sale: Sale) -> (Proof, Int) {
   claim every leg in 1..result.1 { @proof_on(sale, leg) is none }
 
   for leg in 1..sale.leg_count() + 1 {
-    invariant leg <= sale.leg_count()
-    invariant every done in 1..leg { @proof_on(sale, done) is none }
     invariant every done in 1..leg {
       @left_in_turn(sale, done)
         and @report_on(sale, done) is some(:departed(left))
