@@ -10,14 +10,17 @@ from pathlib import Path
 
 sys.path.insert(0, str(Path(__file__).resolve().parents[1] / "test"))
 from shop import CLERK, DAY, LARGEST, MONTH, OPERATIONS, SOLD_AT, USUAL
-from shop import call, sell, set_terms, start, timed
+from shop import call, departed, sell, set_terms, start, timed
 
-# How many sales there are, their lines, each one's tax, and how often their flight was rebooked.
+# How many sales there are, their lines, each one's tax, how often each of their legs was rebooked,
+# and how many legs they have.
 CROWDS = [
-    (3_000, LARGEST, 10_000_000_000, 0),
-    (20_000, USUAL, Decimal("5.70"), 99),
+    (3_000, LARGEST, 10_000_000_000, 0, 1),
+    (20_000, USUAL, Decimal("5.70"), 99, 1),
+    (20_000, USUAL, Decimal("5.70"), 0, 4),
+    (5_000, USUAL, Decimal("5.70"), 99, 4),
 ]
-LEFT = {"status": "departed", "at": SOLD_AT.isoformat(), "destination": "US"}
+LEFT = departed("US", 10)
 
 
 def rebooked_to(number):
@@ -28,12 +31,16 @@ def owed():
     return call(CLERK, "GET", f"/statements/{MONTH}")["tax_owed"]
 
 
-def check(first, count, lines, tax, moves):
-    last = first + moves
-    for number in range(first, last):
-        call(OPERATIONS, "PUT", f"/flights/{DAY}/FI{number}", rebooked_to(number + 1))
+def check(first, count, lines, tax, moves, legs):
+    booked = [first + 200 * leg for leg in range(legs)]
+    for leg_start in booked:
+        for number in range(leg_start, leg_start + moves):
+            call(OPERATIONS, "PUT", f"/flights/{DAY}/FI{number}", rebooked_to(number + 1))
+    for leg, leg_start in enumerate(booked[:-1]):
+        call(OPERATIONS, "PUT", f"/flights/{DAY}/FI{leg_start + moves}", departed("IS", leg))
+    last = booked[-1] + moves
     call(OPERATIONS, "PUT", f"/flights/{DAY}/FI{last + 1}", LEFT)
-    sell(f"FI{first}", count, lines)
+    sell(f"FI{first}", count, lines, onward=[f"FI{number}" for number in booked[1:]])
 
     for method, report, expected in [
         ("PUT", LEFT, 0),

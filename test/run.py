@@ -4,7 +4,7 @@ from datetime import datetime, timedelta, timezone
 from decimal import Decimal
 
 from shop import CLERK, DAY, LARGEST, MONTH, OPERATIONS, SOLD_AT, TILL, USUAL
-from shop import call, sell, set_terms, start, timed
+from shop import call, departed, flight, sell, set_terms, start, timed
 
 
 def check():
@@ -28,6 +28,23 @@ def check():
     return owed
 
 
+def check_journeys():
+    # This is about as long a list as fits in a request.
+    listed = timed(CLERK, "PUT", "/territories/2000-01-01", {"countries": ["ZW", "NO"] * 41_000})
+    assert listed["countries"] == ["NO", "ZW"]
+
+    sell("FI10", 2_000, USUAL, onward=["FI11", "FI12", "FI13"])
+    for leg, destination in reversed(list(enumerate(["IS", "NO", "ZW", "US"]))):
+        assert call(TILL, "GET", "/sales/FI10-0")["tax"] == Decimal("5.70")
+        assert timed(OPERATIONS, "PUT", f"/flights/{DAY}/FI1{leg}", departed(destination, leg))["sales"] == 2_000
+
+    # A sale can be rebooked 100 times, each with a whole journey.
+    for move in range(100):
+        onward = [flight(number) for number in ("FI11", f"FI{12 + move % 2}", "FI14")]
+        moved = call(OPERATIONS, "POST", "/sales/FI10-0/rebookings", {"to": flight("FI10"), "onward": onward})
+    assert len(moved["rebookings"]) == 100 and moved["tax"] == 0
+
+
 def check_after_restart(owed):
     assert timed(CLERK, "GET", f"/statements/{MONTH}")["tax_owed"] == owed
     assert call(CLERK, "GET", "/missing-proofs")["items"] == []
@@ -41,6 +58,7 @@ def check_after_restart(owed):
 server = start()
 try:
     total = check()
+    check_journeys()
     server.kill()
     server.wait()
     server = start()

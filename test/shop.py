@@ -52,8 +52,18 @@ def timed(token, method, path, body=None):
     return reply
 
 
-def sell(number, count, lines):
-    sale = {"sold_at": SOLD_AT.isoformat(), "flight": {"number": number, "date": DAY}, "lines": lines}
+def flight(number):
+    return {"number": number, "date": DAY}
+
+
+def departed(destination, minutes_after_sale):
+    at = SOLD_AT + timedelta(minutes=minutes_after_sale)
+    return {"status": "departed", "at": at.isoformat(), "destination": destination}
+
+
+def sell(number, count, lines, onward=()):
+    sale = {"sold_at": SOLD_AT.isoformat(), "flight": flight(number), "lines": lines}
+    sale["onward"] = [flight(each) for each in onward]
     with ThreadPoolExecutor(8) as pool:
         for _ in pool.map(lambda i: call(TILL, "PUT", f"/sales/{number}-{i}", sale)["tax"], range(count)):
             pass
