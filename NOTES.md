@@ -52,4 +52,4 @@ None.
 - Records are kept for ever, and in memory. Once that's three quarters full, new sales get 507.
 - A flight takes any number of sales. One that gets too crowded to report keeps its old report, even a wrong one, until enough of its passengers are rebooked one by one.
 - A sale has at most 200 lines of up to 10,000 units, is worth at most 1,000,000,000, and can be rebooked 100 times. An item's name is at most 200 bytes. A rate is at most 1,000% with three decimal places, and a deadline at most 3,650 days.
-- A flight's report changes all of its sales in one step, and other writes wait for it. It's refused, and changes nothing, if it needs over 10 s, 512 MiB of writing or more memory than is free. That's about 250,000 usual sales, or 6,500 of the longest.
+- A flight's report changes all of its sales in one step, and other writes wait for it. It's refused, and changes nothing, if it needs over 10 s, 512 MiB of writing or more memory than is free. That's about 250,000 usual sales, or 6,500 of the longest. Sales of four legs take about twice as long as usual, and only some 15,000 fit if each leg was rebooked 99 times.
