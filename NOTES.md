@@ -10,17 +10,21 @@ None.
 4. No unit is taxed twice: over all statements, a sale's entries add up to the tax on its taxable units.
 5. A closed month's statement never changes. What arrives later is an adjustment in the current month.
 6. A sale or a return that is sent twice counts once, and nobody returns more than they bought.
-7. Only registers enter sales and returns, only operations staff enter flights and rebookings, and only the customs clerk sets terms and the territory's lists, and closes months.
+7. Only registers enter sales and returns, only operations staff enter flights and rebookings, and only the customs clerk sets terms and the territory's lists, rerates sales and closes months.
 8. No new departure outside its flight's window is saved, and every one inside it is accepted unless it's over five minutes ahead. The window is the airport's days from one before the scheduled date to three after it, both included. Like any report, it has to fit the limits in the last rule below.
 9. The same returns and the same report give a sale the same units and tax, whether the report is entered before or after them.
 10. Under the same lists, the order in which a sale and its legs' reports are entered never changes its units or tax.
 11. Data that's already saved opens with the same units, tax and statements.
+12. A saved sale's rates change only when the customs clerk asks for it, and only to those that are in force on its day.
+13. Rerating leaves the sale's goods, deadline, journey and units as they were, and changes no other sale. Rule 3 comes first: if the deadline has just ended, and the sale hasn't turned taxable yet, it does so as its rates change.
 
 ## Other rules
 - Days and months are those of `TIME_ZONE`. Proof is in time until the deadline's day ends, and the sale turns taxable a few seconds later.
 - A flight that leaves after the deadline still clears a sale. Late proof and late returns take the tax back, however late they are.
 - Tax is owed in the month of the day after the deadline, so a deadline of March 31 makes it due in April.
-- A sale keeps the rates and the deadline that were in force on its day, as they stood when it was submitted. So a mistyped rate stays on the sales that were submitted under it.
+- A sale gets the rates and the deadline that are in force on its day, as they stand when it's submitted. It keeps the deadline for good, and the rates until the clerk rerates it.
+- Rerating a taxable sale makes one entry, whose cause is `rerating`. For each line whose rate changed, it takes the taxable units back at the old rate and charges them at the new one, even if the tax comes to the same.
+- A line is rerated even if all of its units were exported or returned. Rerating gets 409 `no_rate`, and changes nothing, if a line has no rate on the sale's day. That can only happen after `TIME_ZONE` is changed.
 - A sale is refused if no deadline, or no rate for one of its categories, is in force on its day. The register can send it again once the clerk has set them.
 - A rate, a deadline or a territory's list can be overwritten, but not removed.
 - Receipt numbers are unique across the shop, and a return's number within its sale. The same request from the same register again gets 200 and changes nothing. Anything else under a used number gets 409, even if only its onward flights differ.
@@ -46,7 +50,7 @@ None.
 - A passenger's rebooking gets 200 and changes nothing if it names the journey that they're booked on. That's the one in their sale or latest rebooking, as it was sent, whatever flights have replaced its legs since.
 - The last report or rebooking to arrive counts, so a late retry undoes a newer one, unless both tries have the same `idempotency-key` header.
 - Tax is worked out for each line of a receipt, and half a cent rounds up. There is one currency, with two decimal places.
-- Correcting a flight, a late return and a late sale make adjustments just as late proof does. A month's total can be negative.
+- Correcting a flight, rerating a sale, a late return and a late sale make adjustments just as late proof does. A month's total can be negative.
 - The customs clerk can close a month once it has ended, all that fell due in it has been entered, and every earlier month that has entries is closed. That closes the empty months before it too. Until then, late proof corrects that month itself.
 - If the clock is set back, overdue sales stay overdue, and adjustments go in the first open month. So sales that a fast clock made overdue stay taxable until they're proved or returned.
 - Records are kept for ever, and in memory. Once that's three quarters full, new sales get 507.
