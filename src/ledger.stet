@@ -1,5 +1,5 @@
-// The tax ledger. Whenever a sale's taxable units change, the difference is written down as an
-// entry, and a month's statement is the sum of that month's entries.
+// The tax ledger. Whenever a sale's taxable units or their rates change, the difference is written
+// down as an entry, and a month's statement is the sum of that month's entries.
 import json { Json }
 import time { YearMonth }
 import ./sale { Line, Sale }
@@ -41,8 +41,8 @@ fn taxable(sale: Sale, line: Line) -> Amounts {
 }
 
 // One of the numbers that the ledger keeps for a sale, such as the taxable value of its line 2.
-// With no `line`, it's for the whole sale.
-pub data Figure { line: Int?, measure: Measure }
+// With no `line`, it's for the whole sale, and with no `percent`, for all rates.
+pub data Figure { line: Int?, percent: Percent?, measure: Measure }
 pub type Measure = units | value | tax
 
 pub spec fn Measure.of_amounts(self, amounts: Amounts) -> Int {
@@ -62,12 +62,16 @@ spec fn Measure.of_line(self, line: Line) -> Int {
   }
 }
 
+spec fn Figure.of_line(self, line: Line) -> Int {
+  if @percent is none or @percent == line.percent { @measure.of_line(line) } else { 0 }
+}
+
 spec fn Figure.of_first(self, count: Int, sold: Sale?) -> Int {
   known = sold else return 0
   if not sale.owes_tax(known) { return 0 }
   lines = known.lines.first_items(count)
-  number = @line else return lines.sum(line => @measure.of_line(line))
-  if 1 <= number <= lines.size { @measure.of_line(lines[number - 1]) } else { 0 }
+  number = @line else return lines.sum(line => @of_line(line))
+  if 1 <= number <= lines.size { @of_line(lines[number - 1]) } else { 0 }
 }
 
 // How much of the figure is taxable.
@@ -75,17 +79,20 @@ pub spec fn Figure.of_sale(self, sold: Sale?) -> Int { @of_first(sold?.lines.siz
 
 pub proof fn the_whole_tax_is_a_figure(sold: Sale) {
   claim if sold.tax() returns tax {
-    Figure { line: none, measure: :tax }.of_sale(sold) == tax.units
+    Figure { line: none, percent: none, measure: :tax }.of_sale(sold) == tax.units
   }
 }
 
 // How much an entry's lines add to the figure.
 pub spec fn Figure.of_entry(self, lines: [EntryLine]) -> Int {
-  lines.sum(each => if @line is none or @line == each.line {
-    @measure.of_amounts(each.amounts)
-  } else {
-    0
-  })
+  lines.sum(
+    each => if (@line is none or @line == each.line)
+        and (@percent is none or @percent == each.percent) {
+      @measure.of_amounts(each.amounts)
+    } else {
+      0
+    }
+  )
 }
 
 // How a sale's taxable goods have changed. Each line's tax is worked out afresh and the old figure
@@ -96,7 +103,11 @@ pub fn difference(was: Sale?, now: Sale) -> List<EntryLine> {
     figure.of_entry(result) == figure.of_sale(now) - figure.of_sale(was)
   }
 
-  claim has_terms_of(now, result)
+  claim if was is some(earlier) and earlier.rates() != now.rates() {
+    has_terms_of_either(earlier, now, result)
+  } else {
+    has_terms_of(now, result)
+  }
 
   var lines = List<EntryLine>()
   for at, line in now.lines {
@@ -104,29 +115,47 @@ pub fn difference(was: Sale?, now: Sale) -> List<EntryLine> {
       figure.of_entry(lines) == figure.of_first(at, now) - figure.of_first(at, was)
     }
 
-    before = if was is some(earlier) { taxable(earlier, earlier.lines[at]) } else { Amounts {} }
-    amounts = taxable(now, line).minus(before)
-    if amounts != Amounts {} {
-      lines.push(EntryLine {
-        line: at + 1,
-        category: line.goods.category,
-        percent: line.percent,
-        amounts,
-      })
+    var amounts = taxable(now, line)
+    if was is some(earlier) {
+      charged = earlier.lines[at]
+      if charged.percent == line.percent {
+        amounts = amounts.minus(taxable(earlier, charged))
+      } else {
+        // A statement has a row for each rate, so the goods have to leave the old rate's row.
+        enter(edit lines, at + 1, charged, Amounts {}.minus(taxable(earlier, charged)))
+      }
     }
+
+    enter(edit lines, at + 1, line, amounts)
   }
 
   lines
 }
 
-// Whether each of an entry's lines has the category and the rate of the sale's line that it's
-// about.
-pub fn has_terms_of(sold: Sale, lines: [EntryLine]) -> Bool {
-  lines.all(entered => {
-    1 <= entered.line <= sold.lines.size
-      and entered.category == sold.lines[entered.line - 1].goods.category
-      and entered.percent == sold.lines[entered.line - 1].percent
+fn enter(edit lines: List<EntryLine>, number: Int, line: Line, amounts: Amounts) {
+  if amounts == Amounts {} { return }
+  lines.push(EntryLine {
+    line: number,
+    category: line.goods.category,
+    percent: line.percent,
+    amounts,
   })
+}
+
+// Whether an entry's line has the category and the rate of the sale's line that it's about.
+fn is_on_terms_of(sold: Sale, entered: EntryLine) -> Bool {
+  1 <= entered.line <= sold.lines.size
+    and entered.category == sold.lines[entered.line - 1].goods.category
+    and entered.percent == sold.lines[entered.line - 1].percent
+}
+
+pub fn has_terms_of(sold: Sale, lines: [EntryLine]) -> Bool {
+  lines.all(entered => is_on_terms_of(sold, entered))
+}
+
+// The same for an entry that's made as a sale is rerated.
+pub fn has_terms_of_either(was: Sale, now: Sale, lines: [EntryLine]) -> Bool {
+  lines.all(entered => is_on_terms_of(was, entered) or is_on_terms_of(now, entered))
 }
 
 // Months close in order, so the latest one says which are closed.

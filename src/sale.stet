@@ -77,6 +77,8 @@ pub spec fn Sale.depends_on(self, key: (Date, Text)) -> Bool {
   flight.is_on(@route, key) or any route in @onward_routes { flight.is_on(route, key) }
 }
 
+pub fn Sale.rates(self) -> List<Percent> { @lines.map(line => line.percent) }
+
 pub fn Sale.returned_counts(self) -> List<Int> { @lines.map(line => line.returned) }
 
 // The units that the customer kept travel together, so they all have one standing.
