@@ -15,7 +15,7 @@ pub type Quantity = Count where it >= 1
 // A line of a receipt, as the register sent it.
 pub data Goods is Json { item: ItemName, category: Category, quantity: Quantity, unit_price: Price }
 
-// `percent` is the rate that was in force on the day of the sale.
+// `percent` is the rate for the day of the sale, as it stood when that was submitted or rerated.
 pub data Line { goods: Goods, percent: Percent, returned: Int = 0 }
   where 0 <= returned <= goods.quantity
 
@@ -24,6 +24,9 @@ pub fn Line.kept(self) -> Count { @goods.quantity - @returned }
 
 // One passenger's move to another journey, with who entered it and when.
 pub data Rebooking is Json { to: Flight, onward: List<Flight> = [], by: Text, at: Moment }
+
+// Who last changed a sale's rates, and when.
+pub data Rerating { by: Text, at: Moment }
 
 pub data Sale {
   register: Text,
@@ -34,6 +37,7 @@ pub data Sale {
   due_at: Moment,  // When that day ends at the airport.
   lines: List<Line>,
   rebookings: List<Rebooking> = [],
+  rerated: Rerating? = none,
 
   // These four are worked out from the flights' reports. A leg's route is its booked flight, and
   // then each one that replaced it. `route` is that of leg 1.
@@ -54,8 +58,7 @@ pub fn Sale.is_same_sale(self, other: Sale) -> Bool {
     and @onward == other.onward
     and @deadline == other.deadline
     and @due_at == other.due_at
-    and @lines.map(line => (line.goods, line.percent))
-      == other.lines.map(line => (line.goods, line.percent))
+    and @lines.map(line => line.goods) == other.lines.map(line => line.goods)
 }
 
 // The first flight that the passenger is booked on, and the onward ones.

@@ -8,7 +8,7 @@ import ./airport { Airport }
 import ./country { Country }
 import ./flight { Departure, Flight, Proof, Report }
 import ./ledger { Entry, Figure }
-import ./sale { Return, Sale }
+import ./sale { Rerating, Return, Sale }
 import ./tax { Percent, ProofDays }
 
 // The latest report of a flight, with who entered it and when.
@@ -322,7 +322,11 @@ fn State.has_terms_of_its_day(self, sale: Sale, airport: Airport) -> Bool {
   @proof_days_on(day) is some(days)
     and day.plus_days(days) == sale.deadline
     and sale.due_at == airport.end_of(sale.deadline)
-    and sale.lines.all(line => @rate_on(line.goods.category, day) == line.percent)
+    and @has_rates_of(day, sale)
+}
+
+pub fn State.has_rates_of(self, day: Date, sale: Sale) -> Bool {
+  sale.lines.all(line => @rate_on(line.goods.category, day) == line.percent)
 }
 
 // Whether a departure is domestic just if it goes to the airport's country, or one on its day's
@@ -340,6 +344,17 @@ fn has_same_trade(before: State, after: State) -> Bool {
       later = now else return true
       later.returned_counts() == earlier.returned_counts()
     })
+}
+
+// Whether no sale was removed or rerated, and none has other goods or another deadline.
+fn has_same_sales(before: State, after: State) -> Bool {
+  after.sales.all_changes(before.sales, (_, was, now) => {
+    later = now else return false
+    earlier = was else return later.rerated is none
+    later.is_same_sale(earlier)
+      and later.rates() == earlier.rates()
+      and later.rerated == earlier.rerated
+  })
 }
 
 fn guard_roles(before: State, after: State, same_trade: Bool, edit tx: Tx) {
@@ -385,13 +400,38 @@ pub State is saved_state.Stored {
     same_trade = has_same_trade(before, after)
     guard_roles(before, after, same_trade, edit tx)
 
-    sales_stand = sales.all_changes(before.sales, (_, was, now) => {
+    // Four more share this one.
+    same_sales = has_same_sales(before, after)
+    sales_stand = same_sales or sales.all_changes(before.sales, (_, was, now) => {
       earlier = was else return true
       now is some(later) and later.is_same_sale(earlier)
     })
 
-    kept_sales = tx.keeps_rule("what was sold, and on what terms, never changes", sales_stand)
+    kept_sales = tx.keeps_rule("what was sold, and its deadline, never change", sales_stand)
     proved require kept_sales
+
+    tx.guard_rule("only the customs clerk rerates a sale", same_sales or Role.customs.made(tx))
+
+    rerated_in_force = same_sales or sales.all_changes(before.sales, (_, was, now) => {
+      earlier = was else return true
+      later = now else return true
+      later.rates() == earlier.rates()
+        or before.has_rates_of(settings.Given<Airport>.get().day_of(later.sold_at), later)
+    })
+
+    kept_rates =
+      tx.keeps_rule("a sale's rates only change to those in force on its day", rerated_in_force)
+    proved require kept_rates
+
+    is_signed = same_sales or sales.all_changes(before.sales, (_, was, now) => {
+      later = now else return true
+      earlier = was else return later.rerated is none
+      if later.rates() == earlier.rates() { return later.rerated == earlier.rerated }
+      later.rerated == Rerating { by: tx.user_id, at: tx.now }
+    })
+
+    kept_signed = tx.keeps_rule("a sale says who last changed its rates, and when", is_signed)
+    proved require kept_signed
 
     in_force = same_trade or sales.all_changes(before.sales, (_, was, now) => {
       sold = now else return true
@@ -491,7 +531,7 @@ pub State is saved_state.Stored {
     )
     tx.guard_rule("a sale's entries add up to its tax", adds_up)
 
-    // This proves that rule, and the same of units and value, for each line and for the whole sale.
+    // This proves that rule, and the same of units and value, for each line, rate and whole sale.
     if not tx.skips_proof {
       proved require after.all_adds_up(before)
     }
@@ -499,6 +539,9 @@ pub State is saved_state.Stored {
     on_terms = entries.all_changes(before.entries, (_, _, now) => {
       entry = now else return true
       sales.read(entry.receipt, sale => ledger.has_terms_of(sale, entry.lines)) == true
+        or (before.sales.get(entry.receipt) is some(earlier)
+          and sales.get(entry.receipt) is some(later)
+          and ledger.has_terms_of_either(earlier, later, entry.lines))
     })
 
     kept_terms = tx.keeps_rule("an entry has its sale's own categories and rates", on_terms)

@@ -186,11 +186,12 @@ test "a return is never edited or removed" {
   expect rule == "a return is never edited or removed"
 }
 
-test "what was sold, and on what terms, never changes" {
+test "what was sold, and its deadline, never change" {
   change = each(0..11)
-  rule = broken_rule(with_sale(), :register, state => match change {
+  role = each(Role.register, Role.customs)
+  rule = broken_rule(with_sale(), role, state => match change {
     0 => state.sales.remove("r1")
-    1 => edit_sale(edit state, sale => sale.lines[0].percent = 7)
+    1 => edit_sale(edit state, sale => sale.lines[0].goods.category = "beer")
     2 => edit_sale(edit state, sale => sale.lines[0].goods.quantity = 9)
     3 => edit_sale(edit state, sale => sale.sold_at -= 1h)
     4 => edit_sale(edit state, sale => sale.register = "till-2")
@@ -202,7 +203,52 @@ test "what was sold, and on what terms, never changes" {
     else => edit_sale(edit state, sale => sale.deadline = march(30))
   })
 
-  expect rule == "what was sold, and on what terms, never changes"
+  // Dropping a line drops its count of returns too, so an earlier rule stops the clerk.
+  expect rule
+    == if change == 8 and role is :customs {
+      "only a register enters a sale or a return"
+    } else {
+      "what was sold, and its deadline, never change"
+    }
+}
+
+// The sample sale has 19%, but the rate for its day is now 7%, and that for the next day 21%.
+fn with_new_rates(take state: State) -> State {
+  state.rates.put(("wine", march(1)), 7)
+  state.rates.put(("wine", march(2)), 21)
+  state
+}
+
+fn by_ann(at: Moment = march(1).start_of_day()) -> Rerating { Rerating { by: "ann", at } }
+
+fn rerate(edit state: State, percent: Percent, rerated: Rerating? = by_ann()) {
+  edit_sale(edit state, sale => {
+    sale.lines[0].percent = percent
+    sale.rerated = rerated
+  })
+}
+
+test "only the customs clerk rerates a sale" {
+  role = each(Role.all)
+  expect broken_rule(with_new_rates(with_sale()), role, state => rerate(edit state, 7))
+    == if role is :customs { "" } else { "only the customs clerk rerates a sale" }
+}
+
+test "a sale's rates only change to those in force on its day" {
+  percent: Percent = each(0, 21)
+  expect broken_rule(with_new_rates(with_sale()), :customs, state => rerate(edit state, percent))
+    == "a sale's rates only change to those in force on its day"
+}
+
+test "a sale says who last changed its rates, and when" {
+  rule = broken_rule(with_new_rates(with_sale()), :customs, state => match each(0..4) {
+    0 => rerate(edit state, 7, none)
+    1 => rerate(edit state, 7, Rerating { ..by_ann(), by: "carl" })
+    2 => rerate(edit state, 7, by_ann(march(2).start_of_day()))
+    else => rerate(edit state, 19)
+  })
+
+  expect rule == "a sale says who last changed its rates, and when"
 }
 
 fn report(edit state: State, number: Str, given: Report) {
@@ -510,6 +556,23 @@ test "an entry has its sale's own categories and rates" {
   }
 
   expect rule_against_refund(3, 5, entry) == "an entry has its sale's own categories and rates"
+}
+
+test "a rerating's entry has only the sale's old and new rates" {
+  before = with_new_rates(with_taxed_sale())
+  var after = copy before
+  rerate(edit after, 7, by_ann(may_5))
+  lines = ledger.difference(before.sales.get("r1"), after.sales.get("r1") else panic("it's there"))
+
+  var entry = Entry { ..charge(), at: may_5, lines }
+  is_wrong = each(true, false)
+  if is_wrong { entry.lines[each(0, 1)].percent = 21 }
+  rule = broken_rule_at(may_5, before, :customs, state => {
+    rerate(edit state, 7, by_ann(may_5))
+    state.entries.insert((entry.due_in, "e2"), entry)
+  })
+
+  expect rule == if is_wrong { "an entry has its sale's own categories and rates" } else { "" }
 }
 
 test "a closed month never reopens" {
