@@ -7,9 +7,9 @@ import server/saved_state { Tx }
 import ./airport { Airport }
 import ./flight { are_distinct, Flight, Onward, Report }
 import ./ledger { Cause, Entry }
-import ./sale { Goods, Line, Rebooking, Return, ReturnedLine, Sale, Standing }
+import ./sale { Goods, Line, Rebooking, Rerating, Return, ReturnedLine, Sale, Standing }
 import ./state { FlightRow, is_near_schedule, other_flights_dont_matter, State }
-import ./tax { Price }
+import ./tax { Percent, Price }
 
 // Whether a request changed anything, or only repeated one that was already saved.
 pub type Outcome = saved | repeated
@@ -120,12 +120,15 @@ fn with_rates(state: State, basket: [Goods], day: Date) -> List<Line> {
 
   var lines = List<Line>()
   for goods in basket {
-    percent = state.rate_on(goods.category, day)
-      else fail error.conflict("a category has no rate on the day of the sale", code: "no_rate")
-    lines.push(Line { goods, percent })
+    lines.push(Line { goods, percent: rate_for(state, goods, day) })
   }
 
   lines
+}
+
+fn rate_for(state: State, goods: Goods, day: Date) -> Percent {
+  state.rate_on(goods.category, day)
+    else fail error.conflict("a category has no rate on the day of the sale", code: "no_rate")
 }
 
 // This doesn't call `is_repeat`, since it's the check on that.
@@ -209,6 +212,18 @@ pub fn rebook(edit state: State, edit tx: Tx, receipt: Str, new: NewRebooking) -
   sale.rebookings.push(Rebooking { to: new.to, onward: new.onward, by: tx.user_id, at: tx.now })
   settle(edit state, edit tx, current_month(tx), :rebooking, receipt, sale)
   :saved
+}
+
+// Gives each of a sale's lines the rate that's now in force on the day of the sale.
+pub fn rerate(edit state: State, edit tx: Tx, airport: Airport, receipt: Str) {
+  earlier = error.found(state.sales.get(receipt))
+  day = airport.day_of(earlier.sold_at)
+  var sale = copy earlier
+  for edit line in sale.lines { line.percent = rate_for(state, line.goods, day) }
+  if sale.rates() == earlier.rates() { return }
+
+  sale.rerated = Rerating { by: tx.user_id, at: tx.now }
+  settle(edit state, edit tx, current_month(tx), :rerating, receipt, sale)
 }
 
 fn check_can_move(state: State, from: Flight, to: Flight) {

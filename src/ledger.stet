@@ -18,7 +18,7 @@ fn Amounts.minus(self, other: Amounts) -> Amounts {
 
 pub data EntryLine is Json { line: Int, category: Text, percent: Percent, amounts: Amounts }
 
-pub type Cause = sale | deadline | goods_returned | flight_report | rebooking
+pub type Cause = sale | deadline | goods_returned | flight_report | rebooking | rerating
 
 pub data Entry {
   receipt: Text,

@@ -98,6 +98,7 @@ const who_may_call: List<(Str, Str, Str)> = [
   ("PUT", "/sales/r1/returns/s1", "till"),
   ("GET", "/sales/r1/returns", "till operations clerk"),
   ("POST", "/sales/r1/rebookings", "operations"),
+  ("POST", "/sales/r1/rerate", "clerk"),
   ("PUT", "/flights/2027-03-01/LH400", "operations"),
   ("DELETE", "/flights/2027-03-01/LH400", "operations"),
   ("GET", "/flights/2027-03-01/LH400", "till operations clerk"),
@@ -187,9 +188,12 @@ test "proof that races with a closing is counted in just one month" {
 
 // Sends each route a request that works, for the search below to vary.
 fn use_every_route(name: Str) -> Customer {
+  _ = clerk().put("/rates/wine/2027-02-01", `{"percent":210}`)
   _ = shop.sell(name, "LH1", sold_at: "2027-02-01T08:00:00Z")
   _ = shop.sell("{name}-2", "LH2")
   _ = shop.give_back(name, "s1", [(1, 1)], at: "2027-02-01T08:10:00Z")
+  _ = clerk().put("/rates/wine/2027-02-01", `{"percent":21}`)
+  _ = shop.rerate(name)
   _ = shop.close("2027-01")
   _ = shop.set_territory("2027-01-01", "FR")
   _ = shop.rebook_flight("LH1", to: "LH3")

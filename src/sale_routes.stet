@@ -1,10 +1,12 @@
 // Sales, as registers submit them and everyone sees them.
 import error
 import json { Json }
+import settings
 import time { Date }
 import server/http { Request, Response, SignedIn }
 import server/verbs { Verbs }
-import ./access { Operations, Register }
+import ./access { Clerk, Operations, Register }
+import ./airport { Airport }
 import ./books { NewRebooking, NewReturn, NewSale, Outcome }
 import ./flight { Flight, Gap }
 import ./paging { Page, Wanted }
@@ -18,6 +20,7 @@ pub fn add_routes(edit router: http.Router<Text>) {
   router.write("PUT /sales/:receipt/returns/:slip", take_back)
   router.read("GET /sales/:receipt/returns", list_returns)
   router.write("POST /sales/:receipt/rebookings", rebook)
+  router.write("POST /sales/:receipt/rerate", rerate)
 }
 
 data LineView {
@@ -42,6 +45,8 @@ data SaleView is Json {
   deadline: Date,
   exported_at: Moment?,
   missing_proof: Gap?,
+  rerated_by: Text?,
+  rerated_at: Moment?,
   tax: Money,
   lines: List<LineView>,
 }
@@ -73,6 +78,8 @@ fn view(state: State, receipt: Str) -> SaleView {
     deadline: sale.deadline,
     exported_at: if sale.proof is :exported_at(left) { left } else { none },
     missing_proof: sale.gap(),
+    rerated_by: sale.rerated?.by,
+    rerated_at: sale.rerated?.at,
     tax: sale.tax(),
     lines,
   }
@@ -138,5 +145,12 @@ fn rebook(staff: Operations, request: Request, receipt: Receipt, new: NewRebooki
   database.write(request, staff.caller, (state, tx) => {
     outcome = books.rebook(edit state, edit tx, receipt, new)
     http.json_of(status_of(outcome), view(state, receipt))
+  })
+}
+
+fn rerate(clerk: Clerk, request: Request, receipt: Receipt) -> Response {
+  database.write(request, clerk.caller, (state, tx) => {
+    books.rerate(edit state, edit tx, settings.Given<Airport>.get(), receipt)
+    http.json_of(200, view(state, receipt))
   })
 }

@@ -128,6 +128,8 @@ pub fn rebook_sale(receipt: Str, to: Str) -> Reply {
   operations().post("/sales/{receipt}/rebookings", "\{\"to\":{flight_json(to)}}")
 }
 
+pub fn rerate(receipt: Str) -> Reply { clerk().post("/sales/{receipt}/rerate", "") }
+
 pub fn gap_of(receipt: Str) -> Text { till().get("/sales/{receipt}").text_at("missing_proof") }
 
 pub fn tax_of(receipt: Str) -> Text { till().get("/sales/{receipt}").json_at("tax") }

@@ -1,0 +1,117 @@
+// Putting right the rates on a sale that's already in.
+import server/scenarios { Reply }
+import ./main
+import ./shop { clerk, go_to, operations, rerate, tax_of, till, wine_of }
+
+with scenarios
+
+fn set_rate(category: Str, percent: Str, from: Str = "2026-01-01") {
+  expect clerk().put("/rates/{category}/{from}", "\{\"percent\":{percent}}").status() == 200
+}
+
+// It's noon on 2027-01-07 at the airport, and the clerk has typed 190 for 19.
+fn with_mistyped_rate(scene: fn()) {
+  scenarios.run(main.main, settings: shop.shop_settings, () => {
+    go_to("2027-01-07T11:00:00Z")
+    set_rate("wine", "190")
+    set_rate("tobacco", "7")
+    expect clerk().put("/deadlines/2026-01-01", `{"days":10}`).status() == 200
+    scene()
+  })
+}
+
+fn sell(receipt: Str, sold_at: Str = "2027-01-05T08:00:00Z", lines: Str = shop.wine) -> Reply {
+  till().put("/sales/{receipt}", shop.sale_json("LH400", sold_at, lines, on: "2027-01-05"))
+}
+
+const wine_and_tobacco = `
+  [{"item":"Riesling","category":"wine","quantity":3,"unit_price":10.00},
+  {"item":"Box","category":"tobacco","quantity":1,"unit_price":10.50}]
+  `
+
+fn show(receipt: Str) -> Reply { till().get("/sales/{receipt}") }
+
+fn rates_of(sale: Reply) -> List<Text> {
+  List.filled_by(sale.int_at("lines.size"), i => sale.json_at("lines.{i}.percent"))
+}
+
+// The tax at stake on each missing proof.
+fn at_stake() -> List<Text> {
+  missing = clerk().get("/missing-proofs")
+  List.filled_by(missing.int_at("items.size"), i => {
+    "{missing.text_at("items.{i}.receipt")} {missing.json_at("items.{i}.tax_at_stake")}"
+  })
+}
+
+test "the clerk rerates one sale, which says so, and keeps its new rate" {
+  with_mistyped_rate(() => {
+    expect sell("A").status() == 201
+    b = sell("B")
+    set_rate("wine", "19")
+    expect at_stake() == ["A 57.00", "B 57.00"]
+
+    a = rerate("A")
+    expect a.status() == 200 and rates_of(a) == ["19.000"] and wine_of("A") == "3 pending"
+    expect a.text_at("rerated_by") == "carl"
+    expect a.text_at("rerated_at").starts_with("2027-01-07T11:00:0")
+    expect at_stake() == ["A 5.70", "B 57.00"]
+    expect show("B").body == b.body and rates_of(b) == ["190.000"] and not b.contains("rerated")
+
+    go_to("2027-01-07T12:00:00Z")
+    for again in [rerate("A"), sell("A")] { expect again.status() == 200 and again.body == a.body }
+    scenarios.kill()
+    scenarios.start([])
+    expect show("A").body == a.body and sell("A").body == a.body
+
+    for other in [till(), operations()] { expect other.post("/sales/B/rerate", "").status() == 403 }
+    expect show("B").body == b.body and rerate("C").status() == 404
+  })
+}
+
+test "a sale is rerated by its day at the airport, as often as it's needed" {
+  with_mistyped_rate(() => {
+    a = sell("A", "2027-01-04T22:59:59Z")
+    expect sell("B", "2027-01-04T23:00:00Z").status() == 201
+    set_rate("wine", "19", from: "2027-01-05")
+    set_rate("wine", "25", from: "2027-01-06")
+    expect rerate("A").body == a.body and rates_of(a) == ["190.000"] and not a.contains("rerated")
+    expect rates_of(rerate("B")) == ["19.000"]
+
+    go_to("2027-01-07T12:00:00Z")
+    set_rate("wine", "20", from: "2027-01-05")
+    b = rerate("B")
+    expect rates_of(b) == ["20.000"] and at_stake() == ["A 57.00", "B 6.00"]
+    expect b.text_at("rerated_at").starts_with("2027-01-07T12:00:0")
+  })
+}
+
+test "a rerated sale keeps its returns and its deadline, and falls due at its new rates" {
+  with_mistyped_rate(() => {
+    expect sell("A", lines: wine_and_tobacco).status() == 201
+    expect shop.give_back("A", "s1", [(1, 1)], at: "2027-01-05T08:10:00Z").status() == 201
+    set_rate("wine", "19")
+    expect clerk().put("/deadlines/2026-01-01", `{"days":1}`).status() == 200
+
+    a = rerate("A")
+    expect rates_of(a) == ["19.000", "7.000"] and wine_of("A") == "1 returned, 2 pending"
+    expect a.text_at("deadline") == "2027-01-15" and at_stake() == ["A 4.54"]
+
+    go_to("2027-01-15T23:00:00Z")
+    january = clerk().get("/statements/2027-01")
+    expect january.json_at("tax_due") == "4.54"
+    expect january.json_at("due")
+      == `[{"category":"tobacco","percent":7.000,"amounts":{"units":1,"value":10.50,"tax":0.74}},`
+        + `{"category":"wine","percent":19.000,"amounts":{"units":2,"value":20.00,"tax":3.80}}]`
+  })
+}
+
+test "a cleared sale is rerated too, and owes at the new rate if it loses its proof" {
+  with_mistyped_rate(() => {
+    expect shop.depart("LH400", at: "2026-11-02T10:00:00Z", on: "2026-11-02").status() == 200
+    shop.sell_in_november("A")
+    set_rate("wine", "19")
+    expect rates_of(rerate("A")) == ["19.000"]
+    expect wine_of("A") == "3 exported" and tax_of("A") == "0.00"
+    expect shop.cancel("LH400", on: "2026-11-02").status() == 200 and tax_of("A") == "5.70"
+  })
+}
