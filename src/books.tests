@@ -53,6 +53,38 @@ test "a misdated departure that's already saved stands until it's replaced or wi
   expect tx.broken_rule is none and state.sales.get("r1")?.standing() == :taxable
 }
 
+test "a sale that's rerated before the job reaches it falls due once, at its new rate" {
+  now = samples.sale().due_at
+  var state = State {}, tx = saved_state.fake_tx("carl", now, Role.customs.number)
+  state.sales.insert("r1", samples.sale())
+  state.rates.put(("wine", march(1)), 19)
+  rerate(edit state, edit tx, home(), "r1")
+  expect state.sales.get("r1") == samples.sale()
+
+  state.rates.put(("wine", march(1)), 7)
+  before = copy state
+  rerate(edit state, edit tx, home(), "r1")
+  saved_state.run_rules(before, state, edit tx)
+  expect tx.broken_rule is none and state.sales.get("r1")?.standing() == :taxable
+
+  fall_due(edit state, edit tx, "r1")
+  expect state.entries.all().values().map(entry => entry.tax()) == [2.10]
+}
+
+// A new `TIME_ZONE` can move a sale to the day before its category's first rate.
+test "a sale isn't rerated at all if one of its lines has no rate" {
+  var sale = samples.sale()
+  sale.lines.push(sale.lines[0])
+  sale.lines[1].goods.category = "gin"
+
+  var state = State {}, tx = saved_state.fake_tx("carl", sale.sold_at, Role.customs.number)
+  state.sales.insert("r1", sale)
+  state.rates.put(("wine", march(1)), 7)
+  state.rates.put(("gin", march(2)), 19)
+  expect rerate(edit state, edit tx, home(), "r1") fails error.Error { status: 409, .. }
+  expect state.sales.get("r1") == sale
+}
+
 // The flight that each flight's passengers were moved to, by their numbers.
 type Moves = Map<Int, Int>
 

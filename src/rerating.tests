@@ -1,4 +1,5 @@
 // Putting right the rates on a sale that's already in.
+import tasks
 import server/scenarios { Reply }
 import ./main
 import ./shop { clerk, go_to, operations, rerate, tax_of, till, wine_of }
@@ -113,5 +114,78 @@ test "a cleared sale is rerated too, and owes at the new rate if it loses its pr
     expect rates_of(rerate("A")) == ["19.000"]
     expect wine_of("A") == "3 exported" and tax_of("A") == "0.00"
     expect shop.cancel("LH400", on: "2026-11-02").status() == 200 and tax_of("A") == "5.70"
+  })
+}
+
+// Each of a statement's rows, as its rate, units, value and tax.
+fn rows_of(month: Str, list: Str) -> List<Text> {
+  statement = clerk().get("/statements/{month}")
+  List.filled_by(statement.int_at("{list}.size"), i => {
+    fields = "percent amounts.units amounts.value amounts.tax"
+    fields.words().map(field => statement.json_at("{list}.{i}.{field}")).join(" ")
+  })
+}
+
+test "rerating a taxable sale corrects its month, if that's still open" {
+  with_mistyped_rate(() => {
+    shop.sell_in_november("A")
+    set_rate("wine", "19")
+    expect rerate("A").json_at("tax") == "5.70" and rerate("A").status() == 200
+    expect rows_of("2026-11", "due") == ["19.000 3 30.00 5.70"] and shop.owed("2027-01") == "0.00"
+
+    entries = clerk().get("/statements/2026-11/entries")
+    expect entries.int_at("items.size") == 2 and entries.json_at("items.1.tax") == "-51.30"
+    expect entries.text_at("items.1.cause") == "rerating"
+      and entries.text_at("items.1.by") == "carl"
+  })
+}
+
+test "once its month is closed, that's an adjustment, and late proof takes back the new tax" {
+  with_mistyped_rate(() => {
+    shop.sell_in_november("A")
+    november = shop.close("2026-11")
+    set_rate("wine", "19")
+    expect rerate("A").status() == 200 and shop.owed("2027-01") == "-51.30"
+    expect rows_of("2027-01", "adjustments") == ["19.000 3 30.00 5.70", "190.000 -3 -30.00 -57.00"]
+
+    expect shop.depart("LH400", at: "2026-11-02T10:00:00Z", on: "2026-11-02").status() == 200
+    expect rows_of("2027-01", "adjustments") == ["190.000 -3 -30.00 -57.00"]
+    expect clerk().get("/statements/2026-11").body == november.body
+  })
+}
+
+test "a rerating that races with a return and a closing leaves nothing at the old rate" {
+  with_mistyped_rate(() => {
+    shop.sell_in_november("A")
+    set_rate("wine", "19")
+    replies = simulate(only: [], () => tasks.map_index(4, i => match i {
+      0 => shop.close("2026-11")
+      1 => shop.give_back("A", "s1", [(1, 1)], at: "2026-11-02T08:10:00Z")
+      else => rerate("A")
+    }))
+
+    expect replies.map(reply => Int(reply.status())) == [200, 201, 200, 200]
+    expect clerk().get("/statements/2026-11").body == replies[0].body and tax_of("A") == "3.80"
+
+    // These are for neither before the closing, the return, the rerating, and both.
+    expect (rows_of("2026-11", "due"), rows_of("2027-01", "adjustments")) is (
+      ["190.000 3 30.00 57.00"],
+      ["19.000 2 20.00 3.80", "190.000 -3 -30.00 -57.00"],
+    )
+      | (["190.000 2 20.00 38.00"], ["19.000 2 20.00 3.80", "190.000 -2 -20.00 -38.00"])
+      | (["19.000 3 30.00 5.70"], ["19.000 -1 -10.00 -1.90"])
+      | (["19.000 2 20.00 3.80"], [])
+  })
+}
+
+test "whatever fails, an acknowledged rerating is kept, and a retry doesn't count twice" {
+  with_mistyped_rate(() => {
+    shop.sell_in_november("A")
+    set_rate("wine", "19")
+    reply = simulate(() => rerate("A"))
+    if reply.end is :status(200) { expect show("A").body == reply.body }
+
+    expect rerate("A").status() == 200 and rows_of("2026-11", "due") == ["19.000 3 30.00 5.70"]
+    expect clerk().get("/statements/2026-11/entries").int_at("items.size") == 2
   })
 }
