@@ -68,6 +68,7 @@ type Step =
   | withdraw(flight: Flight)
   | move_flight(flight: Flight, to: Flight)
   | move_sale(sale: Few, to: Flight, onward: Onward)
+  | rerate(sale: Few)
   | pass(days: Days)
   | close(months_ago: Few)
   | restart
@@ -87,6 +88,7 @@ data Bought {
   booked: List<Int>,
   items: List<Item>,
   slips: Map<Int, (Int, Int, Int)> = Map(),  // Each return's day, line and quantity.
+  rerated_on: Int? = none,
 }
 
 // A category's rate, the days that proof may take ("deadline"), or which list it is ("territory").
@@ -200,6 +202,21 @@ fn Model.give_back(edit self, sale: Int, slip: Int, line: Int, quantity: Int, da
   "201"
 }
 
+// What was taxed at an old rate is given back here, and `charge` then taxes it at the new one.
+fn Model.rerate(edit self, sale: Int) -> Str {
+  var bought = @sales.get(sale) else return "404"
+  for edit item in bought.items {
+    rate = @in_force(item.category, bought.day) else panic("no rate is ever removed")
+    if rate == item.rate { continue }
+    @charge_for(edit item, 0, bought.deadline)
+    item.rate = rate
+    bought.rerated_on = @today
+  }
+
+  @sales[sale] = bought
+  "200"
+}
+
 fn Model.depart(edit self, flight: Int, destination: Str, day: Int) -> Str {
   if day > @today { return "400 in_future" }
   if day < day_of(flight) - 1 or day > day_of(flight) + 3 { return "400 far_from_schedule" }
@@ -242,6 +259,7 @@ fn Model.apply(edit self, step: Step) -> Str {
       edit bought = @sales.get(sale) else return "404"
       if replace(edit bought.booked, legs) != legs { return "201" }
     }
+    :rerate(sale) => return @rerate(sale)
     :pass(days) => @today += days
     :restart => {}
     :close(months_ago) => {
@@ -258,26 +276,30 @@ fn Model.apply(edit self, step: Step) -> Str {
   "200"
 }
 
+// Makes `units` the number of the item's units that the statements have taxed.
+fn Model.charge_for(edit self, edit item: Item, units: Int, deadline: Int) {
+  if units == item.charged { return }
+  due_in = date(deadline + 1).year_month()
+  is_adjustment = @closed.has(due_in)
+  @charges.push(Charge {
+    month: if is_adjustment { @month(0) } else { due_in },
+    is_adjustment,
+    category: item.category,
+    rate: item.rate,
+    units: units - item.charged,
+    value: (units - item.charged) * item.price,
+    tax: item.tax(units) - item.tax(item.charged),
+  })
+
+  item.charged = units
+}
+
 fn Model.charge(edit self) {
   for id in @sales.keys() {
     var sale = @sales.get(id) else continue
     is_taxable = @standing(sale) == "taxable"
-    due_in = date(sale.deadline + 1).year_month()
-    is_adjustment = @closed.has(due_in)
     for edit item in sale.items {
-      units = if is_taxable { item.kept } else { 0 }
-      if units == item.charged { continue }
-      @charges.push(Charge {
-        month: if is_adjustment { @month(0) } else { due_in },
-        is_adjustment,
-        category: item.category,
-        rate: item.rate,
-        units: units - item.charged,
-        value: (units - item.charged) * item.price,
-        tax: item.tax(units) - item.tax(item.charged),
-      })
-
-      item.charged = units
+      @charge_for(edit item, if is_taxable { item.kept } else { 0 }, sale.deadline)
     }
 
     @sales[id] = sale
@@ -322,6 +344,7 @@ fn send(model: Model, step: Step) -> Text {
       operations().put(flight_path(flight), "\{\"status\":\"rebooked\",\"to\":{flight_json(to)}}")
     :move_sale(sale, to, onward) => operations()
       .post("/sales/r{sale}/rebookings", "\{{journey_json("to", journey_of(to, onward))}}")
+    :rerate(sale) => shop.rerate("r{sale}")
     :restart => {
       scenarios.kill()
       scenarios.start([])
@@ -364,6 +387,12 @@ fn expect_same_sales(model: Model) {
 
     expect shown.text_at("deadline") == "{date(sale.deadline)}"
     expect shown.json_at("tax") == money(sale.items.sum(item => item.tax(item.charged)))
+    if sale.rerated_on is some(day) {
+      expect shown.text_at("rerated_at").starts_with("{date(day)}")
+    } else {
+      expect not shown.contains("rerated")
+    }
+
     expect rows(shown, "journey", "number date")
       == sale.booked.map(leg => name_of(model.last_flight(leg)))
     if model.reason(sale) is none and model.flights[model.decider(sale).0] is :left(day, _) {
@@ -508,6 +537,28 @@ test "it agrees on journeys whose flights have all left" (fates: [(Few, Bool); 4
   for flight, (destination, is_late) in fates {
     opening.push(:depart(flight, destination, (if is_late { 5 } else { 6 }) - flight))
   }
+
+  expect_same_history(opening, steps)
+}
+
+test "it agrees on sales whose rates were overwritten" (days: Days, rate: Few, steps: Steps)
+    with scenarios {
+  set_time_limit(120s)
+
+  // Nor would they rerate a sale that has the wrong rates. One of these fell due in a month that's
+  // closed, one is taxable in an open month, and one may still be pending.
+  opening: List<Step> = [
+    :sell(0, 0, 0, 0, 0),
+    :pass(25),
+    :sell(1, 1, 3, 1, 0),
+    :set_rate(1, rate, 25),
+    :set_rate(0, rate, 25),
+    :pass(11),
+    :close(1),
+    :sell(2, 2, 0, 0, days),
+    :set_rate(0, 2 - rate, days),
+    :rerate(days % 3),
+  ]
 
   expect_same_history(opening, steps)
 }
