@@ -43,6 +43,10 @@ try:
     assert call(OPERATIONS, "PUT", "/flights/2026-11-02/FI1", left)["report"]["is_domestic"]
     for receipt in ("france", "moved", "rebooked"):
         assert call(CLERK, "GET", f"/sales/{receipt}")["tax"] == Decimal("5.70")
+
+    # An old sale can be rerated, though its month is closed.
+    call(CLERK, "PUT", "/rates/wine/2026-11-02", {"percent": 7})
+    assert call(CLERK, "POST", "/sales/waiting/rerate")["tax"] == Decimal("1.40")
     assert call(CLERK, "GET", "/statements/2026-11") == REPLIES["/statements/2026-11"]
 finally:
     server.kill()

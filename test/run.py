@@ -3,7 +3,7 @@
 from datetime import datetime, timedelta, timezone
 from decimal import Decimal
 
-from shop import CLERK, DAY, LARGEST, MONTH, OPERATIONS, SOLD_AT, TILL, USUAL
+from shop import CATEGORY, CLERK, DAY, LARGEST, MONTH, OPERATIONS, SOLD_AT, TILL, USUAL
 from shop import call, departed, flight, sell, set_terms, start, timed
 
 
@@ -18,6 +18,10 @@ def check():
     owed = 5_000 * Decimal("5.70") + 1_199 * 10_000_000_000
     assert len(timed(CLERK, "GET", "/missing-proofs?limit=500")["items"]) == 500
     assert timed(CLERK, "POST", f"/statements/{MONTH}/close")["tax_owed"] == owed
+
+    # This changes all 200 lines, so its entry has 400.
+    call(CLERK, "PUT", f"/rates/{CATEGORY}/2000-01-01", {"percent": 999.999})
+    assert timed(CLERK, "POST", "/sales/FI2-1/rerate")["tax"] == 9_999_990_000
 
     left = {"status": "departed", "at": SOLD_AT.isoformat(), "destination": "US"}
     timed(OPERATIONS, "PUT", f"/flights/{DAY}/FI1", left)
@@ -43,6 +47,11 @@ def check_journeys():
         onward = [flight(number) for number in ("FI11", f"FI{12 + move % 2}", "FI14")]
         moved = call(OPERATIONS, "POST", "/sales/FI10-0/rebookings", {"to": flight("FI10"), "onward": onward})
     assert len(moved["rebookings"]) == 100 and moved["tax"] == 0
+
+    call(CLERK, "PUT", "/rates/wine/2000-01-01", {"percent": 7})
+    rerated = timed(CLERK, "POST", "/sales/FI10-0/rerate")
+    lines = [line | {"percent": 7} for line in moved["lines"]]
+    assert rerated == moved | {"lines": lines, "rerated_by": "carl", "rerated_at": rerated["rerated_at"]}
 
 
 def check_after_restart(owed):
