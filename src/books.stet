@@ -8,7 +8,9 @@ import ./airport { Airport }
 import ./flight { are_distinct, Flight, Onward, Report }
 import ./ledger { Cause, Entry }
 import ./sale { Goods, Line, Rebooking, Rerating, Return, ReturnedLine, Sale, Standing }
-import ./state { FlightRow, is_near_schedule, other_flights_dont_matter, State }
+import ./state {
+  a_booking_has_one_journey, FlightRow, is_near_schedule, other_flights_dont_matter, State,
+}
 import ./tax { Percent, Price }
 
 // Whether a request changed anything, or only repeated one that was already saved.
@@ -216,14 +218,58 @@ pub fn rebook(edit state: State, edit tx: Tx, receipt: Str, new: NewRebooking) -
 
 // Gives each of a sale's lines the rate that's now in force on the day of the sale.
 pub fn rerate(edit state: State, edit tx: Tx, airport: Airport, receipt: Str) {
+  claim state.sales.differs_only_at(old state.sales, receipt)
+  claim identical(state, State { ..old state, sales: state.sales, entries: state.entries })
+  claim if fails { identical(state, old state) }
+
+  // It works on any sale that has rates for its day, and changes nothing if it has them already.
+  claim if (old state.sales).row(receipt) is some(sold) {
+    sold_on = airport.zone.to_local(sold.sold_at).date
+    succeeds == sold.lines.all(line => state.rate_on(line.goods.category, sold_on) is not none)
+      and (fails or state.sales.row(receipt) is some(saved) and state.has_rates_of(sold_on, saved))
+      and (not state.has_rates_of(sold_on, sold) or identical(state, old state))
+  } else {
+    fails
+  }
+
+  // Only the end of its deadline can change where its units stand.
+  claim if (old state.sales).row(receipt) is some(sold) and (old state).has_true_proof(sold) {
+    state.sales.row(receipt) is some(saved)
+      and saved.is_same_sale(sold)
+      and saved.returned_counts() == sold.returned_counts()
+      and saved
+        == Sale { ..sold, lines: saved.lines, rerated: saved.rerated, is_overdue: saved.is_overdue }
+      and (saved.is_overdue == sold.is_overdue or saved.is_overdue and tx.now >= sold.due_at)
+  }
+
   earlier = error.found(state.sales.get(receipt))
-  day = airport.day_of(earlier.sold_at)
-  var sale = copy earlier
-  for edit line in sale.lines { line.percent = rate_for(state, line.goods, day) }
+  lines = rerated_lines(state, earlier.lines, airport.day_of(earlier.sold_at))
+  var sale = Sale { ..earlier, lines }
   if sale.rates() == earlier.rates() { return }
 
   sale.rerated = Rerating { by: tx.user_id, at: tx.now }
   settle(edit state, edit tx, current_month(tx), :rerating, receipt, sale)
+  proof if (old state).has_true_proof(earlier) and state.sales.row(receipt) is some(saved) {
+    other_flights_dont_matter(old state, state, earlier)
+    a_booking_has_one_journey(state, earlier, saved)
+  }
+}
+
+fn rerated_lines(state: State, lines: [Line], day: Date) -> List<Line> {
+  claim succeeds == lines.all(line => state.rate_on(line.goods.category, day) is not none)
+  claim if succeeds {
+    result.size == lines.size and every at, line in result {
+      line == Line { ..lines[at], percent: line.percent }
+        and state.rate_on(line.goods.category, day) == line.percent
+    }
+  }
+
+  var rerated = List<Line>()
+  for line in lines {
+    rerated.push(Line { ..line, percent: rate_for(state, line.goods, day) })
+  }
+
+  rerated
 }
 
 fn check_can_move(state: State, from: Flight, to: Flight) {
