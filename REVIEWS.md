@@ -42,3 +42,46 @@ Each of these slips, in a scratch copy, left all 108 claims proved and was caugh
 - Taking a leg for the last one because the next has no report, which gives the wrong reason and leg.
 - Dropping passengers' own rebookings when a flight is reported.
 - Saving a flight's rebooking as a cancellation.
+
+## 2027-01-07, at 09533b1
+A second review of the same code, which looked where the first didn't. It found two small bugs, and more gaps. All were seen on the built server. Unless it says otherwise, a sale is three bottles at 10.00 and 19%, sold in DE on 2026-11-02, with 10 days for proof.
+
+### Bug 1: in a full store, overdue sales stay pending, and the statement is too low
+NOTES.md says that a sale turns taxable a few seconds after its deadline, and that a full store refuses new sales. README.md, like the first review, says that deadlines then go on ending. But most of the overdue sales stayed pending.
+
+- **Input.** Start with `STET_MEMORY=128M`, and set a rate of 19% and a deadline of 0 days. Submit today's sales, each with 200 lines of three units at 10.00 and names of 200 bytes, until one gets 507. That took 1,296. Report no flight, restart with the same limit, and wait for midnight at the airport.
+- **Right answer.** All 1,296 are taxable, and the month owes 1,477,440.00, by rule 3. If the tax can't be entered, the statement shouldn't pass for complete.
+- **What it did.** 119 turned taxable. Three minutes later the other 1,177 were still pending, and the statement answered 200 with 135,660.00 and no warning. `/healthz` said ok, and only the log said that the job was stuck. After another restart, 1,164 were still pending, and such a sale showed a tax of 0.00. A restart with more memory gave the right sum in a second.
+- **With shorter sales.** With 64M and 205,796 sales of three lines, the month showed 750,006.00 of 3,519,111.60 after three minutes, and was creeping up. With 256M and 285,624 of 20 lines, it stopped at 2,895,144.00 of 32,561,136.00.
+
+### Bug 2: a keyed retry undoes a newer report at once, if its first try was refused
+This breaks the same sentence of NOTES.md as the first review's bug, which is still there. But it needs no day to pass, so keeping keys for longer wouldn't mend it.
+
+- **Input.** Sale A is for LH400 of 2026-11-02.
+  1. While the disk takes no writes, operations send `PUT /flights/2026-11-02/LH400` with `idempotency-key: k1` and `{"status": "departed", "at": "2026-11-02T10:00:00Z", "destination": "US"}`. It gets 507. Lowering the server's limit on a file's size, by `prlimit`, stood in for a full disk.
+  2. The disk has room again, and they report `{"status": "canceled"}`. November owes 5.70.
+  3. Seconds later, step 1 is retried with the same key.
+- **Right answer.** The flight stays canceled, and November owes 5.70. NOTES.md says that a late retry doesn't undo a newer report if both tries have the same key, and makes no exception for a refused one.
+- **What it did.** It answered 200, A became exported, and November owed 0.00.
+- **With no fault.** A departure that got `in_future`, for being 302 s ahead, replaced a later cancellation when it was retried after 3 s. And a keyed `DELETE` that got 404 withdrew a later departure when it was retried, which took its sale from 0.00 to 5.70.
+
+### For the owner to decide
+These go on from the first review's list.
+
+12. **Should part of a country be able to lie outside the territory?** The Canary Islands are outside the EU's VAT area, but their code `IC` gets 400. With ES listed, a flight reported as going to ES is domestic, so a sale for Tenerife owes 5.70. Only a false destination would clear it.
+13. **Should there be a least and a most time between legs?** An onward flight that left one second after leg 1 left cleared its sale. So did one that left 64 days later. A passenger who missed a connection because leg 1 was late is cleared, as long as leg 1 took off first.
+14. **Should a departure that replaces a cancellation need confirming?** The daily LH20 of November 3 was canceled. November 2's departure, entered under November 3 by mistake, replaced that with a 200, and took a sale from 5.70 to 0.00. Its reply doesn't say that it replaced anything.
+15. **Should replaced reports and rates be kept?** A pending sale's flight was canceled, and then reported as departed. No route shows that it was ever canceled, and the log has who wrote to the flight but not what. An overwritten rate leaves as little. An audit couldn't tell a correction from a false proof.
+16. **Should a report reach a codeshare's sales?** A sale for UA8840 owed 5.70 after LH400 of that day left. Joining them takes a rebooking for every code and day. `GET /flights/2026-11-02/UA8840` gives 404, since it only counts the sales of a flight that has a report.
+17. **Should receipts and slips have one spelling, as flights do?** The same sale as `r-1` and `R-1` was taxed twice. The same return as `1` and `01` took back two bottles. Neither can be withdrawn.
+18. **Should a sale that's dated long before its flight be refused?** One dated 2026-01-07 for a flight of 2027-01-07, as from a register with the wrong year, was taxable at once, in January 2026. November then couldn't be closed until that month was. A sale for a flight of a year before it was accepted too.
+19. **Should the server notice that `COUNTRY` or `TIME_ZONE` has changed?** It opened a German store as AT and UTC with no warning. A flight to DE then cleared its sale, which stayed cleared once the setting was put right. Rerating a sale of 00:30 in Berlin gave it the day before's rate.
+20. **Should a report that's too large for memory be made in parts?** With `STET_MEMORY=2G`, a flight with 4,500 of the longest sales could be reported as departed, but each of four tries to cancel it got 503, so its sales stayed exported. With 64M, a flight with 30,000 sales of three lines couldn't be reported at all. Neither store was full, and other sales were accepted. Some refusals were 500 `unsure`, though nothing had changed.
+
+### Tried, with nothing wrong
+- Stores written by three older builds (6f10629, f41f13e and bf25dbf), in 40 random histories that were upgraded along the way, after kills and clean stops. Every sale, return, flight, entry and statement read back the same. An older build refused a store that had reratings, and left it whole.
+- Keys across restarts, on a request that changed nothing, on closing and rerating, reused for another request, and sent by six callers at once.
+- Three rebookings that raced to make a circle, 300 times. Closing twelve months while six callers reported and rerated, through three clean stops. No closed statement changed, and the sums agreed.
+- Eight reports in a row of a flight with 6,000 of the longest sales, while four registers went on selling, and then a kill. No sale was refused or lost. Reports at the edge of memory, with kills between them: each store opened again under the same limit, and no refused report changed the tax.
+- A disk that refused writes and then recovered. Data files that were removed, replaced or overwritten in use: writes got 503, though `/healthz` said ok. When the whole folder was swapped, one more sale got 201 first, and wasn't in the new folder.
+- Times with nanoseconds, repeated after a restart, fields that appear twice or belong to another status, odd numbers and escapes, and odd lists of tokens.
