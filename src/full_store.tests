@@ -1,0 +1,51 @@
+// A scene has no memory limit, so these tell the server that it's nearly reached.
+import runtime
+import server/scenarios { becomes_true, consistently, kill, start }
+import ./shop { clerk, go_to, owed, refusal, sale_json, till }
+
+with scenarios
+
+const today = "2027-01-07"
+
+// Proof for today's sales is needed by midnight.
+fn with_short_deadline(scene: fn()) {
+  shop.with_shop_in_january(() => {
+    go_to("{today}T12:00:00Z")
+    expect clerk().put("/deadlines/{today}", `{"days":0}`).status() == 200
+    scene()
+  })
+}
+
+fn sell_today(receipt: Str, number: Str, lines: Str = shop.wine) -> scenarios.Reply {
+  till().put("/sales/{receipt}", sale_json(number, "{today}T08:00:00Z", lines, on: today))
+}
+
+fn restart_with_more_memory() {
+  kill()
+  runtime.simulate_memory_shortage(false)
+  start([])
+}
+
+test "a statement is refused until the tax that fell due in its month is entered" {
+  line = shop.wine[1..shop.wine.size - 1].replace("Riesling", "x".repeat(200))
+  long = "[{List.filled(200, line).join(",")}]"
+  with_short_deadline(() => {
+    for number in 0..3 {
+      expect sell_today("r{number}", "LH400", long).status() == 201
+    }
+
+    runtime.simulate_memory_shortage(true)
+    expect sell_today("r3", "LH400", long).status() == 507
+    go_to("{today}T22:59:50Z")
+    expect owed("2027-01") == "0.00"
+
+    go_to("{today}T23:00:00Z")
+    expect consistently(3m, () => clerk().get("/statements/2027-01").status() == 409)
+    expect refusal(clerk().get("/statements/2027-01")) == "409 catching_up"
+    expect owed("2026-12") == "0.00" and owed("2027-02") == "0.00"
+
+    restart_with_more_memory()
+    expect becomes_true(5s, () => clerk().get("/statements/2027-01").status() == 200)
+    expect owed("2027-01") == "3420.00"
+  })
+}
