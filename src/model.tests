@@ -1,6 +1,7 @@
 // Compares the server with a plain model that's written from the spec, and calls none of the
 // server's code. Days are counted from 2027-03-01, and everything happens at 08:00 UTC.
 import json
+import runtime
 import time { Date, YearMonth }
 import server/scenarios { Reply }
 import ./shop { clerk, operations, till }
@@ -459,11 +460,17 @@ fn totals(charges: [Charge]) -> List<Text> {
   found
 }
 
-fn expect_same_statements(model: Model) {
+// The months in `waiting` have tax that has fallen due, and that the server can't have entered.
+fn expect_same_statements(model: Model, waiting: [YearMonth] = []) {
   fields = "category percent amounts.units amounts.value amounts.tax"
   months = model.month(2).through(model.month(-1)) + model.charges.map(charge => charge.month)
   for month in Set.of(months) {
     shown = clerk().get("/statements/{month}")
+    if waiting.has(month) {
+      expect shown.status() == 409 and shown.text_at("error") == "catching_up"
+      continue
+    }
+
     charges = model.charges.filter(charge => charge.month == month)
     due = charges.filter(charge => not charge.is_adjustment)
     adjustments = charges.filter(charge => charge.is_adjustment)
@@ -479,7 +486,9 @@ fn expect_same_statements(model: Model) {
 // A step that's marked true is sent twice, as by a caller who got no reply.
 type Steps = List<(Step, Bool)> where it.size <= 40
 
-fn expect_same_history(opening: [Step], steps: Steps) {
+// From the step at `full_from` on, memory is full whenever days pass. The server is then restarted
+// with more, so that it can catch up.
+fn expect_same_history(opening: [Step], steps: Steps, full_from: Int? = none) {
   var history = copy opening
   for (step, is_repeated) in steps {
     history.grow_by(if is_repeated { 2 } else { 1 }, step)
@@ -487,10 +496,21 @@ fn expect_same_history(opening: [Step], steps: Steps) {
 
   shop.with_shop(() => {
     var model = Model {}
-    for step in history {
+    for at, step in history {
+      is_full = full_from is some(first) and at >= first and step is :pass(_)
+      runtime.simulate_memory_shortage(is_full)
       answer = send(model, step)
       expect answer == model.apply(step)
+      entered = model.charges.size
       model.charge()
+      if is_full and step is :pass(_) {
+        expect_same_statements(model, model.charges[entered..].map(charge => charge.month))
+        scenarios.kill()
+        runtime.simulate_memory_shortage(false)
+        scenarios.start([])
+        scenarios.wait(5s)
+      }
+
       expect_same_sales(model)
       expect_same_flights(model)
       expect_same_missing_proofs(model)
@@ -561,4 +581,22 @@ test "it agrees on sales whose rates were overwritten" (days: Days, rate: Few, s
   ]
 
   expect_same_history(opening, steps)
+}
+
+test "it agrees when memory is full" (short: Days, long: Days, steps: Steps) with scenarios {
+  set_time_limit(120s)
+
+  // One sale was taxed in a month that's closed. The other falls due in April or in May, and may
+  // do so as memory fills.
+  opening: List<Step> = [
+    :sell(0, 0, 0, 0, 0),
+    :pass(25),
+    :pass(14),
+    :close(1),
+    :set_deadline(long, 0),
+    :sell(1, 1, 0, 1, 0),
+    :pass(short),
+  ]
+
+  expect_same_history(opening, steps, full_from: opening.size - 1)
 }

@@ -1,9 +1,11 @@
 // Monthly statements of the tax that's owed.
 import json { Json }
+import settings
 import time { YearMonth }
 import server/http { Request, Response }
 import server/verbs { Verbs }
 import ./access { Clerk }
+import ./airport { Airport }
 import ./books
 import ./ledger { Cause, Cell, Entry, EntryLine, Total, Totals }
 import ./paging { Page, Wanted }
@@ -40,7 +42,17 @@ spec fn sum_of(
   })
 }
 
-fn statement(state: State, month: YearMonth) -> Statement {
+fn statement(state: State, airport: Airport, now: Moment, month: YearMonth) -> Statement {
+  // It lacks no tax: each unproven sale whose deadline has ended is overdue, and so has its entries
+  // by the rules in state.stet, or else its entry will be on another month's statement.
+  claim every receipt: Text {
+    if succeeds and state.sales.row(receipt) is some(sale) and sale.due_at <= now {
+      sale.gap() is none
+        or sale.is_overdue
+        or ledger.month_for(sale.due_in(), state.closed_through, airport.month_of(now)) != month
+    }
+  }
+
   // Each of the month's entries is counted once, as due or as an adjustment, and no other entry is.
   spec rows = state.entries.contents().filter((key, _) => key.0 == month)
   claim every cell: Cell {
@@ -83,6 +95,12 @@ fn statement(state: State, month: YearMonth) -> Statement {
   }
 }
 
+fn read_statement(request: Request, month: YearMonth) -> Statement {
+  airport = settings.Given<Airport>.get()
+  now = Clock.now()
+  database.read(request, state => statement(state, airport, now, month))
+}
+
 // The statement is read after the change, so that other writers don't wait while it's added up.
 fn close(clerk: Clerk, request: Request, month: YearMonth) -> Statement {
   _ = database.write(request, clerk.caller, (state, tx) => {
@@ -90,11 +108,11 @@ fn close(clerk: Clerk, request: Request, month: YearMonth) -> Statement {
     http.empty(204)
   })
 
-  database.read(request, state => statement(state, month))
+  read_statement(request, month)
 }
 
 fn show(_: Clerk, request: Request, month: YearMonth) -> Statement {
-  database.read(request, state => statement(state, month))
+  read_statement(request, month)
 }
 
 data EntryView is Json {
