@@ -17,9 +17,10 @@ None.
 11. Data that's already saved opens with the same units, tax and statements.
 12. A saved sale's rates change only when the customs clerk asks for it, and only to those that are in force on its day.
 13. Rerating leaves the sale's goods, deadline, journey and units as they were, and changes no other sale. Rule 3 comes first: if the deadline has just ended, and the sale hasn't turned taxable yet, it does so as its rates change.
+14. A statement that's shown lacks no tax that has already fallen due in its month.
 
 ## Other rules
-- Days and months are those of `TIME_ZONE`. Proof is in time until the deadline's day ends, and the sale turns taxable a few seconds later.
+- Days and months are those of `TIME_ZONE`. Proof is in time until the deadline's day ends, and the sale turns taxable a few seconds later, if there's room to save that.
 - A flight that leaves after the deadline still clears a sale. Late proof and late returns take the tax back, however late they are.
 - Tax is owed in the month of the day after the deadline, so a deadline of March 31 makes it due in April.
 - A sale gets the rates and the deadline that are in force on its day, as they stand when it's submitted. It keeps the deadline for good, and the rates until the clerk rerates it.
@@ -51,6 +52,7 @@ None.
 - The last report or rebooking to arrive counts, so a late retry undoes a newer one, unless both tries have the same `idempotency-key` header.
 - Tax is worked out for each line of a receipt, and half a cent rounds up. There is one currency, with two decimal places.
 - Correcting a flight, rerating a sale, a late return and a late sale make adjustments just as late proof does. A month's total can be negative.
+- A closed month's statement never gets `catching_up`. If tax falls due in it, as after the clock was set back, the month that will have the adjustment gets that instead. A month's list of entries is always shown, as far as it goes.
 - The customs clerk can close a month once it has ended, all that fell due in it has been entered, and every earlier month that has entries is closed. That closes the empty months before it too. Until then, late proof corrects that month itself.
 - If the clock is set back, overdue sales stay overdue, and adjustments go in the first open month. So sales that a fast clock made overdue stay taxable until they're proved or returned.
 - Records are kept for ever, and in memory. Once that's three quarters full, new sales get 507.

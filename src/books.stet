@@ -429,6 +429,20 @@ pub fn fall_due(edit state: State, edit tx: Tx, receipt: Str) {
   settle(edit state, edit tx, current_month(tx), :deadline, receipt, sale)
 }
 
+fn catching_up() -> error.Error {
+  error.conflict("that month's tax is still being worked out", code: "catching_up")
+}
+
+// Fails if that job has yet to reach a sale that's due, and whose entry belongs in `month`.
+pub fn check_caught_up(state: State, month: YearMonth, now: Moment, this_month: YearMonth) {
+  waiting = state.sales.all_by(it => it.falls_due.index).through(now)
+  if waiting.any(
+    row => ledger.month_for(row.value().due_in(), state.closed_through, this_month) == month
+  ) {
+    fail catching_up()
+  }
+}
+
 // Closing a month also closes any empty ones before it.
 pub fn close_month(edit state: State, edit tx: Tx, month: YearMonth) {
   // Closing can't be undone, so it never goes past the month that was asked for.
@@ -443,9 +457,7 @@ pub fn close_month(edit state: State, edit tx: Tx, month: YearMonth) {
   // After an outage, the job may not have reached all that fell due in the month.
   pending = Standing.pending.name
   waiting = state.sales.all_by(it => it.unproven).under(pending).before((pending, month.last_day()))
-  if waiting.limit(1).count() > 0 {
-    fail error.conflict("that month's tax is still being worked out", code: "catching_up")
-  }
+  if waiting.limit(1).count() > 0 { fail catching_up() }
 
   var earlier = state.entries.all().before(month)
   if state.closed_through is some(last) { earlier = earlier.after(last) }

@@ -49,3 +49,34 @@ test "a statement is refused until the tax that fell due in its month is entered
     expect owed("2027-01") == "3420.00"
   })
 }
+
+test "a full disk holds up just the statement of the month after a deadline on a month's last day" {
+  shop.with_shop(() => {
+    _ = shop.sell("march", "LH1")
+    go_to("2027-03-21T12:00:00Z")
+    _ = shop.sell("april", "LH1", sold_at: "2027-03-21T08:00:00Z")
+    scenarios.set_disk_fault(:full)
+    go_to("2027-05-01T12:00:00Z")
+    expect refusal(clerk().get("/statements/2027-04")) == "409 catching_up"
+    expect owed("2027-03") == "17.70" and owed("2027-05") == "0.00"
+
+    scenarios.set_disk_fault(:ok)
+    expect becomes_true(5m, () => clerk().get("/statements/2027-04").status() == 200)
+    expect owed("2027-04") == "17.70"
+  })
+}
+
+test "tax that falls due in a closed month holds up the month that it's an adjustment in" {
+  shop.with_shop(() => {
+    go_to("2027-04-02T12:00:00Z")
+    march = shop.close("2027-03")
+
+    // Only a clock that's set back leaves a sale pending in a closed month.
+    go_to("2027-03-02T12:00:00Z")
+    _ = shop.sell("r1", "LH1")
+    runtime.simulate_memory_shortage(true)
+    go_to("2027-04-02T12:00:00Z")
+    expect clerk().get("/statements/2027-03").body == march.body
+    expect refusal(clerk().get("/statements/2027-04")) == "409 catching_up"
+  })
+}

@@ -168,7 +168,8 @@ test "whatever fails as a deadline ends, each sale is taxed once" {
     for i in 0..3 { _ = shop.sell("r{i}", "LH1") }
     shop.go_to("2027-03-11T22:59:50Z")
     simulate(() => scenarios.wait(20s))
-    expect scenarios.becomes_true(5m, () => shop.owed("2027-03") == "53.10")
+    expect scenarios.becomes_true(5m, () => clerk().get("/statements/2027-03").status() == 200)
+    expect shop.owed("2027-03") == "53.10"
     expect clerk().get("/statements/2027-03/entries").int_at("items.size") == 3
   })
 }

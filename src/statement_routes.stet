@@ -42,17 +42,7 @@ spec fn sum_of(
   })
 }
 
-fn statement(state: State, airport: Airport, now: Moment, month: YearMonth) -> Statement {
-  // It lacks no tax: each unproven sale whose deadline has ended is overdue, and so has its entries
-  // by the rules in state.stet, or else its entry will be on another month's statement.
-  claim every receipt: Text {
-    if succeeds and state.sales.row(receipt) is some(sale) and sale.due_at <= now {
-      sale.gap() is none
-        or sale.is_overdue
-        or ledger.month_for(sale.due_in(), state.closed_through, airport.month_of(now)) != month
-    }
-  }
-
+fn statement(state: State, month: YearMonth) -> Statement {
   // Each of the month's entries is counted once, as due or as an adjustment, and no other entry is.
   spec rows = state.entries.contents().filter((key, _) => key.0 == month)
   claim every cell: Cell {
@@ -95,10 +85,27 @@ fn statement(state: State, airport: Airport, now: Moment, month: YearMonth) -> S
   }
 }
 
+fn complete_statement(state: State, airport: Airport, now: Moment, month: YearMonth) -> Statement {
+  // It lacks no tax: each unproven sale whose deadline has ended is overdue, and so has its entries
+  // by the rules in state.stet, or else its entry will be on another month's statement.
+  claim every receipt: Text {
+    if succeeds and state.sales.row(receipt) is some(sale) and sale.due_at <= now {
+      sale.gap() is none
+        or sale.is_overdue
+        or ledger.month_for(sale.due_in(), state.closed_through, airport.month_of(now)) != month
+    }
+  }
+
+  claim if ledger.is_closed(month, state.closed_through) { succeeds }
+
+  books.check_caught_up(state, month, now, airport.month_of(now))
+  statement(state, month)
+}
+
 fn read_statement(request: Request, month: YearMonth) -> Statement {
   airport = settings.Given<Airport>.get()
   now = Clock.now()
-  database.read(request, state => statement(state, airport, now, month))
+  database.read(request, state => complete_statement(state, airport, now, month))
 }
 
 // The statement is read after the change, so that other writers don't wait while it's added up.
