@@ -1,7 +1,7 @@
 // A scene has no memory limit, so these tell the server that it's nearly reached.
 import runtime
 import server/scenarios { becomes_true, consistently, kill, start }
-import ./shop { clerk, go_to, owed, refusal, sale_json, till }
+import ./shop { clerk, go_to, owed, refusal, sale_json, tax_of, till, wine_of }
 
 with scenarios
 
@@ -78,5 +78,27 @@ test "tax that falls due in a closed month holds up the month that it's an adjus
     go_to("2027-04-02T12:00:00Z")
     expect clerk().get("/statements/2027-03").body == march.body
     expect refusal(clerk().get("/statements/2027-04")) == "409 catching_up"
+  })
+}
+
+test "a full store refuses new sales, and still takes proofs, returns, rebookings and terms" {
+  with_short_deadline(() => {
+    expect sell_today("A", "LH400").status() == 201 and sell_today("B", "LH401").status() == 201
+    runtime.simulate_memory_shortage(true)
+    expect refusal(sell_today("C", "LH400")) == "507 memory"
+    expect till().get("/sales/C").status() == 404 and sell_today("A", "LH400").status() == 200
+
+    expect shop.depart("LH400", at: "{today}T10:00:00Z", on: today).status() == 200
+    expect wine_of("A") == "3 exported"
+    expect shop.give_back("B", "s1", [(1, 1)], at: "{today}T09:00:00Z").status() == 201
+    expect wine_of("B") == "1 returned, 2 pending"
+    rebooking = "\{\"to\":{shop.flight_json("LH402", today)}}"
+    expect shop.operations().post("/sales/B/rebookings", rebooking).status() == 201
+    expect clerk().put("/rates/tobacco/{today}", `{"percent":150}`).status() == 200
+
+    go_to("{today}T23:00:00Z")
+    restart_with_more_memory()
+    scenarios.wait(5s)
+    expect tax_of("A") == "0.00" and tax_of("B") == "3.80" and owed("2027-01") == "3.80"
   })
 }

@@ -18,14 +18,14 @@ LARGEST = [{"item": "\x01" * 200, "category": CATEGORY, "quantity": 10_000, "uni
 USUAL = [{"item": "Riesling", "category": "wine", "quantity": 1, "unit_price": 10}] * 3
 
 
-def start():
+def start(**more_settings):
     settings = {
         "REGISTER_TOKENS": "till:" + TILL,
         "OPERATIONS_TOKENS": "olga:" + OPERATIONS,
         "CUSTOMS_TOKENS": "carl:" + CLERK,
         "COUNTRY": "IS",
         "TIME_ZONE": "Atlantic/Reykjavik",
-    }
+    } | more_settings
     with open("server.log", "a") as log:
         server = subprocess.Popen(
             [os.environ["PROGRAM"]], env=os.environ | settings, stdout=subprocess.PIPE, stderr=log
@@ -34,15 +34,20 @@ def start():
     return server
 
 
-def call(token, method, path, body=None):
+def send(token, method, path, body=None):
     connection = http.client.HTTPConnection("127.0.0.1", int(os.environ["PORT"]), timeout=60)
     headers = {"authorization": "Bearer " + token, "content-type": "application/json"}
     connection.request(method, path, body and json.dumps(body), headers)
     reply = connection.getresponse()
     text = reply.read()
     connection.close()
-    assert reply.status < 300, (method, path, reply.status, text)
-    return json.loads(text, parse_float=Decimal) if text else None
+    return reply.status, json.loads(text, parse_float=Decimal) if text else None
+
+
+def call(token, method, path, body=None):
+    status, reply = send(token, method, path, body)
+    assert status < 300, (method, path, status, reply)
+    return reply
 
 
 def timed(token, method, path, body=None):
