@@ -117,6 +117,7 @@ data Model {
   ],
   charges: List<Charge> = [],
   closed: Set<YearMonth> = Set(),
+  is_full: Bool = false,
 }
 
 fn date(day: Int) -> Date {
@@ -183,6 +184,9 @@ fn Model.sell(edit self, sale: Int, legs: List<Int>, basket: Int, day: Int) -> S
     rate = @in_force(category, day) else return "409 no_rate"
     items.push(Item { category, price, rate, sold, kept: sold })
   }
+
+  // This is the only change that a full store refuses.
+  if @is_full { return "507" }
 
   @sales[sale] = Bought { day, sold_for: legs, basket, deadline: day + days, booked: legs, items }
   "201"
@@ -486,8 +490,8 @@ fn expect_same_statements(model: Model, waiting: [YearMonth] = []) {
 // A step that's marked true is sent twice, as by a caller who got no reply.
 type Steps = List<(Step, Bool)> where it.size <= 40
 
-// From the step at `full_from` on, memory is full whenever days pass. The server is then restarted
-// with more, so that it can catch up.
+// From the step at `full_from` on, memory is full. After days have passed, the server is restarted
+// with more for a moment, so that it can catch up.
 fn expect_same_history(opening: [Step], steps: Steps, full_from: Int? = none) {
   var history = copy opening
   for (step, is_repeated) in steps {
@@ -497,13 +501,13 @@ fn expect_same_history(opening: [Step], steps: Steps, full_from: Int? = none) {
   shop.with_shop(() => {
     var model = Model {}
     for at, step in history {
-      is_full = full_from is some(first) and at >= first and step is :pass(_)
-      runtime.simulate_memory_shortage(is_full)
+      model.is_full = full_from is some(first) and at >= first
+      runtime.simulate_memory_shortage(model.is_full)
       answer = send(model, step)
       expect answer == model.apply(step)
       entered = model.charges.size
       model.charge()
-      if is_full and step is :pass(_) {
+      if model.is_full and step is :pass(_) {
         expect_same_statements(model, model.charges[entered..].map(charge => charge.month))
         scenarios.kill()
         runtime.simulate_memory_shortage(false)
