@@ -18,6 +18,7 @@ None.
 12. A saved sale's rates change only when the customs clerk asks for it, and only to those that are in force on its day.
 13. Rerating leaves the sale's goods, deadline, journey and units as they were, and changes no other sale. Rule 3 comes first: if the deadline has just ended, and the sale hasn't turned taxable yet, it does so as its rates change.
 14. A statement that's shown lacks no tax that has already fallen due in its month.
+15. When memory runs short, new sales are refused first. Reports, withdrawals, rebookings, returns and the clerk's changes of ordinary size are still accepted then, up to the limits in README.md.
 
 ## Other rules
 - Days and months are those of `TIME_ZONE`. Proof is in time until the deadline's day ends, and the sale turns taxable a few seconds later, if there's room to save that.
@@ -55,7 +56,7 @@ None.
 - A closed month's statement never gets `catching_up`. If tax falls due in it, as after the clock was set back, the month that will have the adjustment gets that instead. A month's list of entries is always shown, as far as it goes.
 - The customs clerk can close a month once it has ended, all that fell due in it has been entered, and every earlier month that has entries is closed. That closes the empty months before it too. Until then, late proof corrects that month itself.
 - If the clock is set back, overdue sales stay overdue, and adjustments go in the first open month. So sales that a fast clock made overdue stay taxable until they're proved or returned.
-- Records are kept for ever, and in memory. Once that's three quarters full, new sales get 507.
+- Records are kept for ever, and in memory. A sale only gets 507 for lack of memory if it would otherwise have been saved, so one that's sent again still gets 200.
 - A flight takes any number of sales. One that gets too crowded to report keeps its old report, even a wrong one, until enough of its passengers are rebooked one by one.
 - A sale has at most 200 lines of up to 10,000 units, is worth at most 1,000,000,000, and can be rebooked 100 times. An item's name is at most 200 bytes. A rate is at most 1,000% with three decimal places, and a deadline at most 3,650 days.
 - A flight's report changes all of its sales in one step, and other writes wait for it. It's refused, and changes nothing, if it needs over 10 s, 512 MiB of writing or more memory than is free. That's about 250,000 usual sales, or 6,500 of the longest. Sales of four legs take about twice as long as usual, and only some 15,000 fit if each leg was rebooked 99 times.

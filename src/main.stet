@@ -43,6 +43,9 @@ fn main() {
   http_config = http.Config {
     cpu: 10s,
     max_body: 500_000,
+    // The store keeps its last room for small changes by staff, and this makes every role staff.
+    // New sales stop sooner, and the deadline job has no role, so neither can use that room up.
+    staff_role: access.Role.register.number,
     logged_params: ["category", "from", "receipt", "slip", "date", "number", "month"],
   }
 

@@ -1,6 +1,7 @@
 // Sales, as registers submit them and everyone sees them.
 import error
 import json { Json }
+import runtime
 import settings
 import time { Date }
 import server/http { Request, Response, SignedIn }
@@ -90,9 +91,23 @@ table status_of(outcome: Outcome) -> u16 {
   :repeated => 200
 }
 
+// From three quarters of its memory on, the store only takes small changes, and a flight's report
+// may not be one. So sales stop sooner, and leave room for what becomes of those that are in.
+fn has_room_for_sales() -> Bool {
+  limit = runtime.read(:memory_limit) else return true
+  used = runtime.read(:memory_long_lived) else return true
+  used < limit / 3 * 2
+}
+
 fn submit(register: Register, request: Request, receipt: Receipt, new: NewSale) -> Response {
+  has_room = has_room_for_sales()
   database.write(request, register.caller, (state, tx) => {
     outcome = books.sell(edit state, edit tx, receipt, new)
+    if outcome is :saved and not has_room {
+      full = error.new_with_cause(507, "memory is too full for new sales", :no_memory)
+      fail error.with_client_message(full, "there's no room to save it")
+    }
+
     http.json_of(status_of(outcome), view(state, receipt))
   })
 }
