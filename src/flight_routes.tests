@@ -272,3 +272,43 @@ test "a flight's passengers can be moved 100 times in a row" {
     expect depart("LH101").status() == 200 and wine_of("r1") == "3 exported"
   })
 }
+
+const november_2 = "2026-11-02"
+
+fn send_departure(
+  key: Str? = none,
+  at: Str = "2026-11-02T10:00:00Z",
+  on: Str = november_2,
+) -> scenarios.Reply {
+  feed = if key is some(sent) {
+    operations().with_header("idempotency-key", sent)
+  } else {
+    operations()
+  }
+
+  feed.put(
+    "/flights/{on}/LH400",
+    "\{\"status\":\"departed\",\"at\":\"{at}\",\"destination\":\"US\"}",
+  )
+}
+
+fn status_of_lh400(on: Str = november_2) -> Text {
+  till().get("/flights/{on}/LH400").text_at("report.status")
+}
+
+test "a departure that's retried after its key has expired doesn't undo a cancellation" {
+  with_shop_in_january(() => {
+    sell_in_november("A")
+    first = send_departure("k1")
+    expect first.status() == 200 and cancel("LH400", november_2).status() == 200
+
+    scenarios.wait(23h)
+    repeat = send_departure("k1")
+    expect repeat.status() == 200 and repeat.body == first.body and status_of_lh400() == "canceled"
+
+    scenarios.wait(2h)
+    stale = send_departure("k1")
+    expect status_of_lh400() == "canceled" and wine_of("A") == "3 taxable"
+    expect refusal(stale) == "409 not_flying" and owed("2026-11") == "5.70"
+  })
+}
