@@ -312,3 +312,29 @@ test "a departure that's retried after its key has expired doesn't undo a cancel
     expect refusal(stale) == "409 not_flying" and owed("2026-11") == "5.70"
   })
 }
+
+test "a departure whose first try met a full disk doesn't undo a cancellation" {
+  with_shop_in_january(() => {
+    sell_in_november("A")
+    scenarios.set_disk_fault(:full)
+    expect send_departure("k1").status() == 507
+    scenarios.set_disk_fault(:ok)
+    expect scenarios.becomes_true(10s, () => cancel("LH400", november_2).status() == 200)
+
+    retry = send_departure("k1")
+    expect owed("2026-11") == "5.70" and refusal(retry) == "409 not_flying"
+  })
+}
+
+test "a departure whose first try was too far ahead doesn't undo a cancellation" {
+  with_shop_in_january(() => {
+    today = "2027-01-06"
+    at = "{Moment.from_ms(scenarios.checkpoint().at) + 302s}"
+    expect refusal(send_departure("k1", at, today)) == "400 in_future"
+    expect cancel("LH400", today).status() == 200
+
+    scenarios.wait(3s)
+    retry = send_departure("k1", at, today)
+    expect status_of_lh400(today) == "canceled" and refusal(retry) == "409 not_flying"
+  })
+}
