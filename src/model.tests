@@ -225,6 +225,7 @@ fn Model.rerate(edit self, sale: Int) -> Str {
 fn Model.depart(edit self, flight: Int, destination: Str, day: Int) -> Str {
   if day > @today { return "400 in_future" }
   if day < day_of(flight) - 1 or day > day_of(flight) + 3 { return "400 far_from_schedule" }
+  if @flights[flight] is :canceled | :moved(_) { return "409 not_flying" }
   is_listed = @in_force("territory", day) is some(list) and territories[list].contains(destination)
   @flights[flight] = :left(day, is_abroad: destination != "DE" and not is_listed)
   "200"

@@ -516,6 +516,15 @@ pub State is saved_state.Stored {
       tx.keeps_rule("a new departure is domestic just if it stays in the territory", in_territory)
     proved require kept_territory
 
+    // Nothing can tell a stale departure from a new one, so the report has to be withdrawn first.
+    stays_grounded = flights.all_changes(before.flights, (_, was, now) => {
+      was?.report is none | some(:departed(_)) or now?.report is not some(:departed(_))
+    })
+
+    kept_grounded =
+      tx.keeps_rule("no departure replaces a cancellation or a rebooking", stays_grounded)
+    proved require kept_grounded
+
     // This takes two rules, since either a sale or a flight may change.
     true_proofs =
       sales.all_changes(before.sales, (_, _, now) => after.has_true_proof(now else return true))

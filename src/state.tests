@@ -309,6 +309,20 @@ test "a new departure is domestic just if it stays in the territory" {
   }
 }
 
+test "no departure replaces a cancellation or a rebooking" {
+  moved: Report = :rebooked(samples.flight("LH401"))
+  earlier = each(Report.canceled, moved, departure(march(1), "US"))
+  given = each(Report.canceled, moved, departure(march(2), "US"), departure(march(2), "DE"))
+  var before = State {}
+  report(edit before, "LH400", earlier)
+  expect broken_rule(before, :operations, state => report(edit state, "LH400", given))
+    == if given is :departed(_) and earlier is :canceled | :rebooked(_) {
+      "no departure replaces a cancellation or a rebooking"
+    } else {
+      ""
+    }
+}
+
 test "a sale is cleared just if its journey left the territory after it" {
   february = Date { year: 2027, month: 2, day: 28 }
   given = each(Report.canceled, departure(march(2), "DE"), departure(february, "US"))
