@@ -11,7 +11,7 @@ None.
 5. A closed month's statement never changes. What arrives later is an adjustment in the current month.
 6. A sale or a return that is sent twice counts once, and nobody returns more than they bought.
 7. Only registers enter sales and returns, only operations staff enter flights and rebookings, and only the customs clerk sets terms and the territory's lists, rerates sales and closes months.
-8. No new departure outside its flight's window is saved, and every one inside it is accepted unless it's over five minutes ahead. The window is the airport's days from one before the scheduled date to three after it, both included. Like any report, it has to fit the limits in the last rule below.
+8. No new departure outside its flight's window is saved, and every one inside it is accepted unless it's over five minutes ahead, or the flight's own report is a cancellation or a rebooking. The window is the airport's days from one before the scheduled date to three after it, both included. Like any report, it has to fit the limits in the last rule below.
 9. The same returns and the same report give a sale the same units and tax, whether the report is entered before or after them.
 10. Under the same lists, the order in which a sale and its legs' reports are entered never changes its units or tax.
 11. Data that's already saved opens with the same units, tax and statements.
@@ -19,6 +19,7 @@ None.
 13. Rerating leaves the sale's goods, deadline, journey and units as they were, and changes no other sale. Rule 3 comes first: if the deadline has just ended, and the sale hasn't turned taxable yet, it does so as its rates change.
 14. A statement that's shown lacks no tax that has already fallen due in its month.
 15. When memory runs short, new sales are refused first. Reports, withdrawals, rebookings, returns and the clerk's changes of ordinary size are still accepted then, up to the limits in README.md.
+16. No departure ever replaces a flight's cancellation or rebooking.
 
 ## Other rules
 - Days and months are those of `TIME_ZONE`. Proof is in time until the deadline's day ends, and the sale turns taxable a few seconds later, if there's room to save that.
@@ -31,7 +32,7 @@ None.
 - A rate, a deadline or a territory's list can be overwritten, but not removed.
 - Receipt numbers are unique across the shop, and a return's number within its sale. The same request from the same register again gets 200 and changes nothing. Anything else under a used number gets 409, even if only its onward flights differ.
 - A sale, a return or a departure may be dated up to five minutes ahead of the server's clock. A return can't be dated before its sale.
-- A departure that's over five minutes ahead gets `in_future`, even if it's outside its window too. One that's already saved outside its window stands until it's replaced or withdrawn, but sending it again is refused.
+- A departure that's over five minutes ahead gets `in_future`, even if it's outside its window too, and both refusals come before `not_flying`. One that's already saved outside its window stands until it's replaced or withdrawn, but sending it again is refused.
 - A flight is its number and its scheduled date. The number has up to four digits. Case, spaces and leading zeros don't matter, but a codeshare or an airline's three-letter code is another flight. Operations can join the two by rebooking one to the other.
 - A destination, or a country on a list, is an ISO 3166 country code in capitals, so GB and not UK.
 - A departure is domestic if it goes to the airport's own country, or to one on the list that's in force on the airport's day when it left. A place that has its own code counts as abroad unless it's listed, so a flight from the US to Puerto Rico clears its sales.
@@ -46,11 +47,11 @@ None.
 - Any time may pass between two legs. An onward flight's window, and its list, go by the days at this airport.
 - A whole flight's rebooking replaces just that leg, wherever it stands, even if two legs then are the same flight. If that flight is domestic, the second of them clears nothing and ends the journey, until the passenger is rebooked.
 - A flight's `sales` counts each sale once, whichever of its legs lead to or through that flight, even a leg that no longer matters.
-- Rebooking a long-delayed flight to the date on which it left joins it with that date's own flight of that number, so they share one report. If that one was canceled, entering the departure replaces the cancellation, and clears the sales of both. Operations can keep them apart by rebooking to a number with a letter, such as LH400D.
+- Rebooking a long-delayed flight to the date on which it left joins it with that date's own flight of that number, so they share one report. If that one was canceled, the departure gets `not_flying`, and withdrawing the cancellation to enter it clears the sales of both. Operations can keep them apart by rebooking to a number with a letter, such as LH400D.
 - A flight's rebooking also applies to its sales that are submitted later, and undoing it moves them back. Rebookings can't go in a circle, or make a chain of more than 100. Operations can shorten a chain by rebooking its flights straight to the last one.
 - A passenger can be rebooked after their flight has left, since they may have missed it. The sale then depends on the new journey alone, so that has to name any leg that was already flown and should still count.
 - A passenger's rebooking gets 200 and changes nothing if it names the journey that they're booked on. That's the one in their sale or latest rebooking, as it was sent, whatever flights have replaced its legs since.
-- The last report or rebooking to arrive counts, so a late retry undoes a newer one, unless both tries have the same `idempotency-key` header.
+- Apart from rule 16, the last report, withdrawal or rebooking to arrive counts, so a late retry can undo a newer one. README.md says when an `idempotency-key` prevents that.
 - Tax is worked out for each line of a receipt, and half a cent rounds up. There is one currency, with two decimal places.
 - Correcting a flight, rerating a sale, a late return and a late sale make adjustments just as late proof does. A month's total can be negative.
 - A closed month's statement never gets `catching_up`. If tax falls due in it, as after the clock was set back, the month that will have the adjustment gets that instead. A month's list of entries is always shown, as far as it goes.

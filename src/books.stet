@@ -293,7 +293,7 @@ fn spelled(date: Date) -> error.Sentence {
 
 fn two_digits(number: Int) -> error.Sentence { "{number / 10}{number % 10}" }
 
-fn check_departure(airport: Airport, reported: Flight, left_at: Moment, now: Moment) {
+fn check_departure(state: State, airport: Airport, reported: Flight, left_at: Moment, now: Moment) {
   check_has_happened(left_at, now)
   (first, last) = reported.window()
   if not first <= airport.day_of(left_at) <= last {
@@ -302,9 +302,17 @@ fn check_departure(airport: Airport, reported: Flight, left_at: Moment, now: Mom
       code: "far_from_schedule",
     )
   }
+
+  if state.report_of(reported) is some(:canceled | :rebooked(_)) {
+    fail error.conflict(
+      "that flight was canceled or rebooked, so if it did leave, withdraw that report first",
+      code: "not_flying",
+    )
+  }
 }
 
-// Replaces any earlier report of the flight, which is how a mistake is corrected.
+// Replaces the flight's earlier report, which is how a mistake is corrected. But a departure only
+// replaces a departure, since it may be a stale retry, and would clear goods that never left.
 pub fn report_flight(
   edit state: State,
   edit tx: Tx,
@@ -315,17 +323,20 @@ pub fn report_flight(
   claim if succeeds { state.report_of(reported) == report }
   claim state.flights.differs_only_at(old state.flights, reported.key())
 
-  // Whatever was reported before, and however late it's entered, a flight can be canceled or
-  // proved.
+  // However late it's entered, any flight can be canceled, and one that's still flying proved.
   claim if report is :canceled { succeeds }
   claim if report is :departed(left) {
     day = airport.zone.to_local(left.at).date
-    succeeds == (left.at <= tx.now + 5m and is_near_schedule(day, reported.date))
+    is_flying = (old state).report_of(reported) is none | some(:departed(_))
+    succeeds == (left.at <= tx.now + 5m and is_near_schedule(day, reported.date) and is_flying)
   }
 
   claim if fails { identical(state, old state) }
 
-  if report is :departed(departure) { check_departure(airport, reported, departure.at, tx.now) }
+  if report is :departed(departure) {
+    check_departure(state, airport, reported, departure.at, tx.now)
+  }
+
   if report is :rebooked(next) { check_can_move(state, reported, next) }
 
   state.flights.put(reported.key(), FlightRow { report, by: tx.user_id, at: tx.now })

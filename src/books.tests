@@ -169,6 +169,10 @@ fn enter_news(edit state: State, edit tx: Tx, news: News) {
     }
   }
 
+  if report is :departed(_) and state.report_of(lh400) is some(:canceled | :rebooked(_)) {
+    withdraw_report(edit state, edit tx, lh400)
+  }
+
   report_flight(edit state, edit tx, home(), lh400, report)
 }
 

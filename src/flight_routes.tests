@@ -140,6 +140,7 @@ test "correcting or withdrawing a departure takes its proof away" {
     _ = sell("r1", "LH400")
     expect depart("LH400").status() == 200 and wine_of("r1") == "3 exported"
     expect cancel("LH400").status() == 200 and wine_of("r1") == "3 pending"
+    expect operations().delete("/flights/2027-03-01/LH400").status() == 204
     expect depart("LH400").status() == 200 and wine_of("r1") == "3 exported"
     expect operations().delete("/flights/2027-03-01/LH400").status() == 204
     expect gap_of("r1") == "awaiting_departure"
@@ -336,5 +337,52 @@ test "a departure whose first try was too far ahead doesn't undo a cancellation"
     scenarios.wait(3s)
     retry = send_departure("k1", at, today)
     expect status_of_lh400(today) == "canceled" and refusal(retry) == "409 not_flying"
+  })
+}
+
+test "a canceled flight can only leave once its cancellation is withdrawn" {
+  with_shop_in_january(() => {
+    sell_in_november("A")
+    canceled = cancel("LH400", november_2)
+    refused = send_departure()
+    expect refusal(refused) == "409 not_flying" and refused.contains("withdraw that report first")
+    expect refusal(send_departure(at: "2026-11-09T10:00:00Z")) == "400 far_from_schedule"
+    expect refusal(send_departure(at: "2027-11-02T10:00:00Z")) == "400 in_future"
+    expect till().get("/flights/{november_2}/LH400").body == canceled.body
+
+    expect operations().delete("/flights/{november_2}/LH400").status() == 204
+    expect send_departure().status() == 200 and owed("2026-11") == "0.00"
+    expect depart("LH400", "DE", "2026-11-02T10:00:00Z", november_2).status() == 200
+    expect owed("2026-11") == "5.70" and cancel("LH400", november_2).status() == 200
+  })
+}
+
+test "a rebooked flight can't leave, but its replacement can" {
+  with_shop_in_january(() => {
+    sell_in_november("A")
+    expect cancel("LH400", november_2).status() == 200
+    expect rebook_flight("LH400", "LH402", november_2).status() == 200
+    expect refusal(send_departure()) == "409 not_flying"
+    expect till().get("/sales/A").text_at("journey.0.number") == "LH402" and tax_of("A") == "5.70"
+
+    expect depart("LH402", "US", "2026-11-02T12:00:00Z", november_2).status() == 200
+    expect tax_of("A") == "0.00"
+  })
+}
+
+test "a cancellation that races with departures stands, whichever comes first" {
+  with_shop_in_january(() => {
+    sell_in_november("A")
+    replies = simulate(only: [], () => {
+      tasks.map_index(3, i => if i == 0 {
+        cancel("LH400", november_2)
+      } else {
+        send_departure("k{i}")
+      })
+    })
+
+    expect replies[0].status() == 200
+    expect replies[1..].all(reply => reply.status() == 200 or refusal(reply) == "409 not_flying")
+    expect status_of_lh400() == "canceled" and owed("2026-11") == "5.70"
   })
 }

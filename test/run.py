@@ -27,6 +27,7 @@ def check():
     timed(OPERATIONS, "PUT", f"/flights/{DAY}/FI1", left)
     timed(OPERATIONS, "PUT", f"/flights/{DAY}/FI2", {"status": "rebooked", "to": {"number": "FI1", "date": DAY}})
     timed(OPERATIONS, "PUT", f"/flights/{DAY}/FI1", {"status": "canceled"})
+    timed(OPERATIONS, "DELETE", f"/flights/{DAY}/FI1")
     timed(OPERATIONS, "PUT", f"/flights/{DAY}/FI1", left)
     assert timed(CLERK, "GET", f"/statements/{MONTH}/entries?limit=500")["next"]
     return owed
