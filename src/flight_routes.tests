@@ -386,3 +386,25 @@ test "a cancellation that races with departures stands, whichever comes first" {
     expect status_of_lh400() == "canceled" and owed("2026-11") == "5.70"
   })
 }
+
+test "the Canary Islands, and Ceuta and Melilla, are abroad unless they're listed themselves" {
+  with_shop_in_january(() => {
+    sell_in_november("A")
+    at = "2026-11-02T10:00:00Z"
+    expect shop.set_territory("2026-01-01", "ES FR").status() == 200
+    for place in ["IC", "EA"] {
+      left = depart("LH400", place, at, november_2)
+      expect left.status() == 200 and left.json_at("report.is_domestic") == "false"
+      expect wine_of("A") == "3 exported" and owed("2026-11") == "0.00"
+    }
+
+    expect depart("LH400", "ES", at, november_2).json_at("report.is_domestic") == "true"
+    expect owed("2026-11") == "5.70"
+    expect shop.set_territory("2026-01-01", "ES FR IC").status() == 200
+    expect depart("LH400", "IC", at, november_2).json_at("report.is_domestic") == "true"
+    expect owed("2026-11") == "5.70"
+    for place in ["ic", "EU", "UK"] {
+      expect depart("LH400", place, at, november_2).status() == 400
+    }
+  })
+}
