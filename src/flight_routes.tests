@@ -1,5 +1,6 @@
 import tasks
 import server/scenarios
+import ./main
 import ./shop {
   cancel, depart, gap_of, give_back, operations, owed, rebook_flight, rebook_sale, refusal, sell,
   sell_in_november, tax_of, till, wine_of, with_shop, with_shop_in_january,
@@ -405,6 +406,37 @@ test "the Canary Islands, and Ceuta and Melilla, are abroad unless they're liste
     expect owed("2026-11") == "5.70"
     for place in ["ic", "EU", "UK"] {
       expect depart("LH400", place, at, november_2).status() == 400
+    }
+  })
+}
+
+// The parts of EU countries that are outside the VAT area and have their own codes.
+const outlying: List<(Str, Str)> = [
+  ("AX", "FI"),
+  ("EA", "ES"),
+  ("IC", "ES"),
+  ("GF", "FR"),
+  ("GP", "FR"),
+  ("MF", "FR"),
+  ("MQ", "FR"),
+  ("RE", "FR"),
+  ("YT", "FR"),
+]
+
+test "an outlying place is only home if it's listed itself, or is the airport's own" {
+  (place, country) = each(outlying)
+  home = each(place, country, "DE")
+  settings = shop.shop_settings.filter(setting => setting != "COUNTRY=DE") + ["COUNTRY={home}"]
+  scenarios.run(main.main, settings: settings, () => {
+    shop.set_terms()
+    _ = sell("r1", "LH400")
+    for listed in ["", country, place] {
+      expect shop.set_territory("2027-01-01", listed).status() == 200
+      for destination in [place, country] {
+        expect depart("LH400", destination).status() == 200
+        is_home = destination == home or destination == listed
+        expect wine_of("r1") == if is_home { "3 pending" } else { "3 exported" }
+      }
     }
   })
 }
