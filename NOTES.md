@@ -34,7 +34,7 @@ None.
 - A sale, a return or a departure may be dated up to five minutes ahead of the server's clock. A return can't be dated before its sale.
 - A departure that's over five minutes ahead gets `in_future`, even if it's outside its window too, and both refusals come before `not_flying`. One that's already saved outside its window stands until it's replaced or withdrawn, but sending it again is refused.
 - A flight is its number and its scheduled date. The number has up to four digits. Case, spaces and leading zeros don't matter, but a codeshare or an airline's three-letter code is another flight. Operations can join the two by rebooking one to the other.
-- A destination, or a country on a list, is an ISO 3166 country code in capitals, so GB and not UK.
+- A destination, or a country on a list, is an ISO 3166 country code in capitals, so GB and not UK. XK, IC and EA are accepted too, there and as `COUNTRY`.
 - A departure is domestic if it goes to the airport's own country, or to one on the list that's in force on the airport's day when it left. A place that has its own code counts as abroad unless it's listed, so a flight from the US to Puerto Rico clears its sales.
 - That's decided when the departure is reported, and can't be sent with it. Changing a list alters no saved report, even one from before there were lists. Sending the report again decides it afresh.
 - A journey is a flight and up to three onward ones, as legs numbered from 1. A sale or a rebooking that has more, or names a flight twice, gets 400.

@@ -5,6 +5,8 @@
 pub type Country = Text where is_code(it), "must be an ISO 3166 country code, such as GB"
 
 fn is_code(text: Str) -> Bool {
+  // ISO only reserves these two, for the Canary Islands and for Ceuta and Melilla.
+  if text == "IC" or text == "EA" { return true }
   text.size == 2 and text.bytes.all(b => b is 'A'..='Z') and codes.contains(text)
 }
 
@@ -22,5 +24,5 @@ const codes = """
   ZM ZW
   """
 
-expect ["AD", "DE", "GB", "XK", "ZW"].all(is_code)
-expect not ["UK", "de", "DEU", "D", "D ", ""].any(is_code)
+expect ["AD", "DE", "EA", "GB", "IC", "XK", "ZW"].all(is_code)
+expect not ["UK", "EU", "de", "ic", "DEU", "D", "D ", ""].any(is_code)
