@@ -1,7 +1,7 @@
 # Notes
 
 ## Open questions
-None.
+Should a place that's outside the VAT area, but has no code of its own, count as abroad? A flight to Heligoland can only be reported as going to DE, so from a German airport it's domestic, and its sales are taxed.
 
 ## Rules that must always hold
 1. Every unit sold is exported, returned, pending or taxable, and never two of these at once.
