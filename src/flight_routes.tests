@@ -341,6 +341,23 @@ test "a departure whose first try was too far ahead doesn't undo a cancellation"
   })
 }
 
+test "a withdrawal that's retried under its key leaves a newer report, even after a restart" {
+  with_shop_in_january(() => {
+    path = "/flights/{november_2}/LH400"
+    keyed = operations().with_header("idempotency-key", "k1")
+    sell_in_november("A")
+    expect cancel("LH400", november_2).status() == 200
+    expect keyed.delete(path).status() == 204 and send_departure().status() == 200
+
+    expect keyed.delete(path).status() == 204 and owed("2026-11") == "0.00"
+    scenarios.kill()
+    scenarios.start([])
+    expect keyed.delete(path).status() == 204 and owed("2026-11") == "0.00"
+
+    expect operations().delete(path).status() == 204 and owed("2026-11") == "5.70"
+  })
+}
+
 test "a canceled flight can only leave once its cancellation is withdrawn" {
   with_shop_in_january(() => {
     sell_in_november("A")

@@ -64,6 +64,13 @@ test "the clerk sets how many days a proof may take" {
   })
 }
 
+test "a deadline is at most 3,650 days" {
+  with_server(() => {
+    expect clerk().put("/deadlines/2026-01-01", `{"days":3651}`).status() == 400
+    expect clerk().put("/deadlines/2026-01-01", `{"days":3650}`).status() == 200
+  })
+}
+
 test "the territory's lists are sorted, can be overwritten, and come earliest first" {
   with_server(() => {
     set = shop.set_territory("2026-11-03", "FR AT FR")

@@ -71,3 +71,11 @@ test "missing proofs are listed by deadline, without what has left or come back"
     expect missing("?cursor={first.text_at("next")}") == ["recent"]
   })
 }
+
+test "missing proofs can't be listed in pages of 0 or over 500, or as exported" {
+  shop.with_shop_in_january(() => {
+    for query in ["limit=0", "limit=501", "standing=exported"] {
+      expect clerk().get("/missing-proofs?{query}").status() == 400
+    }
+  })
+}

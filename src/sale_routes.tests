@@ -115,3 +115,51 @@ test "returns that race can't take back more than was sold" {
     expect statuses.sorted() == [201, 409, 409] and wine_of("r1") == "2 returned, 1 pending"
   })
 }
+
+test "a return's number belongs to the register that sent it, and the sale's list shows that" {
+  shop.with_shop_in_january(() => {
+    shop.sell_in_november("A")
+    body = `{"returned_at":"2026-11-02T09:00:00Z","lines":[{"line":1,"quantity":1}]}`
+    expect other_till().put("/sales/A/returns/s1", body).status() == 201
+    expect refusal(till().put("/sales/A/returns/s1", body)) == "409 slip_taken"
+    expect other_till().put("/sales/A/returns/s1", body).status() == 200
+
+    expect till().get("/sales/A/returns").json_at("items")
+      == `[{"slip":"s1","register":"till-2","returned_at":"2026-11-02T09:00:00.000Z",`
+        + `"lines":[{"line":1,"quantity":1}]}]`
+    expect shop.owed("2026-11") == "3.80" and till().get("/sales/B/returns").status() == 404
+  })
+}
+
+test "receipts' and returns' numbers are compared exactly" {
+  shop.with_shop_in_january(() => {
+    for receipt in ["r-1", "R-1"] { shop.sell_in_november(receipt) }
+    expect shop.owed("2026-11") == "11.40"
+    for slip in ["1", "01"] {
+      expect give_back("R-1", slip, [(1, 1)], "2026-11-02T09:00:00Z").status() == 201
+    }
+
+    expect shop.owed("2026-11") == "7.60"
+  })
+}
+
+fn wine_line(item: Str = "Riesling", quantity: Int = 3) -> Text {
+  "\{\"item\":\"{item}\",\"category\":\"wine\",\"quantity\":{quantity},\"unit_price\":10.00}"
+}
+
+test "a sale has up to 200 lines of up to 10,000 units, and names of up to 200 bytes" {
+  shop.with_shop_in_january(() => {
+    for (lines, status) in [
+      (List.filled(201, wine_line()).join(","), 400),
+      (wine_line(quantity: 10_001), 400),
+      (wine_line("x".repeat(201)), 400),
+      (wine_line("é".repeat(101)), 400),
+      (wine_line("é".repeat(100), 10_000), 201),
+    ] {
+      body = sale_json("LH400", "2026-11-02T08:00:00Z", "[{lines}]", "2026-11-02")
+      expect till().put("/sales/A", body).status() == status
+    }
+
+    expect shop.owed("2026-11") == "19000.00"
+  })
+}

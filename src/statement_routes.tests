@@ -112,3 +112,21 @@ test "a closed month stays closed when the clock is set back into it" {
     expect owed("2027-03") == "17.70" and owed("2027-04") == "-17.70"
   })
 }
+
+test "rebooking a passenger to a flight that has left takes back the tax, and its entry says so" {
+  shop.with_shop_in_january(() => {
+    on = "2026-11-02"
+    shop.sell_in_november("A")
+    expect depart("LH402", at: "{on}T10:00:00Z", on: on).status() == 200
+    rebooking = "\{\"to\":{shop.flight_json("LH402", on)}}"
+    expect shop.operations().post("/sales/A/rebookings", rebooking).status() == 201
+
+    entries = clerk().get("/statements/2026-11/entries")
+    expect entries.int_at("items.size") == 2
+    expect entries.text_at("items.0.cause") == "sale" and entries.text_at("items.0.by") == "till-1"
+    expect entries.text_at("items.1.cause") == "rebooking"
+      and entries.text_at("items.1.by") == "olga"
+    expect entries.json_at("items.0.tax") == "5.70" and entries.json_at("items.1.tax") == "-5.70"
+    expect owed("2026-11") == "0.00" and clerk().get("/statements/2026-11").json_at("due") == "[]"
+  })
+}
