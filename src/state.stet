@@ -1,4 +1,6 @@
 // The stored data, and the rules that every change to it has to pass.
+part state/terms, state/legs, state/leg_checks, state/leg_lemmas
+
 import settings
 import time { Date, YearMonth }
 import server/saved_state { Tx }
@@ -97,208 +99,6 @@ pub type State {
 pub State is store.Tables
 
 pub const database = saved_state.Database<State>.new()
-
-pub fn State.rate_on(self, category: Str, day: Date) -> Percent? {
-  @rates.all().under(category).through((category, day)).reversed().limit(1).values().first()
-}
-
-pub fn State.proof_days_on(self, day: Date) -> ProofDays? {
-  @deadlines.all().through(day).reversed().limit(1).values().first()
-}
-
-// Whether the country is on the territory's list that's in force on `day`.
-pub fn State.is_listed_on(self, country: Country, day: Date) -> Bool {
-  latest = @territories.all().through(day).reversed().limit(1).values()
-  latest.first() is some(countries) and countries.has(country)
-}
-
-pub fn State.report_of(self, wanted: Flight) -> Report? {
-  // The rules and the code both call this, so only this claim would notice a mistake in it.
-  claim result == @flights.row(wanted.key())?.report
-
-  @flights.get(wanted.key())?.report
-}
-
-// The report of the flight that a leg now depends on. It's none if the sale has no such leg.
-fn State.report_on(self, sale: Sale, leg: Int) -> Report? {
-  // The same goes for this.
-  claim if leg == 1 and sale.route.last() is some(last) { result == @report_of(last) }
-  claim every at, route in sale.onward_routes {
-    if leg == at + 2 and route.last() is some(last) { result == @report_of(last) }
-  }
-
-  if not 1 <= leg <= sale.leg_count() { return none }
-  route = if leg == 1 { sale.route } else { sale.onward_routes[leg - 2] }
-  @report_of(try route.last())
-}
-
-// What a leg proves once the goods have got as far as it, or none if they go on to the next.
-fn State.proof_on(self, sale: Sale, leg: Int) -> Proof? {
-  previous = if leg > 1 and @report_on(sale, leg - 1) is some(:departed(left)) {
-    some(left.at)
-  } else {
-    none
-  }
-
-  flight.proof_from(@report_on(sale, leg), sale.sold_at, previous, is_last: leg == sale.leg_count())
-}
-
-// What the first leg that proves anything proves, and that leg's number.
-pub fn State.read_legs(self, sale: Sale) -> (Proof, Int) {
-  claim never panics
-  claim (result.0 is :exported_at(_)) == @leaves_territory(sale)
-  claim 1 <= result.1 <= sale.leg_count() and @proof_on(sale, result.1) == result.0
-  claim every leg in 1..result.1 { @proof_on(sale, leg) is none }
-
-  for leg in 1..sale.leg_count() + 1 {
-    invariant every done in 1..leg {
-      @left_in_turn(sale, done)
-        and @report_on(sale, done) is some(:departed(left))
-        and left.is_domestic()
-    }
-
-    if @proof_on(sale, leg) is some(proof) { return (proof, leg) }
-  }
-
-  panic("the last leg always decides")
-}
-
-// `first`, and then each flight that its passengers were moved to.
-pub fn State.route_from(self, first: Flight) -> List<Flight> {
-  claim @is_route(first, result)
-
-  var route: List<Flight> = [first], last = first
-  while @report_of(last) is some(:rebooked(next)) {
-    invariant route.first() == first and route.last() == last
-    invariant every at in 1..route.size { @report_of(route[at - 1]) == :rebooked(route[at]) }
-
-    if route.has(next) { panic("rebookings that go in a circle are refused") }
-    route.push(next)
-    last = next
-  }
-
-  route
-}
-
-// The most rebookings in a row that lead to `last`.
-pub fn State.rebookings_before(self, last: Flight) -> Int {
-  var count = 0, keys: List<(Date, Text)> = [last.key()]
-  loop {
-    keys = keys.flat_map(key => @flights.all_with_key(it => it.rebooked_to, key).keys())
-    if keys.is_empty() { return count }
-    count += 1
-  }
-}
-
-// Whether each flight was rebooked to the one after it, and the last one wasn't rebooked. This
-// doesn't call `route_from`, since it's the check on that.
-fn State.is_route(self, first: Flight, route: [Flight]) -> Bool {
-  route.first() == first and every at, leg in route {
-    route.get(at + 1) == if @report_of(leg) is some(:rebooked(next)) { some(next) } else { none }
-  }
-}
-
-// This finds the sale's flights without `Sale.booked`, since it's the check on that.
-fn State.has_true_routes(self, sale: Sale) -> Bool {
-  moves = sale.rebookings
-  first = if moves.is_empty() { sale.sold_for } else { moves[moves.size - 1].to }
-  onward = if moves.is_empty() { sale.onward } else { moves[moves.size - 1].onward }
-  @is_route(first, sale.route)
-    and sale.onward_routes.size == onward.size
-    and every at, route in sale.onward_routes { @is_route(onward[at], route) }
-}
-
-// Whether the legs left in order, none before the sale, up to one that left the territory. This
-// doesn't call `proof_on`, since it's the check on that.
-fn State.leaves_territory(self, sale: Sale) -> Bool {
-  any last in 1..=sale.onward_routes.size + 1 {
-    @report_on(sale, last) is some(:departed(left))
-      and not left.is_domestic()
-      and every leg in 1..=last { @left_in_turn(sale, leg) }
-  }
-}
-
-fn State.left_in_turn(self, sale: Sale, leg: Int) -> Bool {
-  @report_on(sale, leg) is some(:departed(left))
-    and left.at >= sale.sold_at
-    and (leg <= 1 or (@report_on(sale, leg - 1) is some(:departed(before)) and before.at < left.at))
-}
-
-// A proof has to show that this returns, which it couldn't if this built a list.
-pub fn State.has_true_proof(self, sale: Sale) -> Bool {
-  @has_true_routes(sale)
-    and @leaves_territory(sale) == (sale.proof is :exported_at(_))
-    and 1 <= sale.deciding_leg <= sale.onward_routes.size + 1
-    and @proof_on(sale, sale.deciding_leg) == sale.proof
-    and every leg in 1..sale.deciding_leg { @proof_on(sale, leg) is none }
-}
-
-// Nothing but the reports of its own flights can put a sale out of date.
-pub proof fn other_flights_dont_matter(before: State, after: State, sale: Sale) {
-  require before.has_true_proof(sale)
-  require every key: (Date, Text) {
-    if sale.depends_on(key) { after.flights.row(key) == before.flights.row(key) }
-  }
-
-  claim after.has_true_proof(sale)
-
-  prove every each in sale.route {
-    sale.depends_on(each.key()) and after.report_of(each) == before.report_of(each)
-  }
-
-  prove every route in sale.onward_routes {
-    every each in route {
-      sale.depends_on(each.key()) and after.report_of(each) == before.report_of(each)
-    }
-  }
-
-  prove after.has_true_routes(sale)
-  prove every leg: Int { after.report_on(sale, leg) == before.report_on(sale, leg) }
-  prove every leg: Int { after.proof_on(sale, leg) == before.proof_on(sale, leg) }
-  prove every leg: Int {
-    after.left_in_turn(sale, leg) == before.left_in_turn(sale, leg)
-  }
-
-  prove after.leaves_territory(sale) == before.leaves_territory(sale)
-}
-
-// So following a sale's flights again changes nothing, unless their reports have changed.
-pub proof fn a_booking_has_one_journey(state: State, one: Sale, other: Sale) {
-  require state.has_true_proof(one), state.has_true_proof(other)
-  require one.is_same_sale(other), one.rebookings == other.rebookings
-
-  claim one.route == other.route, one.onward_routes == other.onward_routes
-  claim one.proof == other.proof, one.deciding_leg == other.deciding_leg
-
-  (first, onward) = one.booked()
-  a_flight_has_one_route(state, first, one.route, other.route)
-  prove every at, route in one.onward_routes { route == other.onward_routes[at] } by {
-    a_flight_has_one_route(state, onward[at], route, other.onward_routes[at])
-  }
-
-  prove one.onward_routes == other.onward_routes
-  prove every leg: Int { state.report_on(one, leg) == state.report_on(other, leg) }
-  prove every leg: Int { state.proof_on(one, leg) == state.proof_on(other, leg) }
-}
-
-proof fn a_flight_has_one_route(state: State, first: Flight, one: [Flight], other: [Flight]) {
-  require state.is_route(first, one), state.is_route(first, other)
-
-  claim one == other
-
-  if state.report_of(first) is some(:rebooked(next)) {
-    a_flight_has_one_route(state, next, one[1..], other[1..])
-  }
-}
-
-// No sale is out of date with the flights' reports.
-pub spec fn State.has_true_proofs(self) -> Bool {
-  every receipt: Text {
-    if @sales.row(receipt) is some(sale) { @has_true_proof(sale) }
-  }
-}
-
-pub proof fn a_new_state_has_true_proofs() { claim State {}.has_true_proofs() }
 
 // Whether a flight that left on `day` was at most one day early or three days late. This doesn't
 // call the code that refuses a departure, since it's the check on that.
