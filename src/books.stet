@@ -7,10 +7,11 @@ import server/saved_state { Tx }
 import ./airport { Airport }
 import ./flight { are_distinct, Flight, Onward, Report }
 import ./ledger { Cause, Entry }
+import ./rules/entries { all_adds_up }
+import ./rules/flights { is_near_schedule }
+import ./rules/months { is_in_right_month }
 import ./sale { Goods, Line, Rebooking, Rerating, Return, ReturnedLine, Sale, Standing }
-import ./state {
-  a_booking_has_one_journey, FlightRow, is_near_schedule, other_flights_dont_matter, State,
-}
+import ./state { a_booking_has_one_journey, FlightRow, other_flights_dont_matter, State }
 import ./tax { Percent, Price }
 
 // Whether a request changed anything, or only repeated one that was already saved.
@@ -416,12 +417,12 @@ fn settle_sales_on(edit state: State, edit tx: Tx, reported: Flight) {
     invariant every key: (YearMonth, Text) {
       if (old state.entries).row(key) is none and state.entries.row(key) is some(entry) {
         entry.at == tx.now
-          and state.is_in_right_month(key.0, entry, state.closed_through, this_month)
+          and is_in_right_month(state, key.0, entry, state.closed_through, this_month)
       }
     }
 
     // The new entries match what has changed in their sales.
-    invariant state.all_adds_up(old state)
+    invariant all_adds_up(old state, state)
     invariant every key: (YearMonth, Text) {
       if (old state.entries).row(key) is none and state.entries.row(key) is some(entry) {
         state.sales.row(entry.receipt) is some(sold) and ledger.has_terms_of(sold, entry.lines)

@@ -58,7 +58,8 @@ pub fn Sale.is_same_sale(self, other: Sale) -> Bool {
     and @onward == other.onward
     and @deadline == other.deadline
     and @due_at == other.due_at
-    and @lines.map(line => line.goods) == other.lines.map(line => line.goods)
+    and @lines.size == other.lines.size
+    and every at, line in @lines { line.goods == other.lines[at].goods }
 }
 
 // The first flight that the passenger is booked on, and the onward ones.
