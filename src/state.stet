@@ -1,15 +1,13 @@
 // The stored data. state/ has the lookups in it, and rules/ has what every change has to pass.
 part state/terms, state/legs, state/leg_checks, state/leg_lemmas
 
-import settings
 import time { Date, YearMonth }
 import server/saved_state { Tx }
 import server/store
-import ./access { Role }
 import ./airport { Airport }
 import ./country { Country }
 import ./flight { Departure, Flight, Proof, Report }
-import ./ledger { Entry, Figure }
+import ./ledger { Entry }
 import ./rules/deadlines
 import ./rules/entries
 import ./rules/flights
@@ -18,7 +16,7 @@ import ./rules/months
 import ./rules/returns
 import ./rules/roles
 import ./rules/sales
-import ./sale { Rerating, Return, Sale }
+import ./sale { Return, Sale }
 import ./tax { Percent, ProofDays }
 
 // The latest report of a flight, with who entered it and when.

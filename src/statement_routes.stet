@@ -2,7 +2,7 @@
 import json { Json }
 import settings
 import time { YearMonth }
-import server/http { Request, Response }
+import server/http { Request }
 import server/verbs { Verbs }
 import ./access { Clerk }
 import ./airport { Airport }
