@@ -1,7 +1,10 @@
 // A scene has no memory limit, so these tell the server that it's nearly reached.
 import runtime
 import server/scenarios { becomes_true, consistently, kill, start }
-import ./shop { clerk, go_to, owed, refusal, sale_json, tax_of, till, wine_of }
+import ./shop {
+  clerk, close, depart, give_back, go_to, owed, rebook_sale, refusal, sell, tax_of, till, wine,
+  wine_of, with_shop, with_shop_in_january,
+}
 
 with scenarios
 
@@ -9,15 +12,11 @@ const today = "2027-01-07"
 
 // Proof for today's sales is needed by midnight.
 fn with_short_deadline(scene: fn()) {
-  shop.with_shop_in_january(() => {
+  with_shop_in_january(() => {
     go_to("{today}T12:00:00Z")
     expect clerk().put("/deadlines/{today}", `{"days":0}`).status() == 200
     scene()
   })
-}
-
-fn sell_today(receipt: Str, number: Str, lines: Str = shop.wine) -> scenarios.Reply {
-  till().put("/sales/{receipt}", sale_json(number, "{today}T08:00:00Z", lines, on: today))
 }
 
 fn restart_with_more_memory() {
@@ -27,15 +26,15 @@ fn restart_with_more_memory() {
 }
 
 test "a statement is refused until the tax that fell due in its month is entered" {
-  line = shop.wine[1..shop.wine.size - 1].replace("Riesling", "x".repeat(200))
+  line = wine[1..wine.size - 1].replace("Riesling", "x".repeat(200))
   long = "[{List.filled(200, line).join(",")}]"
   with_short_deadline(() => {
     for number in 0..3 {
-      expect sell_today("r{number}", "LH400", long).status() == 201
+      expect sell("r{number}", "LH400", lines: long, on: today).status() == 201
     }
 
     runtime.simulate_memory_shortage(true)
-    expect sell_today("r3", "LH400", long).status() == 507
+    expect sell("r3", "LH400", lines: long, on: today).status() == 507
     go_to("{today}T22:59:50Z")
     expect owed("2027-01") == "0.00"
 
@@ -51,10 +50,10 @@ test "a statement is refused until the tax that fell due in its month is entered
 }
 
 test "a full disk holds up just the statement of the month after a deadline on a month's last day" {
-  shop.with_shop(() => {
-    _ = shop.sell("march", "LH1")
+  with_shop(() => {
+    expect sell("march", "LH1").status() == 201
     go_to("2027-03-21T12:00:00Z")
-    _ = shop.sell("april", "LH1", sold_at: "2027-03-21T08:00:00Z")
+    expect sell("april", "LH1", at: "2027-03-21T08:00:00Z").status() == 201
     scenarios.set_disk_fault(:full)
     go_to("2027-05-01T12:00:00Z")
     expect refusal(clerk().get("/statements/2027-04")) == "409 catching_up"
@@ -67,13 +66,13 @@ test "a full disk holds up just the statement of the month after a deadline on a
 }
 
 test "tax that falls due in a closed month holds up the month that it's an adjustment in" {
-  shop.with_shop(() => {
+  with_shop(() => {
     go_to("2027-04-02T12:00:00Z")
-    march = shop.close("2027-03")
+    march = close("2027-03")
 
     // Only a clock that's set back leaves a sale pending in a closed month.
     go_to("2027-03-02T12:00:00Z")
-    _ = shop.sell("r1", "LH1")
+    expect sell("r1", "LH1").status() == 201
     runtime.simulate_memory_shortage(true)
     go_to("2027-04-02T12:00:00Z")
     expect clerk().get("/statements/2027-03").body == march.body
@@ -83,17 +82,18 @@ test "tax that falls due in a closed month holds up the month that it's an adjus
 
 test "a full store refuses new sales, and still takes proofs, returns, rebookings and terms" {
   with_short_deadline(() => {
-    expect sell_today("A", "LH400").status() == 201 and sell_today("B", "LH401").status() == 201
+    expect sell("A", "LH400", lines: wine, on: today).status() == 201
+      and sell("B", "LH401", lines: wine, on: today).status() == 201
     runtime.simulate_memory_shortage(true)
-    expect refusal(sell_today("C", "LH400")) == "507 memory"
-    expect till().get("/sales/C").status() == 404 and sell_today("A", "LH400").status() == 200
+    expect refusal(sell("C", "LH400", lines: wine, on: today)) == "507 memory"
+    expect till().get("/sales/C").status() == 404
+      and sell("A", "LH400", lines: wine, on: today).status() == 200
 
-    expect shop.depart("LH400", at: "{today}T10:00:00Z", on: today).status() == 200
+    expect depart("LH400", at: "10:00:00", on: today).status() == 200
     expect wine_of("A") == "3 exported"
-    expect shop.give_back("B", "s1", [(1, 1)], at: "{today}T09:00:00Z").status() == 201
+    expect give_back("B", "s1", [(1, 1)], "09:00:00", today).status() == 201
     expect wine_of("B") == "1 returned, 2 pending"
-    rebooking = "\{\"to\":{shop.flight_json("LH402", today)}}"
-    expect shop.operations().post("/sales/B/rebookings", rebooking).status() == 201
+    expect rebook_sale("B", to: "LH402", on: today).status() == 201
     expect clerk().put("/rates/tobacco/{today}", `{"percent":150}`).status() == 200
 
     go_to("{today}T23:00:00Z")

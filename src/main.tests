@@ -3,7 +3,11 @@ import tasks
 import server/access_test { Customer }
 import server/request_search
 import server/scenarios { Reply, anonymous, kill, start }
-import ./shop { clerk, operations, shop_settings, till, with_shop }
+import ./shop {
+  clerk, close, created, depart, give_back, go_to, march_1, operations, owed, rebook_flight,
+  rebook_sale, refusal, rerate, sell, set_territory, shop_settings, till, wine_of, with_shop,
+  withdraw,
+}
 
 with scenarios
 
@@ -28,9 +32,9 @@ test "a garbled cursor gives the first page" {
   with_shop(() => {
     expect clerk().put("/deadlines/2027-03-01", `{"days":30}`).status() == 200
     for number in 1..=2 {
-      expect shop.set_territory("2027-01-0{number}", "FR").status() == 200
-      _ = shop.sell("r{number}", "LH1", sold_at: "2027-02-01T08:00:00Z")
-      expect shop.give_back("r1", "s{number}", [(1, 1)]).status() == 201
+      expect set_territory("2027-01-0{number}", "FR").status() == 200
+      expect sell("r{number}", "LH1", at: "2027-02-01T08:00:00Z").status() == 201
+      expect give_back("r1", "s{number}", [(1, 1)]).status() == 201
     }
 
     for list in [
@@ -73,10 +77,10 @@ test "a deadline is at most 3,650 days" {
 
 test "the territory's lists are sorted, can be overwritten, and come earliest first" {
   with_server(() => {
-    set = shop.set_territory("2026-11-03", "FR AT FR")
+    set = set_territory("2026-11-03", "FR AT FR")
     expect set.status() == 200 and set.body == `{"from":"2026-11-03","countries":["AT","FR"]}`
-    expect shop.set_territory("2026-01-01", "IT").status() == 200
-    expect shop.set_territory("2026-01-01", "").status() == 200
+    expect set_territory("2026-01-01", "IT").status() == 200
+    expect set_territory("2026-01-01", "").status() == 200
 
     expect operations().put("/territories/2026-11-03", `{"countries":["FR"]}`).status() == 403
     for body in [`{"countries":["FR","UK"]}`, `{"countries":["fr"]}`, `{"countries":null}`, `{}`] {
@@ -149,68 +153,67 @@ test "the server won't start without a real country and time zone" {
 // A sale that's already overdue, a return of part of it, and another flight's departure.
 fn send_news(i: Int) -> Reply {
   match i {
-    0 => till().put("/sales/late", shop.sale_json("LH1", sold_at: "2027-02-01T08:00:00Z"))
-    1 => shop.give_back("r1", "s1", [(1, 1)])
-    else => shop.depart("LH2")
+    0 => sell("late", "LH1", at: "2027-02-01T08:00:00Z")
+    1 => give_back("r1", "s1", [(1, 1)])
+    else => depart("LH2")
   }
 }
 
 test "whatever fails, what was acknowledged is kept, and a retry doesn't count twice" {
   with_shop(() => {
-    _ = shop.sell("r1", "LH1", sold_at: "2027-02-01T08:00:00Z")
-    _ = shop.sell("r2", "LH2", sold_at: "2027-02-01T08:00:00Z")
+    expect sell("r1", "LH1", at: "2027-02-01T08:00:00Z").status() == 201
+    expect sell("r2", "LH2", at: "2027-02-01T08:00:00Z").status() == 201
     replies = simulate(() => tasks.map_index(3, send_news))
-    if replies[0].end is :status(201) { expect shop.wine_of("late") == "3 taxable" }
-    if replies[1].end is :status(201) { expect shop.wine_of("r1") == "1 returned, 2 taxable" }
-    if replies[2].end is :status(200) { expect shop.wine_of("r2") == "3 exported" }
+    if replies[0].end is :status(201) { expect wine_of("late") == "3 taxable" }
+    if replies[1].end is :status(201) { expect wine_of("r1") == "1 returned, 2 taxable" }
+    if replies[2].end is :status(200) { expect wine_of("r2") == "3 exported" }
 
     expect tasks.map_index(3, send_news).all(reply => reply.status() is 200 | 201)
-    expect shop.owed("2027-02") == "33.50"
+    expect owed("2027-02") == "33.50"
     expect clerk().get("/statements/2027-02/entries").int_at("items.size") == 5
   })
 }
 
 test "whatever fails as a deadline ends, each sale is taxed once" {
   with_shop(() => {
-    for i in 0..3 { _ = shop.sell("r{i}", "LH1") }
-    shop.go_to("2027-03-11T22:59:50Z")
+    for i in 0..3 { expect sell("r{i}", "LH1").status() == 201 }
+    go_to("2027-03-11T22:59:50Z")
     simulate(() => scenarios.wait(20s))
     expect scenarios.becomes_true(5m, () => clerk().get("/statements/2027-03").status() == 200)
-    expect shop.owed("2027-03") == "53.10"
+    expect owed("2027-03") == "53.10"
     expect clerk().get("/statements/2027-03/entries").int_at("items.size") == 3
   })
 }
 
 test "proof that races with a closing is counted in just one month" {
   with_shop(() => {
-    _ = shop.sell("r1", "LH1", sold_at: "2027-02-01T08:00:00Z")
+    expect sell("r1", "LH1", at: "2027-02-01T08:00:00Z").status() == 201
     replies = simulate(only: [], () => {
-      tasks.map_index(2, i => if i == 0 { shop.close("2027-02") } else { shop.depart("LH1") })
+      tasks.map_index(2, i => if i == 0 { close("2027-02") } else { depart("LH1") })
     })
 
-    owed = (shop.owed("2027-02"), shop.owed("2027-03"))
-    expect replies[0].json_at("tax_owed") == owed.0
-    expect owed == ("0.00", "0.00") or owed == ("17.70", "-17.70")
+    end = (owed("2027-02"), owed("2027-03"))
+    expect replies[0].json_at("tax_owed") == end.0
+    expect end == ("0.00", "0.00") or end == ("17.70", "-17.70")
   })
 }
 
 // Sends each route a request that works, for the search below to vary.
 fn use_every_route(name: Str) -> Customer {
   _ = clerk().put("/rates/wine/2027-02-01", `{"percent":210}`)
-  _ = shop.sell(name, "LH1", sold_at: "2027-02-01T08:00:00Z")
-  _ = shop.sell("{name}-2", "LH2")
-  _ = shop.give_back(name, "s1", [(1, 1)], at: "2027-02-01T08:10:00Z")
+  expect sell(name, "LH1", at: "2027-02-01T08:00:00Z").status() == 201
+  expect sell("{name}-2", "LH2").status() == 201
+  _ = give_back(name, "s1", [(1, 1)], at: "2027-02-01T08:10:00Z")
   _ = clerk().put("/rates/wine/2027-02-01", `{"percent":21}`)
-  _ = shop.rerate(name)
-  _ = shop.close("2027-01")
-  _ = shop.set_territory("2027-01-01", "FR")
-  _ = shop.rebook_flight("LH1", to: "LH3")
-  _ = shop.rebook_sale("{name}-2", to: "LH1")
-  connection = "\{\"to\":{shop.flight_json("LH4")},\"onward\":[{shop.flight_json("LH1")}]}"
-  _ = operations().post("/sales/{name}/rebookings", connection)
-  _ = shop.depart("LH4", "FR", at: "2027-03-01T08:20:00Z")
-  _ = shop.depart("LH3")
-  _ = operations().delete("/flights/2027-03-01/LH3")
+  _ = rerate(name)
+  _ = close("2027-01")
+  _ = set_territory("2027-01-01", "FR")
+  _ = rebook_flight("LH1", to: "LH3")
+  _ = rebook_sale("{name}-2", to: "LH1")
+  _ = rebook_sale(name, to: "LH4", onward: ["LH1"])
+  _ = depart("LH4", "FR", at: "2027-03-01T08:20:00Z")
+  _ = depart("LH3")
+  _ = withdraw("LH3")
   Customer { people: [clerk(), operations(), till()] }
 }
 
@@ -228,13 +231,15 @@ test "times at the ends of the calendar are refused or handled" {
       expect clerk().put("/rates/{category}/0000-01-01", `{"percent":1000}`).status() == 200
     }
 
-    expect shop.sell("r1", "LH1", sold_at: "0000-01-01T00:00:00Z").json_at("tax") == "380.00"
-    expect shop.refusal(shop.depart("LH1", at: "0000-01-01T00:00:00Z")) == "400 far_from_schedule"
-    expect shop.refusal(shop.depart("LH1", at: "9999-12-31T23:59:59Z")) == "400 in_future"
-    expect shop.depart("LH1", on: "0000-01-01").contains("from 0000-01-01 to 0000-01-04")
-    expect shop.depart("LH1", on: "9999-12-30").contains("from 9999-12-29 to 9999-12-31")
-    expect shop.postpone("LH1", on: "2027-03-01", to: "0000-01-01").status() == 200
-    expect shop.depart("LH1", at: "0000-01-01T00:00:00Z", on: "0000-01-01").status() == 200
-    expect shop.close("0000-01").status() == 200 and shop.owed("9999-12") == "0.00"
+    expect created(sell("r1", "LH1", at: "0000-01-01T00:00:00Z")).json_at("tax") == "380.00"
+    expect refusal(depart("LH1", at: "0000-01-01T00:00:00Z")) == "400 far_from_schedule"
+    expect refusal(depart("LH1", at: "9999-12-31T23:59:59Z")) == "400 in_future"
+    expect depart("LH1", at: "{march_1}T08:30:00Z", on: "0000-01-01")
+      .contains("from 0000-01-01 to 0000-01-04")
+    expect depart("LH1", at: "{march_1}T08:30:00Z", on: "9999-12-30")
+      .contains("from 9999-12-29 to 9999-12-31")
+    expect rebook_flight("LH1", to: "0000-01-01/LH1").status() == 200
+    expect depart("LH1", at: "0000-01-01T00:00:00Z", on: "0000-01-01").status() == 200
+    expect close("0000-01").status() == 200 and owed("9999-12") == "0.00"
   })
 }

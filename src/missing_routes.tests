@@ -1,5 +1,8 @@
 import server/scenarios { kill, start }
-import ./shop { cancel, clerk, depart, give_back, go_to, sell, till, wine_of, with_shop }
+import ./shop {
+  cancel, clerk, created, depart, give_back, go_to, rebook_flight, sell, till, wine_of, with_shop,
+  with_shop_in_january,
+}
 
 with scenarios
 
@@ -10,7 +13,7 @@ fn missing(query: Str = "") -> List<Text> {
 
 test "unproven units become taxable when their deadline ends at the airport" {
   with_shop(() => {
-    _ = sell("r1", "LH400")
+    expect sell("r1", "LH400").status() == 201
     expect give_back("r1", "s1", [(1, 1)]).status() == 201
     go_to("2027-03-11T22:59:50Z")
     expect wine_of("r1") == "1 returned, 2 pending"
@@ -26,7 +29,7 @@ test "unproven units become taxable when their deadline ends at the airport" {
 
 test "a deadline that ends while the server is down isn't missed" {
   with_shop(() => {
-    _ = sell("r1", "LH400")
+    expect sell("r1", "LH400").status() == 201
     kill()
     scenarios.wait(20 * scenarios.day)
     start([])
@@ -37,27 +40,27 @@ test "a deadline that ends while the server is down isn't missed" {
 
 test "late proof and late returns end the tax, and losing a proof late brings it at once" {
   with_shop(() => {
-    _ = sell("r1", "LH1")
-    _ = sell("r2", "LH2")
+    expect sell("r1", "LH1").status() == 201
+    expect sell("r2", "LH2").status() == 201
     expect depart("LH2").status() == 200
     go_to("2027-03-20T12:00:00Z")
     expect wine_of("r1") == "3 taxable" and wine_of("r2") == "3 exported"
 
     expect give_back("r1", "s1", [(1, 1)], at: "2027-03-19T08:00:00Z").json_at("tax") == "15.80"
-    expect shop.postpone("LH1", on: "2027-03-01", to: "2027-03-20").status() == 200
+    expect rebook_flight("LH1", to: "2027-03-20/LH1").status() == 200
     expect depart("LH1", at: "2027-03-20T08:00:00Z", on: "2027-03-20").status() == 200
     expect wine_of("r1") == "2 exported, 1 returned"
     expect cancel("LH2").status() == 200 and wine_of("r2") == "3 taxable"
-    expect sell("r3", "LH3").json_at("tax") == "17.70"
+    expect created(sell("r3", "LH3")).json_at("tax") == "17.70"
   })
 }
 
 test "missing proofs are listed by deadline, without what has left or come back" {
   with_shop(() => {
-    _ = sell("recent", "LH1")
-    _ = sell("stale", "LH2", sold_at: "2027-02-01T08:00:00Z")
-    _ = sell("gone", "LH3")
-    _ = sell("back", "LH1")
+    expect sell("recent", "LH1").status() == 201
+    expect sell("stale", "LH2", at: "2027-02-01T08:00:00Z").status() == 201
+    expect sell("gone", "LH3").status() == 201
+    expect sell("back", "LH1").status() == 201
     expect cancel("LH2").status() == 200 and depart("LH3").status() == 200
     expect give_back("back", "s1", [(1, 3), (2, 2)]).status() == 201
     expect give_back("stale", "s1", [(1, 3)]).status() == 201
@@ -73,7 +76,7 @@ test "missing proofs are listed by deadline, without what has left or come back"
 }
 
 test "missing proofs can't be listed in pages of 0 or over 500, or as exported" {
-  shop.with_shop_in_january(() => {
+  with_shop_in_january(() => {
     for query in ["limit=0", "limit=501", "standing=exported"] {
       expect clerk().get("/missing-proofs?{query}").status() == 400
     }

@@ -2,7 +2,10 @@
 import tasks
 import server/scenarios { Reply }
 import ./main
-import ./shop { clerk, go_to, operations, rerate, tax_of, till, wine_of }
+import ./shop {
+  cancel, clerk, close, depart, give_back, go_to, november_2, operations, owed, rerate, sell,
+  shop_settings, tax_of, till, wine, wine_of,
+}
 
 with scenarios
 
@@ -12,7 +15,7 @@ fn set_rate(category: Str, percent: Str, from: Str = "2026-01-01") {
 
 // It's noon on 2027-01-07 at the airport, and the clerk has typed 190 for 19.
 fn with_mistyped_rate(scene: fn()) {
-  scenarios.run(main.main, settings: shop.shop_settings, () => {
+  scenarios.run(main.main, settings: shop_settings, () => {
     go_to("2027-01-07T11:00:00Z")
     set_rate("wine", "190")
     set_rate("tobacco", "7")
@@ -21,9 +24,7 @@ fn with_mistyped_rate(scene: fn()) {
   })
 }
 
-fn sell(receipt: Str, sold_at: Str = "2027-01-05T08:00:00Z", lines: Str = shop.wine) -> Reply {
-  till().put("/sales/{receipt}", shop.sale_json("LH400", sold_at, lines, on: "2027-01-05"))
-}
+const january_5 = "2027-01-05"
 
 const wine_and_tobacco = `
   [{"item":"Riesling","category":"wine","quantity":3,"unit_price":10.00},
@@ -46,8 +47,8 @@ fn at_stake() -> List<Text> {
 
 test "the clerk rerates one sale, which says so, and keeps its new rate" {
   with_mistyped_rate(() => {
-    expect sell("A").status() == 201
-    b = sell("B")
+    expect sell("A", lines: wine, on: january_5).status() == 201
+    b = sell("B", lines: wine, on: january_5)
     set_rate("wine", "19")
     expect at_stake() == ["A 57.00", "B 57.00"]
 
@@ -59,10 +60,13 @@ test "the clerk rerates one sale, which says so, and keeps its new rate" {
     expect show("B").body == b.body and rates_of(b) == ["190.000"] and not b.contains("rerated")
 
     go_to("2027-01-07T12:00:00Z")
-    for again in [rerate("A"), sell("A")] { expect again.status() == 200 and again.body == a.body }
+    for again in [rerate("A"), sell("A", lines: wine, on: january_5)] {
+      expect again.status() == 200 and again.body == a.body
+    }
+
     scenarios.kill()
     scenarios.start([])
-    expect show("A").body == a.body and sell("A").body == a.body
+    expect show("A").body == a.body and sell("A", lines: wine, on: january_5).body == a.body
 
     for other in [till(), operations()] { expect other.post("/sales/B/rerate", "").status() == 403 }
     expect show("B").body == b.body and rerate("C").status() == 404
@@ -71,8 +75,8 @@ test "the clerk rerates one sale, which says so, and keeps its new rate" {
 
 test "a sale is rerated by its day at the airport, as often as it's needed" {
   with_mistyped_rate(() => {
-    a = sell("A", "2027-01-04T22:59:59Z")
-    expect sell("B", "2027-01-04T23:00:00Z").status() == 201
+    a = sell("A", lines: wine, at: "2027-01-04T22:59:59Z", on: january_5)
+    expect sell("B", lines: wine, at: "2027-01-04T23:00:00Z", on: january_5).status() == 201
     set_rate("wine", "19", from: "2027-01-05")
     set_rate("wine", "25", from: "2027-01-06")
     expect rerate("A").body == a.body and rates_of(a) == ["190.000"] and not a.contains("rerated")
@@ -88,8 +92,8 @@ test "a sale is rerated by its day at the airport, as often as it's needed" {
 
 test "a rerated sale keeps its returns and its deadline, and falls due at its new rates" {
   with_mistyped_rate(() => {
-    expect sell("A", lines: wine_and_tobacco).status() == 201
-    expect shop.give_back("A", "s1", [(1, 1)], at: "2027-01-05T08:10:00Z").status() == 201
+    expect sell("A", lines: wine_and_tobacco, on: january_5).status() == 201
+    expect give_back("A", "s1", [(1, 1)], on: january_5).status() == 201
     set_rate("wine", "19")
     expect clerk().put("/deadlines/2026-01-01", `{"days":1}`).status() == 200
 
@@ -108,12 +112,12 @@ test "a rerated sale keeps its returns and its deadline, and falls due at its ne
 
 test "a cleared sale is rerated too, and owes at the new rate if it loses its proof" {
   with_mistyped_rate(() => {
-    expect shop.depart("LH400", at: "2026-11-02T10:00:00Z", on: "2026-11-02").status() == 200
-    shop.sell_in_november("A")
+    expect depart("LH400", at: "10:00:00", on: november_2).status() == 200
+    expect sell("A", lines: wine, on: november_2).status() == 201
     set_rate("wine", "19")
     expect rates_of(rerate("A")) == ["19.000"]
     expect wine_of("A") == "3 exported" and tax_of("A") == "0.00"
-    expect shop.cancel("LH400", on: "2026-11-02").status() == 200 and tax_of("A") == "5.70"
+    expect cancel("LH400", on: november_2).status() == 200 and tax_of("A") == "5.70"
   })
 }
 
@@ -128,10 +132,10 @@ fn rows_of(month: Str, list: Str) -> List<Text> {
 
 test "rerating a taxable sale corrects its month, if that's still open" {
   with_mistyped_rate(() => {
-    shop.sell_in_november("A")
+    expect sell("A", lines: wine, on: november_2).status() == 201
     set_rate("wine", "19")
     expect rerate("A").json_at("tax") == "5.70" and rerate("A").status() == 200
-    expect rows_of("2026-11", "due") == ["19.000 3 30.00 5.70"] and shop.owed("2027-01") == "0.00"
+    expect rows_of("2026-11", "due") == ["19.000 3 30.00 5.70"] and owed("2027-01") == "0.00"
 
     entries = clerk().get("/statements/2026-11/entries")
     expect entries.int_at("items.size") == 2 and entries.json_at("items.1.tax") == "-51.30"
@@ -142,13 +146,13 @@ test "rerating a taxable sale corrects its month, if that's still open" {
 
 test "once its month is closed, that's an adjustment, and late proof takes back the new tax" {
   with_mistyped_rate(() => {
-    shop.sell_in_november("A")
-    november = shop.close("2026-11")
+    expect sell("A", lines: wine, on: november_2).status() == 201
+    november = close("2026-11")
     set_rate("wine", "19")
-    expect rerate("A").status() == 200 and shop.owed("2027-01") == "-51.30"
+    expect rerate("A").status() == 200 and owed("2027-01") == "-51.30"
     expect rows_of("2027-01", "adjustments") == ["19.000 3 30.00 5.70", "190.000 -3 -30.00 -57.00"]
 
-    expect shop.depart("LH400", at: "2026-11-02T10:00:00Z", on: "2026-11-02").status() == 200
+    expect depart("LH400", at: "10:00:00", on: november_2).status() == 200
     expect rows_of("2027-01", "adjustments") == ["190.000 -3 -30.00 -57.00"]
     expect clerk().get("/statements/2026-11").body == november.body
   })
@@ -156,11 +160,11 @@ test "once its month is closed, that's an adjustment, and late proof takes back 
 
 test "a rerating that races with a return and a closing leaves nothing at the old rate" {
   with_mistyped_rate(() => {
-    shop.sell_in_november("A")
+    expect sell("A", lines: wine, on: november_2).status() == 201
     set_rate("wine", "19")
     replies = simulate(only: [], () => tasks.map_index(4, i => match i {
-      0 => shop.close("2026-11")
-      1 => shop.give_back("A", "s1", [(1, 1)], at: "2026-11-02T08:10:00Z")
+      0 => close("2026-11")
+      1 => give_back("A", "s1", [(1, 1)], "08:10:00", november_2)
       else => rerate("A")
     }))
 
@@ -180,7 +184,7 @@ test "a rerating that races with a return and a closing leaves nothing at the ol
 
 test "whatever fails, an acknowledged rerating is kept, and a retry doesn't count twice" {
   with_mistyped_rate(() => {
-    shop.sell_in_november("A")
+    expect sell("A", lines: wine, on: november_2).status() == 201
     set_rate("wine", "19")
     reply = simulate(() => rerate("A"))
     if reply.end is :status(200) { expect show("A").body == reply.body }

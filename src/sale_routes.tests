@@ -1,7 +1,8 @@
 import tasks
 import server/scenarios
 import ./shop {
-  basket, clerk, give_back, other_till, refusal, sale_json, sell, till, wine_of, with_shop,
+  basket, clerk, created, give_back, november_2, other_till, owed, refusal, sell, till, wine,
+  wine_of, with_shop, with_shop_in_january,
 }
 
 with scenarios
@@ -9,12 +10,12 @@ with scenarios
 test "a sale keeps the terms of its day at the airport" {
   with_shop(() => {
     expect clerk().put("/rates/wine/2027-03-01", `{"percent":21}`).status() == 200
-    february = sell("r1", "lh 0400", sold_at: "2027-02-28T22:59:59Z")
+    february = created(sell("r1", "lh 0400", at: "2027-02-28T22:59:59Z"))
     expect february.json_at("lines.0.percent") == "19.000"
     expect february.text_at("deadline") == "2027-03-10"
     expect february.text_at("sold_for.number") == "LH400"
 
-    march = sell("r2", "LH400", sold_at: "2027-02-28T23:00:00Z")
+    march = created(sell("r2", "LH400", at: "2027-02-28T23:00:00Z"))
     expect march.json_at("lines.0.percent") == "21.000"
       and march.text_at("deadline") == "2027-03-11"
 
@@ -27,34 +28,34 @@ test "a sale keeps the terms of its day at the airport" {
 test "a sale that's sent twice counts once, and another can't take its number" {
   with_shop(() => {
     sold_at = "2027-03-01T08:00:00.123456789Z"
-    first = sell("r1", "LH400", sold_at)
+    first = created(sell("r1", at: sold_at))
     scenarios.kill()
     scenarios.start([])
-    again = till().put("/sales/r1", sale_json("LH400", sold_at))
+    again = sell("r1", at: sold_at)
     expect again.status() == 200 and again.body == first.body
 
-    for (register, body) in [
-      (other_till(), sale_json("LH400", sold_at)),
-      (till(), sale_json("LH401", sold_at)),
-      (till(), sale_json("LH400")),
-      (till(), sale_json("LH400", sold_at, basket.replace("10.00", "1.00"))),
+    for reply in [
+      sell("r1", at: sold_at, by: other_till()),
+      sell("r1", "LH401", at: sold_at),
+      sell("r1"),
+      sell("r1", lines: basket.replace("10.00", "1.00"), at: sold_at),
     ] {
-      expect refusal(register.put("/sales/r1", body)) == "409 receipt_taken"
+      expect refusal(reply) == "409 receipt_taken"
     }
   })
 }
 
 test "a sale is refused if it makes no sense or has no terms" {
   with_shop(() => {
-    for (body, expected) in [
-      (sale_json("LH400", sold_at: "2027-03-01T10:00:00Z"), "400 in_future"),
-      (sale_json("LH400", sold_at: "9999-12-31T23:59:59Z"), "400 in_future"),
-      (sale_json("LH400", sold_at: "2026-12-31T12:00:00Z"), "409 no_deadline"),
-      (sale_json("LH400", sold_at: "0000-01-01T00:00:00Z"), "409 no_deadline"),
-      (sale_json("LH400", lines: basket.replace("wine", "gin")), "409 no_rate"),
-      (sale_json("LH400", lines: basket.replace("10.00", "1000000000")), "400 too_valuable"),
+    for (reply, expected) in [
+      (sell("r1", at: "2027-03-01T10:00:00Z"), "400 in_future"),
+      (sell("r1", at: "9999-12-31T23:59:59Z"), "400 in_future"),
+      (sell("r1", at: "2026-12-31T12:00:00Z"), "409 no_deadline"),
+      (sell("r1", at: "0000-01-01T00:00:00Z"), "409 no_deadline"),
+      (sell("r1", lines: basket.replace("wine", "gin")), "409 no_rate"),
+      (sell("r1", lines: basket.replace("10.00", "1000000000")), "400 too_valuable"),
     ] {
-      expect refusal(till().put("/sales/r1", body)) == expected
+      expect refusal(reply) == expected
     }
 
     for lines in [
@@ -63,17 +64,17 @@ test "a sale is refused if it makes no sense or has no terms" {
       basket.replace("10.00", "-1"),
       basket.replace("10.00", "0.001"),
     ] {
-      expect till().put("/sales/r1", sale_json("LH400", lines: lines)).status() == 400
+      expect sell("r1", lines: lines).status() == 400
     }
 
-    expect till().put("/sales/r1", sale_json("soon")).status() == 400
+    expect sell("r1", "soon").status() == 400
     expect till().get("/sales/r1").status() == 404
   })
 }
 
 test "goods come back a few at a time, and a repeated return counts once" {
   with_shop(() => {
-    _ = sell("r1", "LH400")
+    expect sell("r1", "LH400").status() == 201
     expect give_back("r1", "s1", [(1, 1)]).status() == 201
     expect give_back("r1", "s1", [(1, 1)]).status() == 200
     expect refusal(give_back("r1", "s1", [(1, 2)])) == "409 slip_taken"
@@ -84,13 +85,13 @@ test "goods come back a few at a time, and a repeated return counts once" {
     expect till().get("/sales/r1/returns").int_at("items.size") == 2
 
     // A late repeat of the sale doesn't undo its returns.
-    expect till().put("/sales/r1", sale_json("LH400")).int_at("lines.0.units.returned") == 3
+    expect sell("r1", "LH400").int_at("lines.0.units.returned") == 3
   })
 }
 
 test "a return is refused whole if any of it is wrong" {
   with_shop(() => {
-    _ = sell("r1", "LH400")
+    expect sell("r1", "LH400").status() == 201
     expect refusal(give_back("r1", "s1", [(1, 1), (2, 3)])) == "409 too_many_units"
     expect refusal(give_back("r1", "s1", [(1, 2), (1, 2)])) == "409 too_many_units"
     for line in [Int.min_value(), 0, 3] {
@@ -107,7 +108,7 @@ test "a return is refused whole if any of it is wrong" {
 
 test "returns that race can't take back more than was sold" {
   with_shop(() => {
-    _ = sell("r1", "LH400")
+    expect sell("r1", "LH400").status() == 201
     statuses = simulate(only: [], () => {
       tasks.map_index(3, i => give_back("r1", "s{i}", [(1, 2)]).status())
     })
@@ -117,29 +118,31 @@ test "returns that race can't take back more than was sold" {
 }
 
 test "a return's number belongs to the register that sent it, and the sale's list shows that" {
-  shop.with_shop_in_january(() => {
-    shop.sell_in_november("A")
-    body = `{"returned_at":"2026-11-02T09:00:00Z","lines":[{"line":1,"quantity":1}]}`
-    expect other_till().put("/sales/A/returns/s1", body).status() == 201
-    expect refusal(till().put("/sales/A/returns/s1", body)) == "409 slip_taken"
-    expect other_till().put("/sales/A/returns/s1", body).status() == 200
+  with_shop_in_january(() => {
+    expect sell("A", lines: wine, on: november_2).status() == 201
+    expect give_back("A", "s1", [(1, 1)], "09:00:00", november_2, other_till()).status() == 201
+    expect refusal(give_back("A", "s1", [(1, 1)], "09:00:00", november_2)) == "409 slip_taken"
+    expect give_back("A", "s1", [(1, 1)], "09:00:00", november_2, other_till()).status() == 200
 
     expect till().get("/sales/A/returns").json_at("items")
       == `[{"slip":"s1","register":"till-2","returned_at":"2026-11-02T09:00:00.000Z",`
         + `"lines":[{"line":1,"quantity":1}]}]`
-    expect shop.owed("2026-11") == "3.80" and till().get("/sales/B/returns").status() == 404
+    expect owed("2026-11") == "3.80" and till().get("/sales/B/returns").status() == 404
   })
 }
 
 test "receipts' and returns' numbers are compared exactly" {
-  shop.with_shop_in_january(() => {
-    for receipt in ["r-1", "R-1"] { shop.sell_in_november(receipt) }
-    expect shop.owed("2026-11") == "11.40"
-    for slip in ["1", "01"] {
-      expect give_back("R-1", slip, [(1, 1)], "2026-11-02T09:00:00Z").status() == 201
+  with_shop_in_january(() => {
+    for receipt in ["r-1", "R-1"] {
+      expect sell(receipt, lines: wine, on: november_2).status() == 201
     }
 
-    expect shop.owed("2026-11") == "7.60"
+    expect owed("2026-11") == "11.40"
+    for slip in ["1", "01"] {
+      expect give_back("R-1", slip, [(1, 1)], "09:00:00", november_2).status() == 201
+    }
+
+    expect owed("2026-11") == "7.60"
   })
 }
 
@@ -148,7 +151,7 @@ fn wine_line(item: Str = "Riesling", quantity: Int = 3) -> Text {
 }
 
 test "a sale has up to 200 lines of up to 10,000 units, and names of up to 200 bytes" {
-  shop.with_shop_in_january(() => {
+  with_shop_in_january(() => {
     for (lines, status) in [
       (List.filled(201, wine_line()).join(","), 400),
       (wine_line(quantity: 10_001), 400),
@@ -156,10 +159,9 @@ test "a sale has up to 200 lines of up to 10,000 units, and names of up to 200 b
       (wine_line("é".repeat(101)), 400),
       (wine_line("é".repeat(100), 10_000), 201),
     ] {
-      body = sale_json("LH400", "2026-11-02T08:00:00Z", "[{lines}]", "2026-11-02")
-      expect till().put("/sales/A", body).status() == status
+      expect sell("A", lines: "[{lines}]", on: november_2).status() == status
     }
 
-    expect shop.owed("2026-11") == "19000.00"
+    expect owed("2026-11") == "19000.00"
   })
 }

@@ -1,5 +1,6 @@
-// The callers and settings that the scenes share. A scene starts on 2027-03-01, just after 09:00
-// UTC, which is 10:00 at the airport.
+// The callers, requests and settings that the scenes share. A scene starts on 2027-03-01, just
+// after 09:00 UTC, which is 10:00 at the airport. A helper that sends a change returns the reply,
+// and leaves it to the test to check.
 import json
 import time
 import server/scenarios { Reply, TestClient, as_user }
@@ -21,6 +22,9 @@ pub fn till() -> TestClient { client("till-1") }
 pub fn other_till() -> TestClient { client("till-2") }
 pub fn operations() -> TestClient { client("olga") }
 pub fn clerk() -> TestClient { client("carl") }
+
+// Operations, as they send a request that they may retry.
+pub fn keyed(key: Str) -> TestClient { operations().with_header("idempotency-key", key) }
 
 // Wine is taxed at 19% and tobacco at 150%, and proof may take ten days.
 pub fn set_terms() {
@@ -61,31 +65,42 @@ pub const basket = `
 
 pub const wine = `[{"item":"Riesling","category":"wine","quantity":3,"unit_price":10.00}]`
 
-// Here and below, `on` is a flight's scheduled date.
-pub fn flight_json(number: Str, on: Str = "2027-03-01") -> Text {
-  "\{\"number\":\"{number}\",\"date\":\"{on}\"}"
+pub const march_1 = "2027-03-01"
+pub const november_2 = "2026-11-02"
+
+// Here and below, `on` is the day that a request is about. A flight is on that day unless it has a
+// date of its own, as in "2026-12-02/LH400".
+fn flight_json(flight: Str, on: Str) -> Text {
+  (date, number) = if flight.cut('/') is (day, some(rest)) { (day, rest) } else { (on, flight) }
+  "\{\"number\":\"{number}\",\"date\":\"{date}\"}"
 }
 
-pub fn sale_json(
-  number: Str,
-  sold_at: Str = "2027-03-01T08:00:00Z",
+// So is a time such as "08:00:00", which is in UTC, unless it's a whole timestamp.
+fn timestamp_of(at: Str, on: Str) -> Text {
+  if at.has('T') { at } else { "{on}T{at}Z" }
+}
+
+// The members of a body that name a journey, with its first flight under `name`.
+fn journey_json(name: Str, first: Str, onward: [Str]?, on: Str) -> Text {
+  member = "\"{name}\":{flight_json(first, on)}"
+  flights = onward else return member
+  "{member},\"onward\":[{flights.map(flight => flight_json(flight, on)).join(",")}]"
+}
+
+pub fn sell(
+  receipt: Str,
+  flight: Str = "LH400",
+  onward: [Str]? = none,
   lines: Str = basket,
-  on: Str = "2027-03-01",
-) -> Text {
-  "\{\"sold_at\":\"{sold_at}\",\"flight\":{flight_json(number, on)},\"lines\":{lines}}"
-}
-
-// Sells the basket for a flight of March 1.
-pub fn sell(receipt: Str, number: Str, sold_at: Str = "2027-03-01T08:00:00Z") -> Reply {
-  reply = till().put("/sales/{receipt}", sale_json(number, sold_at))
-  expect reply.status() == 201
-  reply
-}
-
-// Sells just the basket's wine, on 2026-11-02.
-pub fn sell_in_november(receipt: Str, number: Str = "LH400", on: Str = "2026-11-02") {
-  body = sale_json(number, "2026-11-02T08:00:00Z", wine, on)
-  expect till().put("/sales/{receipt}", body).status() == 201
+  at: Str = "08:00:00",
+  on: Str = march_1,
+  by: TestClient = till(),
+) -> Reply {
+  journey = journey_json("flight", flight, onward, on)
+  by.put(
+    "/sales/{receipt}",
+    "\{\"sold_at\":\"{timestamp_of(at, on)}\",{journey},\"lines\":{lines}}",
+  )
 }
 
 // Returns some of a sale's goods. Each of `lines` is a line's number and a quantity.
@@ -93,39 +108,44 @@ pub fn give_back(
   receipt: Str,
   slip: Str,
   lines: [(Int, Int)],
-  at: Str = "2027-03-01T08:10:00Z",
+  at: Str = "08:10:00",
+  on: Str = march_1,
+  by: TestClient = till(),
 ) -> Reply {
   items = lines.map(((line, quantity)) => "\{\"line\":{line},\"quantity\":{quantity}}").join(",")
-  till().put("/sales/{receipt}/returns/{slip}", "\{\"returned_at\":\"{at}\",\"lines\":[{items}]}")
+  body = "\{\"returned_at\":\"{timestamp_of(at, on)}\",\"lines\":[{items}]}"
+  by.put("/sales/{receipt}/returns/{slip}", body)
 }
 
 pub fn depart(
   number: Str,
   destination: Str = "US",
-  at: Str = "2027-03-01T08:30:00Z",
-  on: Str = "2027-03-01",
+  at: Str = "08:30:00",
+  on: Str = march_1,
+  by: TestClient = operations(),
 ) -> Reply {
-  body = json.object().put("status", "departed").put("at", at).put("destination", destination)
-  operations().put("/flights/{on}/{number}", body.finish())
+  body = json.object()
+    .put("status", "departed")
+    .put("at", timestamp_of(at, on))
+    .put("destination", destination)
+  by.put("/flights/{on}/{number}", body.finish())
 }
 
-pub fn cancel(number: Str, on: Str = "2027-03-01") -> Reply {
+pub fn cancel(number: Str, on: Str = march_1) -> Reply {
   operations().put("/flights/{on}/{number}", `{"status":"canceled"}`)
 }
 
-pub fn rebook_flight(number: Str, to: Str, on: Str = "2027-03-01") -> Reply {
+pub fn withdraw(number: Str, on: Str = march_1, by: TestClient = operations()) -> Reply {
+  by.delete("/flights/{on}/{number}")
+}
+
+pub fn rebook_flight(number: Str, to: Str, on: Str = march_1) -> Reply {
   body = "\{\"status\":\"rebooked\",\"to\":{flight_json(to, on)}}"
   operations().put("/flights/{on}/{number}", body)
 }
 
-// Rebooks a flight to the one that has its number on another date.
-pub fn postpone(number: Str, on: Str, to: Str) -> Reply {
-  body = "\{\"status\":\"rebooked\",\"to\":{flight_json(number, to)}}"
-  operations().put("/flights/{on}/{number}", body)
-}
-
-pub fn rebook_sale(receipt: Str, to: Str) -> Reply {
-  operations().post("/sales/{receipt}/rebookings", "\{\"to\":{flight_json(to)}}")
+pub fn rebook_sale(receipt: Str, to: Str, onward: [Str]? = none, on: Str = march_1) -> Reply {
+  operations().post("/sales/{receipt}/rebookings", "\{{journey_json("to", to, onward, on)}}")
 }
 
 pub fn rerate(receipt: Str) -> Reply { clerk().post("/sales/{receipt}/rerate", "") }
@@ -148,6 +168,12 @@ pub fn wine_of(receipt: Str) -> Text {
 
 // The status and code of a refusal, as in "409 no_rate".
 pub fn refusal(reply: Reply) -> Text { "{reply.status()} {reply.text_at("error")}" }
+
+// Checks that a reply is a 201, for a test that goes on to read it.
+pub fn created(take reply: Reply) -> Reply {
+  expect reply.status() == 201
+  reply
+}
 
 // Sets the server's clock, and gives its jobs five seconds to notice.
 pub fn go_to(timestamp: Str) {

@@ -1,6 +1,7 @@
 import server/scenarios
 import ./shop {
-  basket, cancel, clerk, depart, give_back, go_to, owed, refusal, sale_json, sell, till, with_shop,
+  basket, cancel, clerk, depart, give_back, go_to, november_2, owed, rebook_sale, refusal, sell,
+  wine, with_shop, with_shop_in_january,
 }
 
 with scenarios
@@ -8,11 +9,13 @@ with scenarios
 test "a statement adds up what fell due in its month, by category and rate" {
   with_shop(() => {
     expect clerk().put("/rates/wine/2027-03-01", `{"percent":21}`).status() == 200
-    _ = sell("r1", "LH1")
-    _ = sell("r2", "LH1")
-    _ = sell("r3", "LH1", sold_at: "2027-02-18T12:00:00Z")  // Its deadline is February 28.
-    _ = sell("r4", "LH1", sold_at: "2027-02-17T12:00:00Z")
-    _ = sell("gone", "LH2")
+    expect sell("r1", "LH1").status() == 201
+    expect sell("r2", "LH1").status() == 201
+
+    // Its deadline is February 28.
+    expect sell("r3", "LH1", at: "2027-02-18T12:00:00Z").status() == 201
+    expect sell("r4", "LH1", at: "2027-02-17T12:00:00Z").status() == 201
+    expect sell("gone", "LH2").status() == 201
     expect depart("LH2").status() == 200
     expect owed("2027-02") == "17.70" and owed("2027-03") == "17.70"
 
@@ -27,7 +30,7 @@ test "a statement adds up what fell due in its month, by category and rate" {
 
 test "late proof corrects a month that's still open, and its entries say why" {
   with_shop(() => {
-    _ = sell("r1", "LH1")
+    expect sell("r1", "LH1").status() == 201
     go_to("2027-04-02T12:00:00Z")
     expect give_back("r1", "s1", [(1, 1)]).status() == 201 and owed("2027-03") == "15.80"
     expect depart("LH1").status() == 200 and depart("LH1").status() == 200
@@ -46,8 +49,8 @@ test "late proof corrects a month that's still open, and its entries say why" {
 
 test "rounding leaves nothing behind when goods come back one at a time" {
   with_shop(() => {
-    cheap = sale_json("LH1", "2027-02-01T08:00:00Z", basket.replace("10.00", "0.03"))
-    expect till().put("/sales/r1", cheap).status() == 201 and owed("2027-02") == "12.02"
+    cheap = sell("r1", "LH1", lines: basket.replace("10.00", "0.03"), at: "2027-02-01T08:00:00Z")
+    expect cheap.status() == 201 and owed("2027-02") == "12.02"
     for at, left in ["12.01", "12.01", "12.00"] {
       expect give_back("r1", "s{at}", [(1, 1)]).status() == 201 and owed("2027-02") == left
     }
@@ -56,7 +59,7 @@ test "rounding leaves nothing behind when goods come back one at a time" {
 
 test "proof that arrives after its month is closed is an adjustment in the current month" {
   with_shop(() => {
-    _ = sell("r1", "LH1")
+    expect sell("r1", "LH1").status() == 201
     go_to("2027-04-02T12:00:00Z")
     march = shop.close("2027-03")
     expect march.json_at("tax_owed") == "17.70" and march.json_at("is_closed") == "true"
@@ -76,13 +79,13 @@ test "proof that arrives after its month is closed is an adjustment in the curre
 
 test "a late sale, a late return and a lost proof are adjustments too" {
   with_shop(() => {
-    _ = sell("r1", "LH1")
+    expect sell("r1", "LH1").status() == 201
     expect depart("LH1").status() == 200
     go_to("2027-04-02T12:00:00Z")
     expect shop.close("2027-03").json_at("tax_owed") == "0.00"
 
     expect cancel("LH1").status() == 200 and owed("2027-04") == "17.70"
-    _ = sell("r2", "LH2", sold_at: "2027-01-05T12:00:00Z")
+    expect sell("r2", "LH2", at: "2027-01-05T12:00:00Z").status() == 201
     expect give_back("r1", "s1", [(2, 2)]).status() == 201
     expect clerk().get("/statements/2027-04").json_at("tax_adjusted") == "23.40"
     expect owed("2027-01") == "0.00" and owed("2027-03") == "0.00"
@@ -91,8 +94,8 @@ test "a late sale, a late return and a lost proof are adjustments too" {
 
 test "months close in order, once they've ended" {
   with_shop(() => {
-    _ = sell("r1", "LH1", sold_at: "2027-02-01T12:00:00Z")
-    _ = sell("r2", "LH1")
+    expect sell("r1", "LH1", at: "2027-02-01T12:00:00Z").status() == 201
+    expect sell("r2", "LH1").status() == 201
     go_to("2027-03-31T21:59:00Z")
     expect refusal(shop.close("2027-03")) == "409 not_ended"
     expect refusal(shop.close("9999-12")) == "409 not_ended"
@@ -104,7 +107,7 @@ test "months close in order, once they've ended" {
 
 test "a closed month stays closed when the clock is set back into it" {
   with_shop(() => {
-    _ = sell("r1", "LH1")
+    expect sell("r1", "LH1").status() == 201
     go_to("2027-04-02T12:00:00Z")
     expect shop.close("2027-03").status() == 200
     go_to("2027-03-25T12:00:00Z")
@@ -114,12 +117,10 @@ test "a closed month stays closed when the clock is set back into it" {
 }
 
 test "rebooking a passenger to a flight that has left takes back the tax, and its entry says so" {
-  shop.with_shop_in_january(() => {
-    on = "2026-11-02"
-    shop.sell_in_november("A")
-    expect depart("LH402", at: "{on}T10:00:00Z", on: on).status() == 200
-    rebooking = "\{\"to\":{shop.flight_json("LH402", on)}}"
-    expect shop.operations().post("/sales/A/rebookings", rebooking).status() == 201
+  with_shop_in_january(() => {
+    expect sell("A", lines: wine, on: november_2).status() == 201
+    expect depart("LH402", at: "10:00:00", on: november_2).status() == 200
+    expect rebook_sale("A", to: "LH402", on: november_2).status() == 201
 
     entries = clerk().get("/statements/2026-11/entries")
     expect entries.int_at("items.size") == 2
