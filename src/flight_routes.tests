@@ -2,9 +2,9 @@ import tasks
 import server/scenarios
 import ./main
 import ./shop {
-  cancel, clerk, close, created, depart, gap_of, give_back, keyed, november_2, operations, owed,
-  rebook_flight, rebook_sale, refusal, sell, set_terms, set_territory, shop_settings, tax_of, till,
-  wine, wine_of, with_shop, with_shop_in_january,
+  cancel, clerk, close, created, depart, expect_terms_set, gap_of, give_back, keyed, november_2,
+  operations, owed, rebook_flight, rebook_sale, refusal, sell, set_territory, shop_settings, tax_of,
+  till, wine, wine_of, with_shop, with_shop_in_january,
 }
 
 with scenarios
@@ -431,7 +431,7 @@ test "an outlying place is only home if it's listed itself, or is the airport's 
   home = each(place, country, "DE")
   settings = shop_settings.filter(setting => setting != "COUNTRY=DE") + ["COUNTRY={home}"]
   scenarios.run(main.main, settings: settings, () => {
-    set_terms()
+    expect_terms_set()
     expect sell("r1", "LH400").status() == 201
     for listed in ["", country, place] {
       expect set_territory("2027-01-01", listed).status() == 200

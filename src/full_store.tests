@@ -2,8 +2,8 @@
 import runtime
 import server/scenarios { becomes_true, consistently, kill, start }
 import ./shop {
-  clerk, close, depart, give_back, go_to, owed, rebook_sale, refusal, sell, tax_of, till, wine,
-  wine_of, with_shop, with_shop_in_january,
+  clerk, close, depart, give_back, go_to, owed, rebook_sale, refusal, sell, set_deadline, set_rate,
+  tax_of, till, wine, wine_of, with_shop, with_shop_in_january,
 }
 
 with scenarios
@@ -14,7 +14,7 @@ const today = "2027-01-07"
 fn with_short_deadline(scene: fn()) {
   with_shop_in_january(() => {
     go_to("{today}T12:00:00Z")
-    expect clerk().put("/deadlines/{today}", `{"days":0}`).status() == 200
+    expect set_deadline(today, 0).status() == 200
     scene()
   })
 }
@@ -94,7 +94,7 @@ test "a full store refuses new sales, and still takes proofs, returns, rebooking
     expect give_back("B", "s1", [(1, 1)], "09:00:00", today).status() == 201
     expect wine_of("B") == "1 returned, 2 pending"
     expect rebook_sale("B", to: "LH402", on: today).status() == 201
-    expect clerk().put("/rates/tobacco/{today}", `{"percent":150}`).status() == 200
+    expect set_rate("tobacco", today, "150").status() == 200
 
     go_to("{today}T23:00:00Z")
     restart_with_more_memory()

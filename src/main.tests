@@ -5,19 +5,17 @@ import server/request_search
 import server/scenarios { Reply, anonymous, kill, start }
 import ./shop {
   clerk, close, created, depart, give_back, go_to, march_1, operations, owed, rebook_flight,
-  rebook_sale, refusal, rerate, sell, set_territory, shop_settings, till, wine_of, with_shop,
-  withdraw,
+  rebook_sale, refusal, rerate, sell, set_deadline, set_rate, set_territory, shop_settings, till,
+  wine_of, with_server, with_shop, withdraw,
 }
 
 with scenarios
 
-fn with_server(scene: fn()) { scenarios.run(main, settings: shop_settings, scene) }
-
 test "rates are listed by category and day, and outlast a crash" {
   with_server(() => {
-    expect clerk().put("/rates/wine/2027-04-01", `{"percent":21}`).status() == 200
-    expect clerk().put("/rates/wine/2027-01-01", `{"percent":190}`).status() == 200
-    expect clerk().put("/rates/wine/2027-01-01", `{"percent":19.5}`).status() == 200
+    expect set_rate("wine", "2027-04-01", "21").status() == 200
+    expect set_rate("wine", "2027-01-01", "190").status() == 200
+    expect set_rate("wine", "2027-01-01", "19.5").status() == 200
 
     kill()
     start([])
@@ -30,7 +28,7 @@ test "rates are listed by category and day, and outlast a crash" {
 
 test "a garbled cursor gives the first page" {
   with_shop(() => {
-    expect clerk().put("/deadlines/2027-03-01", `{"days":30}`).status() == 200
+    expect set_deadline("2027-03-01", 30).status() == 200
     for number in 1..=2 {
       expect set_territory("2027-01-0{number}", "FR").status() == 200
       expect sell("r{number}", "LH1", at: "2027-02-01T08:00:00Z").status() == 201
@@ -55,23 +53,23 @@ test "a rate that makes no sense is refused" {
       expect clerk().put("/rates/wine/2027-01-01", body).status() == 400
     }
 
-    expect clerk().put("/rates/Wine/2027-01-01", `{"percent":1}`).status() == 404
-    expect clerk().put("/rates/wine/2027-02-30", `{"percent":1}`).status() == 404
+    expect set_rate("Wine", "2027-01-01", "1").status() == 404
+    expect set_rate("wine", "2027-02-30", "1").status() == 404
   })
 }
 
 test "the clerk sets how many days a proof may take" {
   with_server(() => {
-    expect clerk().put("/deadlines/2027-01-01", `{"days":-1}`).status() == 400
-    expect clerk().put("/deadlines/2027-01-01", `{"days":30}`).status() == 200
+    expect set_deadline("2027-01-01", -1).status() == 400
+    expect set_deadline("2027-01-01", 30).status() == 200
     expect till().get("/deadlines").json_at("items") == `[{"from":"2027-01-01","days":30}]`
   })
 }
 
 test "a deadline is at most 3,650 days" {
   with_server(() => {
-    expect clerk().put("/deadlines/2026-01-01", `{"days":3651}`).status() == 400
-    expect clerk().put("/deadlines/2026-01-01", `{"days":3650}`).status() == 200
+    expect set_deadline("2026-01-01", 3651).status() == 400
+    expect set_deadline("2026-01-01", 3650).status() == 200
   })
 }
 
@@ -200,11 +198,11 @@ test "proof that races with a closing is counted in just one month" {
 
 // Sends each route a request that works, for the search below to vary.
 fn use_every_route(name: Str) -> Customer {
-  _ = clerk().put("/rates/wine/2027-02-01", `{"percent":210}`)
+  _ = set_rate("wine", "2027-02-01", "210")
   expect sell(name, "LH1", at: "2027-02-01T08:00:00Z").status() == 201
   expect sell("{name}-2", "LH2").status() == 201
   _ = give_back(name, "s1", [(1, 1)], at: "2027-02-01T08:10:00Z")
-  _ = clerk().put("/rates/wine/2027-02-01", `{"percent":21}`)
+  _ = set_rate("wine", "2027-02-01", "21")
   _ = rerate(name)
   _ = close("2027-01")
   _ = set_territory("2027-01-01", "FR")
@@ -226,9 +224,9 @@ test "no sequence of requests breaks a rule" (seed: request_search.Seed) {
 test "times at the ends of the calendar are refused or handled" {
   zone = each("TIME_ZONE=Pacific/Honolulu", "TIME_ZONE=Pacific/Auckland")
   scenarios.run(main, settings: shop_settings[..4] + [zone], () => {
-    expect clerk().put("/deadlines/0000-01-01", `{"days":3650}`).status() == 200
+    expect set_deadline("0000-01-01", 3650).status() == 200
     for category in ["wine", "tobacco"] {
-      expect clerk().put("/rates/{category}/0000-01-01", `{"percent":1000}`).status() == 200
+      expect set_rate(category, "0000-01-01", "1000").status() == 200
     }
 
     expect created(sell("r1", "LH1", at: "0000-01-01T00:00:00Z")).json_at("tax") == "380.00"

@@ -1,15 +1,10 @@
 import server/scenarios { kill, start }
 import ./shop {
-  cancel, clerk, created, depart, give_back, go_to, rebook_flight, sell, till, wine_of, with_shop,
-  with_shop_in_january,
+  cancel, clerk, created, depart, give_back, go_to, missing, rebook_flight, sell, till, wine_of,
+  with_shop, with_shop_in_january,
 }
 
 with scenarios
-
-fn missing(query: Str = "") -> List<Text> {
-  reply = clerk().get("/missing-proofs{query}")
-  List.filled_by(reply.int_at("items.size"), i => reply.text_at("items.{i}.receipt"))
-}
 
 test "unproven units become taxable when their deadline ends at the airport" {
   with_shop(() => {
@@ -65,13 +60,14 @@ test "missing proofs are listed by deadline, without what has left or come back"
     expect give_back("back", "s1", [(1, 3), (2, 2)]).status() == 201
     expect give_back("stale", "s1", [(1, 3)]).status() == 201
 
-    expect missing() == ["stale", "recent"]
-    expect missing("?standing=pending") == ["recent"] and missing("?standing=taxable") == ["stale"]
+    expect missing("receipt") == ["stale", "recent"]
+    expect missing("receipt", "?standing=pending") == ["recent"]
+      and missing("receipt", "?standing=taxable") == ["stale"]
     first = clerk().get("/missing-proofs?limit=1")
     expect first.json_at("items.0")
       == `{"receipt":"stale","flight":{"number":"LH2","date":"2027-03-01"},"leg":1,`
         + `"reason":"canceled","deadline":"2027-02-11","standing":"taxable","units":2,"tax_at_stake":12.00}`
-    expect missing("?cursor={first.text_at("next")}") == ["recent"]
+    expect missing("receipt", "?cursor={first.text_at("next")}") == ["recent"]
   })
 }
 

@@ -4,7 +4,7 @@ import json
 import runtime
 import time { Date, YearMonth }
 import server/scenarios { Reply }
-import ./shop { clerk, operations, till }
+import ./shop { clerk, operations, rows, till }
 
 type Few = Int where 0 <= it <= 2  // With only three sales and slips, steps often meet.
 type Days = Int where 0 <= it <= 25
@@ -371,13 +371,6 @@ fn money(cents: Int) -> Text {
 }
 
 fn percent(rate: Int) -> Text { "{rate / 1_000}.{(rate % 1_000).zero_pad(3)}" }
-
-// The fields of each item in one of a reply's lists, as a line of words.
-fn rows(reply: Reply, list: Str, fields: Str) -> List<Text> {
-  List.filled_by(reply.int_at("{list}.size"), i => {
-    fields.words().map(field => reply.json_at("{list}.{i}.{field}").replace(`"`, "")).join(" ")
-  })
-}
 
 fn expect_same_sales(model: Model) {
   for id, sale in model.sales {

@@ -3,8 +3,9 @@
 import tasks
 import server/scenarios
 import ./shop {
-  cancel, clerk, close, depart, gap_of, give_back, november_2, owed, rebook_flight, rebook_sale,
-  refusal, sell, set_territory, tax_of, till, wine, wine_of, with_shop_in_january, withdraw,
+  cancel, clerk, close, depart, gap_of, give_back, missing, november_2, owed, rebook_flight,
+  rebook_sale, refusal, rows, sell, set_territory, tax_of, till, wine, wine_of,
+  with_shop_in_january, withdraw,
 }
 
 with scenarios
@@ -15,18 +16,11 @@ fn expect_departure(number: Str, destination: Str, time: Str) {
 
 // The numbers in one of a sale's lists of flights.
 fn numbers_in(receipt: Str, list: Str) -> Text {
-  shown = till().get("/sales/{receipt}")
-  List.filled_by(shown.int_at("{list}.size"), i => shown.text_at("{list}.{i}.number")).join(" ")
+  rows(till().get("/sales/{receipt}"), list, "number").join(" ")
 }
 
-// Each missing proof's reason, flight and leg.
-fn missing() -> List<Text> {
-  reply = clerk().get("/missing-proofs")
-  List.filled_by(reply.int_at("items.size"), i => {
-    number = reply.text_at("items.{i}.flight.number")
-    "{reply.text_at("items.{i}.reason")} {number} {reply.int_at("items.{i}.leg")}"
-  })
-}
+// The fields of a missing proof that say why it's missing.
+const why = "reason flight.number leg"
 
 fn exported_at(receipt: Str) -> Text { till().get("/sales/{receipt}").text_at("exported_at") }
 
@@ -38,11 +32,11 @@ test "a connection abroad clears a sale once both legs are reported, in either o
     expect sell("a", "LH100", ["LH410"], wine, on: november_2).status() == 201
     if is_onward_first {
       expect_departure("LH410", "US", "14:00:00")
-      expect missing() == ["awaiting_departure LH100 1"]
+      expect missing(why) == ["awaiting_departure LH100 1"]
       expect_departure("LH100", "DE", "10:00:00")
     } else {
       expect_departure("LH100", "DE", "10:00:00")
-      expect missing() == ["awaiting_departure LH410 2"]
+      expect missing(why) == ["awaiting_departure LH410 2"]
       expect_departure("LH410", "US", "14:00:00")
     }
 
@@ -90,13 +84,13 @@ test "a canceled first leg undoes the proof, until its replacement makes the con
     expect give_back("a", "s1", [(1, 1)], "09:00:00", november_2).status() == 201
     expect close("2026-11").json_at("tax_owed") == "0.00"
 
-    expect cancel("LH100", november_2).status() == 200 and missing() == ["canceled LH100 1"]
+    expect cancel("LH100", november_2).status() == 200 and missing(why) == ["canceled LH100 1"]
     expect clerk().get("/statements/2027-01").json_at("tax_adjusted") == "3.80"
 
     expect rebook_flight("LH100", "LH102", november_2).status() == 200
     expect_departure("LH102", "DE", "14:00:00")
     expect numbers_in("a", "journey") == "LH102 LH410" and numbers_in("a", "route") == "LH100 LH102"
-    expect missing() == ["missed_connection LH410 2"] and gap_of("a") == "missed_connection"
+    expect missing(why) == ["missed_connection LH410 2"] and gap_of("a") == "missed_connection"
 
     expect_departure("LH102", "DE", "13:59:59")
     expect wine_of("a") == "2 exported, 1 returned" and owed("2027-01") == "0.00"
@@ -110,7 +104,7 @@ test "the first leg that settles the matter decides, and later ones don't count"
     expect_departure("LH100", "DE", "10:00:00")
     expect_departure("AF1", "FR", "12:00:00")
     expect_departure("AF6", "FR", "11:00:00")
-    expect missing() == ["domestic AF6 3"]
+    expect missing(why) == ["domestic AF6 3"]
 
     expect_departure("AF6", "US", "15:00:00")
     expect exported_at("a") == "{november_2}T15:00:00.000Z"
@@ -120,7 +114,7 @@ test "the first leg that settles the matter decides, and later ones don't count"
       and exported_at("a") == "{november_2}T12:00:00.000Z"
 
     expect_departure("LH100", "DE", "07:59:59")
-    expect missing() == ["left_before_sale LH100 1"]
+    expect missing(why) == ["left_before_sale LH100 1"]
   })
 }
 
@@ -185,11 +179,11 @@ test "a passenger's rebooking replaces their whole journey" {
     expect again.status() == 200 and again.body == moved.body
     expect numbers_in("a", "onward") == "LH410"
       and numbers_in("a", "rebookings.0.onward") == "LH412"
-    expect missing() == ["canceled LH410 2"]
+    expect missing(why) == ["canceled LH410 2"]
 
     shortened = rebook_sale("b", "LH100", on: november_2)
     expect shortened.status() == 201 and shortened.json_at("rebookings.0.onward") == "[]"
-    expect missing() == ["domestic LH100 1"] and sales_on("LH410") == 0
+    expect missing(why) == ["domestic LH100 1"] and sales_on("LH410") == 0
 
     // A late repeat of the sale is compared with what was sold, and doesn't undo the rebooking.
     expect sell("a", "LH100", ["LH410"], wine, on: november_2).status() == 200
@@ -215,9 +209,9 @@ test "a flight's rebooking replaces just its own leg, wherever that stands" {
     expect numbers_in("a", "onward") == "LH200 LH410"
 
     expect_departure("LH100", "DE", "10:00:00")
-    expect missing() == ["awaiting_departure LH202 2"]
+    expect missing(why) == ["awaiting_departure LH202 2"]
     expect withdraw("LH200", november_2).status() == 204
-    expect missing() == ["awaiting_departure LH200 2"]
+    expect missing(why) == ["awaiting_departure LH200 2"]
   })
 }
 
@@ -230,7 +224,7 @@ test "a rebooking can make two legs the same flight, which counts the sale once"
     expect wine_of("a") == "3 exported" and sales_on("LH410") == 1 and owed("2026-11") == "0.00"
 
     expect withdraw("LH410", november_2).status() == 204
-    expect missing() == ["awaiting_departure LH410 1"]
+    expect missing(why) == ["awaiting_departure LH410 1"]
     expect tax_of("a") == "5.70" and owed("2026-11") == "5.70"
 
     // The flight still leads to the sale when only one of the two legs leaves it.

@@ -1,15 +1,15 @@
 import tasks
 import server/scenarios
 import ./shop {
-  basket, clerk, created, give_back, november_2, other_till, owed, refusal, sell, till, wine,
-  wine_of, with_shop, with_shop_in_january,
+  basket, created, give_back, november_2, other_till, owed, refusal, sell, set_deadline, set_rate,
+  till, wine, wine_of, with_shop, with_shop_in_january,
 }
 
 with scenarios
 
 test "a sale keeps the terms of its day at the airport" {
   with_shop(() => {
-    expect clerk().put("/rates/wine/2027-03-01", `{"percent":21}`).status() == 200
+    expect set_rate("wine", "2027-03-01", "21").status() == 200
     february = created(sell("r1", "lh 0400", at: "2027-02-28T22:59:59Z"))
     expect february.json_at("lines.0.percent") == "19.000"
     expect february.text_at("deadline") == "2027-03-10"
@@ -19,8 +19,8 @@ test "a sale keeps the terms of its day at the airport" {
     expect march.json_at("lines.0.percent") == "21.000"
       and march.text_at("deadline") == "2027-03-11"
 
-    expect clerk().put("/rates/wine/2027-03-01", `{"percent":5}`).status() == 200
-    expect clerk().put("/deadlines/2027-01-01", `{"days":1}`).status() == 200
+    expect set_rate("wine", "2027-03-01", "5").status() == 200
+    expect set_deadline("2027-01-01", 1).status() == 200
     expect till().get("/sales/r2").body == march.body
   })
 }

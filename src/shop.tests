@@ -26,11 +26,12 @@ pub fn clerk() -> TestClient { client("carl") }
 // Operations, as they send a request that they may retry.
 pub fn keyed(key: Str) -> TestClient { operations().with_header("idempotency-key", key) }
 
-// Wine is taxed at 19% and tobacco at 150%, and proof may take ten days.
-pub fn set_terms() {
-  expect clerk().put("/rates/wine/2027-01-01", `{"percent":19}`).status() == 200
-  expect clerk().put("/rates/tobacco/2027-01-01", `{"percent":150}`).status() == 200
-  expect clerk().put("/deadlines/2027-01-01", `{"days":10}`).status() == 200
+pub fn set_rate(category: Str, from: Str, percent: Str) -> Reply {
+  clerk().put("/rates/{category}/{from}", "\{\"percent\":{percent}}")
+}
+
+pub fn set_deadline(from: Str, days: Int) -> Reply {
+  clerk().put("/deadlines/{from}", "\{\"days\":{days}}")
 }
 
 // `countries` are codes with spaces between them.
@@ -39,20 +40,30 @@ pub fn set_territory(from: Str, countries: Str) -> Reply {
   clerk().put("/territories/{from}", "\{\"countries\":[{codes}]}")
 }
 
-// Runs a scene on a new server that has the terms of `set_terms`.
+// Runs a scene on a new server that has no terms yet.
+pub fn with_server(scene: fn()) { scenarios.run(main.main, settings: shop_settings, scene) }
+
+// Wine is taxed at 19% and tobacco at 150%, and proof may take ten days.
+pub fn expect_terms_set() {
+  expect set_rate("wine", "2027-01-01", "19").status() == 200
+  expect set_rate("tobacco", "2027-01-01", "150").status() == 200
+  expect set_deadline("2027-01-01", 10).status() == 200
+}
+
+// Runs a scene on a new server that has those terms.
 pub fn with_shop(scene: fn()) {
-  scenarios.run(main.main, settings: shop_settings, () => {
-    set_terms()
+  with_server(() => {
+    expect_terms_set()
     scene()
   })
 }
 
-// The same in January 2027, with the terms for wine in force since 2026.
+// Runs a scene on 2027-01-06, with just the terms for wine, which are in force since 2026.
 pub fn with_shop_in_january(scene: fn()) {
-  with_shop(() => {
+  with_server(() => {
     go_to("2027-01-06T12:00:00Z")
-    expect clerk().put("/rates/wine/2026-01-01", `{"percent":19}`).status() == 200
-    expect clerk().put("/deadlines/2026-01-01", `{"days":10}`).status() == 200
+    expect set_rate("wine", "2026-01-01", "19").status() == 200
+    expect set_deadline("2026-01-01", 10).status() == 200
     scene()
   })
 }
@@ -168,6 +179,18 @@ pub fn wine_of(receipt: Str) -> Text {
 
 // The status and code of a refusal, as in "409 no_rate".
 pub fn refusal(reply: Reply) -> Text { "{reply.status()} {reply.text_at("error")}" }
+
+// The fields of each item in one of a reply's lists, as a line of words.
+pub fn rows(reply: Reply, list: Str, fields: Str) -> List<Text> {
+  List.filled_by(reply.int_at("{list}.size"), i => {
+    fields.words().map(field => reply.json_at("{list}.{i}.{field}").replace(`"`, "")).join(" ")
+  })
+}
+
+// Those fields of each missing proof.
+pub fn missing(fields: Str, query: Str = "") -> List<Text> {
+  rows(clerk().get("/missing-proofs{query}"), "items", fields)
+}
 
 // Checks that a reply is a 201, for a test that goes on to read it.
 pub fn created(take reply: Reply) -> Reply {

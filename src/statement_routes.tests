@@ -1,14 +1,14 @@
 import server/scenarios
 import ./shop {
-  basket, cancel, clerk, depart, give_back, go_to, november_2, owed, rebook_sale, refusal, sell,
-  wine, with_shop, with_shop_in_january,
+  basket, cancel, clerk, depart, give_back, go_to, november_2, owed, rebook_sale, refusal, rows,
+  sell, set_rate, wine, with_shop, with_shop_in_january,
 }
 
 with scenarios
 
 test "a statement adds up what fell due in its month, by category and rate" {
   with_shop(() => {
-    expect clerk().put("/rates/wine/2027-03-01", `{"percent":21}`).status() == 200
+    expect set_rate("wine", "2027-03-01", "21").status() == 200
     expect sell("r1", "LH1").status() == 201
     expect sell("r2", "LH1").status() == 201
 
@@ -38,11 +38,8 @@ test "late proof corrects a month that's still open, and its entries say why" {
     expect clerk().get("/statements/2027-03").json_at("due") == "[]"
 
     entries = clerk().get("/statements/2027-03/entries")
-    shown = List.filled_by(entries.int_at("items.size"), i => {
-      "{entries.text_at("items.{i}.cause")} {entries.json_at("items.{i}.tax")}"
-    })
-
-    expect shown == ["deadline 17.70", "goods_returned -1.90", "flight_report -15.80"]
+    expect rows(entries, "items", "cause tax")
+      == ["deadline 17.70", "goods_returned -1.90", "flight_report -15.80"]
     expect entries.text_at("items.2.by") == "olga"
   })
 }
@@ -123,11 +120,7 @@ test "rebooking a passenger to a flight that has left takes back the tax, and it
     expect rebook_sale("A", to: "LH402", on: november_2).status() == 201
 
     entries = clerk().get("/statements/2026-11/entries")
-    expect entries.int_at("items.size") == 2
-    expect entries.text_at("items.0.cause") == "sale" and entries.text_at("items.0.by") == "till-1"
-    expect entries.text_at("items.1.cause") == "rebooking"
-      and entries.text_at("items.1.by") == "olga"
-    expect entries.json_at("items.0.tax") == "5.70" and entries.json_at("items.1.tax") == "-5.70"
+    expect rows(entries, "items", "cause by tax") == ["sale till-1 5.70", "rebooking olga -5.70"]
     expect owed("2026-11") == "0.00" and clerk().get("/statements/2026-11").json_at("due") == "[]"
   })
 }
