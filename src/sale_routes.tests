@@ -1,11 +1,16 @@
+// Submitting a sale. returns.tests, rebookings.tests and rerating.tests have the other routes.
 import tasks
 import server/scenarios
 import ./shop {
   basket, created, give_back, november_2, other_till, owed, refusal, sell, set_deadline, set_rate,
-  till, wine, wine_of, with_shop, with_shop_in_january,
+  till, wine, with_shop, with_shop_in_january,
 }
 
 with scenarios
+
+fn wine_line(item: Str = "Riesling", quantity: Int = 3) -> Text {
+  "\{\"item\":\"{item}\",\"category\":\"wine\",\"quantity\":{quantity},\"unit_price\":10.00}"
+}
 
 test "a sale keeps the terms of its day at the airport" {
   with_shop(() => {
@@ -72,65 +77,6 @@ test "a sale is refused if it makes no sense or has no terms" {
   })
 }
 
-test "goods come back a few at a time, and a repeated return counts once" {
-  with_shop(() => {
-    expect sell("r1", "LH400").status() == 201
-    expect give_back("r1", "s1", [(1, 1)]).status() == 201
-    expect give_back("r1", "s1", [(1, 1)]).status() == 200
-    expect refusal(give_back("r1", "s1", [(1, 2)])) == "409 slip_taken"
-    expect wine_of("r1") == "1 returned, 2 pending"
-
-    expect give_back("r1", "s2", [(2, 1), (1, 2)]).int_at("lines.1.units.pending") == 1
-    expect wine_of("r1") == "3 returned"
-    expect till().get("/sales/r1/returns").int_at("items.size") == 2
-
-    // A late repeat of the sale doesn't undo its returns.
-    expect sell("r1", "LH400").int_at("lines.0.units.returned") == 3
-  })
-}
-
-test "a return is refused whole if any of it is wrong" {
-  with_shop(() => {
-    expect sell("r1", "LH400").status() == 201
-    expect refusal(give_back("r1", "s1", [(1, 1), (2, 3)])) == "409 too_many_units"
-    expect refusal(give_back("r1", "s1", [(1, 2), (1, 2)])) == "409 too_many_units"
-    for line in [Int.min_value(), 0, 3] {
-      expect refusal(give_back("r1", "s1", [(1, 1), (line, 1)])) == "409 no_such_line"
-    }
-
-    expect refusal(give_back("r1", "s1", [(1, 1)], at: "2027-03-01T07:59:59Z")) == "409 before_sale"
-    expect refusal(give_back("r1", "s1", [(1, 1)], at: "2027-03-02T00:00:00Z")) == "400 in_future"
-    expect give_back("r1", "s1", [(1, -1)]).status() == 400
-    expect give_back("r2", "s1", [(1, 1)]).status() == 404
-    expect wine_of("r1") == "3 pending"
-  })
-}
-
-test "returns that race can't take back more than was sold" {
-  with_shop(() => {
-    expect sell("r1", "LH400").status() == 201
-    statuses = simulate(only: [], () => {
-      tasks.map_index(3, i => give_back("r1", "s{i}", [(1, 2)]).status())
-    })
-
-    expect statuses.sorted() == [201, 409, 409] and wine_of("r1") == "2 returned, 1 pending"
-  })
-}
-
-test "a return's number belongs to the register that sent it, and the sale's list shows that" {
-  with_shop_in_january(() => {
-    expect sell("A", lines: wine, on: november_2).status() == 201
-    expect give_back("A", "s1", [(1, 1)], "09:00:00", november_2, other_till()).status() == 201
-    expect refusal(give_back("A", "s1", [(1, 1)], "09:00:00", november_2)) == "409 slip_taken"
-    expect give_back("A", "s1", [(1, 1)], "09:00:00", november_2, other_till()).status() == 200
-
-    expect till().get("/sales/A/returns").json_at("items")
-      == `[{"slip":"s1","register":"till-2","returned_at":"2026-11-02T09:00:00.000Z",`
-        + `"lines":[{"line":1,"quantity":1}]}]`
-    expect owed("2026-11") == "3.80" and till().get("/sales/B/returns").status() == 404
-  })
-}
-
 test "receipts' and returns' numbers are compared exactly" {
   with_shop_in_january(() => {
     for receipt in ["r-1", "R-1"] {
@@ -144,10 +90,6 @@ test "receipts' and returns' numbers are compared exactly" {
 
     expect owed("2026-11") == "7.60"
   })
-}
-
-fn wine_line(item: Str = "Riesling", quantity: Int = 3) -> Text {
-  "\{\"item\":\"{item}\",\"category\":\"wine\",\"quantity\":{quantity},\"unit_price\":10.00}"
 }
 
 test "a sale has up to 200 lines of up to 10,000 units, and names of up to 200 bytes" {

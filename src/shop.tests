@@ -165,6 +165,10 @@ pub fn gap_of(receipt: Str) -> Text { till().get("/sales/{receipt}").text_at("mi
 
 pub fn tax_of(receipt: Str) -> Text { till().get("/sales/{receipt}").json_at("tax") }
 
+pub fn status_of(number: Str, on: Str) -> Text {
+  till().get("/flights/{on}/{number}").text_at("report.status")
+}
+
 // Where the units of a sale's first line stand, as in "1 returned, 2 pending".
 pub fn wine_of(receipt: Str) -> Text {
   sale = till().get("/sales/{receipt}")

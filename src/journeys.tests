@@ -26,6 +26,12 @@ fn exported_at(receipt: Str) -> Text { till().get("/sales/{receipt}").text_at("e
 
 fn sales_on(number: Str) -> Int { till().get("/flights/{november_2}/{number}").int_at("sales") }
 
+const wrong_after_lh100: List<List<Str>> = [
+  ["LH1", "LH2", "LH3", "LH4"],
+  ["LH1", "lh 0100"],
+  ["LH1", "LH2", "lh 01"],
+]
+
 test "a connection abroad clears a sale once both legs are reported, in either order" {
   is_onward_first = each(true, false)
   with_shop_in_january(() => {
@@ -57,22 +63,6 @@ test "a sale that races with its legs' reports is cleared, and nothing stays owe
     })
 
     expect wine_of("a") == "3 exported" and owed("2026-11") == "0.00"
-  })
-}
-
-test "a departure that races with a new list agrees with its sales, whichever comes first" {
-  with_shop_in_january(() => {
-    expect sell("a", "AF1", lines: wine, on: november_2).status() == 201
-    replies = simulate(only: [], () => {
-      tasks.map_index(2, i => if i == 0 {
-        depart("AF1", "FR", "10:00:00", november_2)
-      } else {
-        set_territory("2026-01-01", "FR")
-      })
-    })
-
-    end = (replies[0].json_at("report.is_domestic"), wine_of("a"), owed("2026-11"))
-    expect end == ("true", "3 taxable", "5.70") or end == ("false", "3 exported", "0.00")
   })
 }
 
@@ -131,12 +121,6 @@ test "a sale that's sent again has to name the same onward flights" {
     expect sell("b", "LH100", [], wine, on: november_2).status() == 200
   })
 }
-
-const wrong_after_lh100: List<List<Str>> = [
-  ["LH1", "LH2", "LH3", "LH4"],
-  ["LH1", "lh 0100"],
-  ["LH1", "LH2", "lh 01"],
-]
 
 test "a sale has up to three onward flights, and names none twice" {
   with_shop_in_january(() => {
