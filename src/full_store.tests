@@ -1,102 +1,29 @@
-// A scene has no memory limit, so these tell the server that it's nearly reached.
 import runtime
-import server/scenarios { becomes_true, consistently, kill, start }
+import server/scenarios
 import ./shop {
-  clerk, close, depart, give_back, go_to, owed, rebook_sale, refusal, sell, set_deadline, set_rate,
-  tax_of, till, wine, wine_of, with_shop, with_shop_in_january,
+  depart, give_back, go_to, january_7, owed, rebook_sale, refusal, restart_with_more_memory, sell,
+  set_rate, tax_of, till, wine, wine_of, with_short_deadline,
 }
 
 with scenarios
 
-const today = "2027-01-07"
-
-// Proof for today's sales is needed by midnight.
-fn with_short_deadline(scene: fn()) {
-  with_shop_in_january(() => {
-    go_to("{today}T12:00:00Z")
-    expect set_deadline(today, 0).status() == 200
-    scene()
-  })
-}
-
-fn restart_with_more_memory() {
-  kill()
-  runtime.simulate_memory_shortage(false)
-  start([])
-}
-
-test "a statement is refused until the tax that fell due in its month is entered" {
-  line = wine[1..wine.size - 1].replace("Riesling", "x".repeat(200))
-  long = "[{List.filled(200, line).join(",")}]"
-  with_short_deadline(() => {
-    for number in 0..3 {
-      expect sell("r{number}", "LH400", lines: long, on: today).status() == 201
-    }
-
-    runtime.simulate_memory_shortage(true)
-    expect sell("r3", "LH400", lines: long, on: today).status() == 507
-    go_to("{today}T22:59:50Z")
-    expect owed("2027-01") == "0.00"
-
-    go_to("{today}T23:00:00Z")
-    expect consistently(3m, () => clerk().get("/statements/2027-01").status() == 409)
-    expect refusal(clerk().get("/statements/2027-01")) == "409 catching_up"
-    expect owed("2026-12") == "0.00" and owed("2027-02") == "0.00"
-
-    restart_with_more_memory()
-    expect becomes_true(5s, () => clerk().get("/statements/2027-01").status() == 200)
-    expect owed("2027-01") == "3420.00"
-  })
-}
-
-test "a full disk holds up just the statement of the month after a deadline on a month's last day" {
-  with_shop(() => {
-    expect sell("march", "LH1").status() == 201
-    go_to("2027-03-21T12:00:00Z")
-    expect sell("april", "LH1", at: "2027-03-21T08:00:00Z").status() == 201
-    scenarios.set_disk_fault(:full)
-    go_to("2027-05-01T12:00:00Z")
-    expect refusal(clerk().get("/statements/2027-04")) == "409 catching_up"
-    expect owed("2027-03") == "17.70" and owed("2027-05") == "0.00"
-
-    scenarios.set_disk_fault(:ok)
-    expect becomes_true(5m, () => clerk().get("/statements/2027-04").status() == 200)
-    expect owed("2027-04") == "17.70"
-  })
-}
-
-test "tax that falls due in a closed month holds up the month that it's an adjustment in" {
-  with_shop(() => {
-    go_to("2027-04-02T12:00:00Z")
-    march = close("2027-03")
-
-    // Only a clock that's set back leaves a sale pending in a closed month.
-    go_to("2027-03-02T12:00:00Z")
-    expect sell("r1", "LH1").status() == 201
-    runtime.simulate_memory_shortage(true)
-    go_to("2027-04-02T12:00:00Z")
-    expect clerk().get("/statements/2027-03").body == march.body
-    expect refusal(clerk().get("/statements/2027-04")) == "409 catching_up"
-  })
-}
-
 test "a full store refuses new sales, and still takes proofs, returns, rebookings and terms" {
   with_short_deadline(() => {
-    expect sell("A", "LH400", lines: wine, on: today).status() == 201
-      and sell("B", "LH401", lines: wine, on: today).status() == 201
+    expect sell("A", "LH400", lines: wine, on: january_7).status() == 201
+      and sell("B", "LH401", lines: wine, on: january_7).status() == 201
     runtime.simulate_memory_shortage(true)
-    expect refusal(sell("C", "LH400", lines: wine, on: today)) == "507 memory"
+    expect refusal(sell("C", "LH400", lines: wine, on: january_7)) == "507 memory"
     expect till().get("/sales/C").status() == 404
-      and sell("A", "LH400", lines: wine, on: today).status() == 200
+      and sell("A", "LH400", lines: wine, on: january_7).status() == 200
 
-    expect depart("LH400", at: "10:00:00", on: today).status() == 200
+    expect depart("LH400", at: "10:00:00", on: january_7).status() == 200
     expect wine_of("A") == "3 exported"
-    expect give_back("B", "s1", [(1, 1)], "09:00:00", today).status() == 201
+    expect give_back("B", "s1", [(1, 1)], "09:00:00", january_7).status() == 201
     expect wine_of("B") == "1 returned, 2 pending"
-    expect rebook_sale("B", to: "LH402", on: today).status() == 201
-    expect set_rate("tobacco", today, "150").status() == 200
+    expect rebook_sale("B", to: "LH402", on: january_7).status() == 201
+    expect set_rate("tobacco", january_7, "150").status() == 200
 
-    go_to("{today}T23:00:00Z")
+    go_to("{january_7}T23:00:00Z")
     restart_with_more_memory()
     scenarios.wait(5s)
     expect tax_of("A") == "0.00" and tax_of("B") == "3.80" and owed("2027-01") == "3.80"

@@ -2,6 +2,7 @@
 // after 09:00 UTC, which is 10:00 at the airport. A helper that sends a change returns the reply,
 // and leaves it to the test to check.
 import json
+import runtime
 import time
 import server/scenarios { Reply, TestClient, as_user }
 import ./main
@@ -68,6 +69,15 @@ pub fn with_shop_in_january(scene: fn()) {
   })
 }
 
+// The same a day later, when proof for that day's sales is needed by midnight.
+pub fn with_short_deadline(scene: fn()) {
+  with_shop_in_january(() => {
+    go_to("{january_7}T12:00:00Z")
+    expect set_deadline(january_7, 0).status() == 200
+    scene()
+  })
+}
+
 // Three bottles of wine at 10.00, whose tax is 5.70, and two cigars at 4.00, whose tax is 12.00.
 pub const basket = `
   [{"item":"Riesling","category":"wine","quantity":3,"unit_price":10.00},
@@ -77,6 +87,7 @@ pub const basket = `
 pub const wine = `[{"item":"Riesling","category":"wine","quantity":3,"unit_price":10.00}]`
 
 pub const march_1 = "2027-03-01"
+pub const january_7 = "2027-01-07"
 pub const november_2 = "2026-11-02"
 
 // Here and below, `on` is the day that a request is about. A flight is on that day unless it has a
@@ -213,3 +224,10 @@ pub fn go_to(timestamp: Str) {
 pub fn owed(month: Str) -> Text { clerk().get("/statements/{month}").json_at("tax_owed") }
 
 pub fn close(month: Str) -> Reply { clerk().post("/statements/{month}/close", "") }
+
+// A scene has no memory limit, so it only tells the server whether that's nearly reached.
+pub fn restart_with_more_memory() {
+  scenarios.kill()
+  runtime.simulate_memory_shortage(false)
+  scenarios.start([])
+}

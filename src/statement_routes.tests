@@ -1,3 +1,4 @@
+import tasks
 import server/scenarios
 import ./shop {
   basket, cancel, clerk, depart, give_back, go_to, november_2, owed, rebook_sale, refusal, rows,
@@ -122,5 +123,18 @@ test "rebooking a passenger to a flight that has left takes back the tax, and it
     entries = clerk().get("/statements/2026-11/entries")
     expect rows(entries, "items", "cause by tax") == ["sale till-1 5.70", "rebooking olga -5.70"]
     expect owed("2026-11") == "0.00" and clerk().get("/statements/2026-11").json_at("due") == "[]"
+  })
+}
+
+test "proof that races with a closing is counted in just one month" {
+  with_shop(() => {
+    expect sell("r1", "LH1", at: "2027-02-01T08:00:00Z").status() == 201
+    replies = simulate(only: [], () => {
+      tasks.map_index(2, i => if i == 0 { shop.close("2027-02") } else { depart("LH1") })
+    })
+
+    end = (owed("2027-02"), owed("2027-03"))
+    expect replies[0].json_at("tax_owed") == end.0
+    expect end == ("0.00", "0.00") or end == ("17.70", "-17.70")
   })
 }
