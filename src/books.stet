@@ -29,9 +29,7 @@ fn follow_journey(state: State, edit sale: Sale) {
     deciding_leg: sale.deciding_leg,
   }
 
-  (first, onward) = sale.booked()
-  sale.route = state.route_from(first)
-  sale.onward_routes = onward.map(leg => state.route_from(leg))
+  sale.set_routes(sale.booked().map(first => state.route_from(first)))
   (proof, deciding_leg) = state.read_legs(sale)
   sale.proof = proof
   sale.deciding_leg = deciding_leg
@@ -199,15 +197,15 @@ pub data NewRebooking is Json { to: Flight, onward: Onward = [] }
 // Replaces one passenger's whole journey. That's allowed even after their flight has left, since
 // they may have missed it.
 pub fn rebook(edit state: State, edit tx: Tx, receipt: Str, new: NewRebooking) -> Outcome {
-  claim if succeeds { state.sales.row(receipt)?.booked() == (new.to, new.onward) }
+  claim if succeeds { state.sales.row(receipt)?.booked() == [new.to] + new.onward }
   claim state.sales.differs_only_at(old state.sales, receipt)
   claim identical(state.flights, old state.flights)
   claim succeeds
     == ((old state.sales).row(receipt) is some(sold)
-      and (sold.booked() == (new.to, new.onward) or sold.rebookings.size < 100))
+      and (sold.booked() == [new.to] + new.onward or sold.rebookings.size < 100))
 
   var sale = error.found(state.sales.get(receipt))
-  if sale.booked() == (new.to, new.onward) { return :repeated }
+  if sale.booked() == [new.to] + new.onward { return :repeated }
   if sale.rebookings.size >= 100 {
     fail error.conflict("a sale can be rebooked 100 times", code: "too_many_rebookings")
   }

@@ -33,7 +33,7 @@ fn list(_: BackOffice, request: Request, filter: Filter, wanted: Wanted) -> Page
     Page.of(sales.page(wanted.cursor, wanted.limit, (receipt, sale) => {
       MissingProof {
         receipt,
-        flight: sale.journey()[sale.deciding_leg - 1],
+        flight: sale.flight_of(sale.deciding_leg),
         leg: sale.deciding_leg,
         reason: sale.gap() else panic("the index has only unproven sales"),
         deadline: sale.deadline,

@@ -40,7 +40,10 @@ pub data Sale {
   rerated: Rerating? = none,
 
   // These four are worked out from the flights' reports. A leg's route is its booked flight, and
-  // then each one that replaced it. `route` is that of leg 1.
+  // then each one that replaced it. Use `route_of` and `set_routes` for those.
+  //
+  // Leg 1's is saved apart because older stores have sales with only that one. A single list would
+  // need a new version of this record, and converting a store can double the memory that it needs.
   route: List<Flight> = [],
   onward_routes: List<List<Flight>> = [],
   proof: Proof = :missing(:awaiting_departure),
@@ -62,23 +65,51 @@ pub fn Sale.is_same_sale(self, other: Sale) -> Bool {
     and every at, line in @lines { line.goods == other.lines[at].goods }
 }
 
-// The first flight that the passenger is booked on, and the onward ones.
-pub fn Sale.booked(self) -> (Flight, List<Flight>) {
-  if @rebookings.last() is some(latest) { (latest.to, latest.onward) } else { (@sold_for, @onward) }
+// The flights that the passenger is booked on, one for each leg.
+pub fn Sale.booked(self) -> List<Flight> {
+  if @rebookings.last() is some(latest) {
+    [latest.to] + latest.onward
+  } else {
+    [@sold_for] + @onward
+  }
 }
 
-pub fn Sale.leg_count(self) -> Int { 1 + @onward_routes.size }
+// Each leg's route, in order.
+pub spec fn Sale.routes(self) -> List<List<Flight>> { [@route] + @onward_routes }
 
-// The flight that each leg now depends on.
-pub fn Sale.journey(self) -> List<Flight> {
-  [end_of(@route)] + @onward_routes.map(route => end_of(route))
+pub fn Sale.leg_count(self) -> Int {
+  claim result == @routes().size
+
+  1 + @onward_routes.size
 }
 
-fn end_of(route: [Flight]) -> Flight { route.last() else panic("a route has its booked flight") }
+// Legs are numbered from 1.
+pub fn Sale.route_of(self, leg: Int) -> [Flight] {
+  require 1 <= leg <= @leg_count()
+
+  // The rules and the code both call this, so only this claim would notice a mistake in it.
+  claim result == @routes()[leg - 1]
+
+  if leg == 1 { @route } else { @onward_routes[leg - 2] }
+}
+
+pub fn Sale.set_routes(edit self, take routes: List<List<Flight>>) {
+  require not routes.is_empty()
+
+  @route = routes.remove(0)
+  @onward_routes = routes
+}
+
+// The flight that a leg now depends on.
+pub fn Sale.flight_of(self, leg: Int) -> Flight {
+  @route_of(leg).last() else panic("a route has its booked flight")
+}
+
+pub fn Sale.journey(self) -> List<Flight> { List.filled_by(@leg_count(), at => @flight_of(at + 1)) }
 
 // Whether any leg leads to or through the flight that has this key.
 pub spec fn Sale.depends_on(self, key: (Date, Text)) -> Bool {
-  flight.is_on(@route, key) or any route in @onward_routes { flight.is_on(route, key) }
+  any leg in 1..=@leg_count() { flight.is_on(@route_of(leg), key) }
 }
 
 pub fn Sale.rates(self) -> List<Percent> { @lines.map(line => line.percent) }

@@ -74,7 +74,7 @@ fn view(state: State, receipt: Str) -> SaleView {
     sold_for: sale.sold_for,
     onward: sale.onward,
     rebookings: sale.rebookings,
-    route: sale.route,
+    route: sale.route_of(1),
     journey: sale.journey(),
     deadline: sale.deadline,
     exported_at: if sale.proof is :exported_at(left) { left } else { none },

@@ -6,7 +6,7 @@ part of state
 pub fn State.has_true_proof(self, sale: Sale) -> Bool {
   @has_true_routes(sale)
     and @leaves_territory(sale) == (sale.proof is :exported_at(_))
-    and 1 <= sale.deciding_leg <= sale.onward_routes.size + 1
+    and 1 <= sale.deciding_leg <= sale.leg_count()
     and @proof_on(sale, sale.deciding_leg) == sale.proof
     and every leg in 1..sale.deciding_leg { @proof_on(sale, leg) is none }
 }
@@ -18,7 +18,8 @@ pub spec fn State.has_true_proofs(self) -> Bool {
   }
 }
 
-// This finds the sale's flights without `Sale.booked`, since it's the check on that.
+// This reads the saved fields themselves, since it's the check on `Sale.booked` and
+// `Sale.set_routes`.
 fn State.has_true_routes(self, sale: Sale) -> Bool {
   moves = sale.rebookings
   first = if moves.is_empty() { sale.sold_for } else { moves[moves.size - 1].to }
@@ -39,7 +40,7 @@ fn State.is_route(self, first: Flight, route: [Flight]) -> Bool {
 // Whether the legs left in order, none before the sale, up to one that left the territory. This
 // doesn't call `proof_on`, since it's the check on that.
 fn State.leaves_territory(self, sale: Sale) -> Bool {
-  any last in 1..=sale.onward_routes.size + 1 {
+  any last in 1..=sale.leg_count() {
     @report_on(sale, last) is some(:departed(left))
       and not left.is_domestic()
       and every leg in 1..=last { @left_in_turn(sale, leg) }

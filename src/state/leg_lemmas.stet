@@ -12,12 +12,8 @@ pub proof fn other_flights_dont_matter(before: State, after: State, sale: Sale) 
 
   claim after.has_true_proof(sale)
 
-  prove every each in sale.route {
-    sale.depends_on(each.key()) and after.report_of(each) == before.report_of(each)
-  }
-
-  prove every route in sale.onward_routes {
-    every each in route {
+  prove every leg in 1..=sale.leg_count() {
+    every each in sale.route_of(leg) {
       sale.depends_on(each.key()) and after.report_of(each) == before.report_of(each)
     }
   }
@@ -37,16 +33,13 @@ pub proof fn a_booking_has_one_journey(state: State, one: Sale, other: Sale) {
   require state.has_true_proof(one), state.has_true_proof(other)
   require one.is_same_sale(other), one.rebookings == other.rebookings
 
-  claim one.route == other.route, one.onward_routes == other.onward_routes
+  claim one.routes() == other.routes()
   claim one.proof == other.proof, one.deciding_leg == other.deciding_leg
 
-  (first, onward) = one.booked()
-  a_flight_has_one_route(state, first, one.route, other.route)
-  prove every at, route in one.onward_routes { route == other.onward_routes[at] } by {
-    a_flight_has_one_route(state, onward[at], route, other.onward_routes[at])
+  prove every at, route in one.routes() { route == other.routes()[at] } by {
+    a_flight_has_one_route(state, route[0], route, other.routes()[at])
   }
 
-  prove one.onward_routes == other.onward_routes
   prove every leg: Int { state.report_on(one, leg) == state.report_on(other, leg) }
   prove every leg: Int { state.proof_on(one, leg) == state.proof_on(other, leg) }
 }

@@ -37,15 +37,13 @@ pub fn State.rebookings_before(self, last: Flight) -> Int {
 
 // The report of the flight that a leg now depends on. It's none if the sale has no such leg.
 fn State.report_on(self, sale: Sale, leg: Int) -> Report? {
-  // The same goes for this.
-  claim if leg == 1 and sale.route.last() is some(last) { result == @report_of(last) }
-  claim every at, route in sale.onward_routes {
-    if leg == at + 2 and route.last() is some(last) { result == @report_of(last) }
+  // The rules and the code both call this, so only this claim would notice a mistake in it.
+  claim if 1 <= leg <= sale.leg_count() and sale.route_of(leg).last() is some(last) {
+    result == @report_of(last)
   }
 
   if not 1 <= leg <= sale.leg_count() { return none }
-  route = if leg == 1 { sale.route } else { sale.onward_routes[leg - 2] }
-  @report_of(try route.last())
+  @report_of(try sale.route_of(leg).last())
 }
 
 // What a leg proves once the goods have got as far as it, or none if they go on to the next.
