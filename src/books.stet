@@ -95,7 +95,7 @@ pub fn sell(edit state: State, edit tx: Tx, receipt: Str, new: NewSale) -> Outco
   proof_days = state.proof_days_on(day)
     else fail error.conflict("no deadline is in force on the day of the sale", code: "no_deadline")
   deadline = day.plus_days(proof_days) else panic("the year 9999 is far off")
-  lines = with_rates(state, new.lines, day)
+  lines = new.lines.map(goods => Line { goods, percent: rate_for(state, goods, day) })
   sale = Sale {
     register: tx.user_id,
     sold_at: new.sold_at,
@@ -110,24 +110,10 @@ pub fn sell(edit state: State, edit tx: Tx, receipt: Str, new: NewSale) -> Outco
   :saved
 }
 
-fn with_rates(state: State, basket: [Goods], day: Date) -> List<Line> {
-  claim if succeeds {
-    result.size == basket.size and every at, line in result {
-      line.goods == basket[at]
-        and line.returned == 0
-        and state.rate_on(line.goods.category, day) == line.percent
-    }
-  }
-
-  var lines = List<Line>()
-  for goods in basket {
-    lines.push(Line { goods, percent: rate_for(state, goods, day) })
-  }
-
-  lines
-}
-
 fn rate_for(state: State, goods: Goods, day: Date) -> Percent {
+  claim succeeds == (state.rate_on(goods.category, day) is not none)
+  claim if succeeds { state.rate_on(goods.category, day) == result }
+
   state.rate_on(goods.category, day)
     else fail error.conflict("a category has no rate on the day of the sale", code: "no_rate")
 }
@@ -242,7 +228,8 @@ pub fn rerate(edit state: State, edit tx: Tx, airport: Airport, receipt: Str) {
   }
 
   earlier = error.found(state.sales.get(receipt))
-  lines = rerated_lines(state, earlier.lines, airport.day_of(earlier.sold_at))
+  day = airport.day_of(earlier.sold_at)
+  lines = earlier.lines.map(line => Line { ..line, percent: rate_for(state, line.goods, day) })
   var sale = Sale { ..earlier, lines }
   if sale.rates() == earlier.rates() { return }
 
@@ -252,23 +239,6 @@ pub fn rerate(edit state: State, edit tx: Tx, airport: Airport, receipt: Str) {
     other_flights_dont_matter(old state, state, earlier)
     a_booking_has_one_journey(state, earlier, saved)
   }
-}
-
-fn rerated_lines(state: State, lines: [Line], day: Date) -> List<Line> {
-  claim succeeds == lines.all(line => state.rate_on(line.goods.category, day) is not none)
-  claim if succeeds {
-    result.size == lines.size and every at, line in result {
-      line == Line { ..lines[at], percent: line.percent }
-        and state.rate_on(line.goods.category, day) == line.percent
-    }
-  }
-
-  var rerated = List<Line>()
-  for line in lines {
-    rerated.push(Line { ..line, percent: rate_for(state, line.goods, day) })
-  }
-
-  rerated
 }
 
 fn check_can_move(state: State, from: Flight, to: Flight) {
