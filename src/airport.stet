@@ -15,6 +15,9 @@ pub fn from_settings() -> Airport {
   Airport { country, zone: time_zone }
 }
 
+// The airport that `main` read from the settings.
+pub fn here() -> Frozen<Airport> { settings.Given<Airport>.get() }
+
 pub fn Airport.day_of(self, moment: Moment) -> Date { @zone.to_local(moment).date }
 
 pub fn Airport.month_of(self, moment: Moment) -> YearMonth {

@@ -1,4 +1,5 @@
-// The changes that routes and jobs make to the books. Each one fails if it's refused.
+// The changes that routes and jobs make to the books. Each one fails if it's refused. Each is
+// handed the airport, since a claim can name a parameter but can't read the settings.
 import error
 import json { Json }
 import settings
@@ -16,8 +17,6 @@ import ./tax { Percent, Price }
 
 // Whether a request changed anything, or only repeated one that was already saved.
 pub type Outcome = saved | repeated
-
-fn current_month(tx: Tx) -> YearMonth { settings.Given<Airport>.get().month_of(tx.now) }
 
 fn follow_journey(state: State, edit sale: Sale) {
   claim state.has_true_proof(sale)
@@ -70,7 +69,13 @@ pub type Basket = List<Goods> where 1 <= it.size <= 200, "must have 1 to 200 lin
 pub data NewSale is Json { sold_at: Moment, flight: Flight, onward: Onward = [], lines: Basket }
   where are_distinct(flight, onward), "a journey can't name a flight twice"
 
-pub fn sell(edit state: State, edit tx: Tx, receipt: Str, new: NewSale) -> Outcome {
+pub fn sell(
+  edit state: State,
+  edit tx: Tx,
+  airport: Airport,
+  receipt: Str,
+  new: NewSale,
+) -> Outcome {
   claim if succeeds {
     state.sales.row(receipt) is some(saved) and is_as_sent(saved, tx.user_id, new)
   }
@@ -90,7 +95,6 @@ pub fn sell(edit state: State, edit tx: Tx, receipt: Str, new: NewSale) -> Outco
     fail error.bad_request("a sale can't be worth over 1,000,000,000", code: "too_valuable")
   }
 
-  airport = settings.Given<Airport>.get()
   day = airport.day_of(new.sold_at)
   proof_days = state.proof_days_on(day)
     else fail error.conflict("no deadline is in force on the day of the sale", code: "no_deadline")
@@ -106,7 +110,7 @@ pub fn sell(edit state: State, edit tx: Tx, receipt: Str, new: NewSale) -> Outco
     lines,
   }
 
-  settle(edit state, edit tx, current_month(tx), :sale, receipt, sale)
+  settle(edit state, edit tx, airport.month_of(tx.now), :sale, receipt, sale)
   :saved
 }
 
@@ -140,6 +144,7 @@ pub data NewReturn is Json { returned_at: Moment, lines: ReturnedLines }
 pub fn take_back(
   edit state: State,
   edit tx: Tx,
+  airport: Airport,
   receipt: Str,
   slip: Str,
   new: NewReturn,
@@ -173,7 +178,7 @@ pub fn take_back(
   }
 
   state.returns.insert((receipt, slip), given)
-  settle(edit state, edit tx, current_month(tx), :goods_returned, receipt, sale)
+  settle(edit state, edit tx, airport.month_of(tx.now), :goods_returned, receipt, sale)
   :saved
 }
 
@@ -182,7 +187,13 @@ pub data NewRebooking is Json { to: Flight, onward: Onward = [] }
 
 // Replaces one passenger's whole journey. That's allowed even after their flight has left, since
 // they may have missed it.
-pub fn rebook(edit state: State, edit tx: Tx, receipt: Str, new: NewRebooking) -> Outcome {
+pub fn rebook(
+  edit state: State,
+  edit tx: Tx,
+  airport: Airport,
+  receipt: Str,
+  new: NewRebooking,
+) -> Outcome {
   claim if succeeds { state.sales.row(receipt)?.booked() == [new.to] + new.onward }
   claim state.sales.differs_only_at(old state.sales, receipt)
   claim identical(state.flights, old state.flights)
@@ -197,7 +208,7 @@ pub fn rebook(edit state: State, edit tx: Tx, receipt: Str, new: NewRebooking) -
   }
 
   sale.rebookings.push(Rebooking { to: new.to, onward: new.onward, by: tx.user_id, at: tx.now })
-  settle(edit state, edit tx, current_month(tx), :rebooking, receipt, sale)
+  settle(edit state, edit tx, airport.month_of(tx.now), :rebooking, receipt, sale)
   :saved
 }
 
@@ -234,7 +245,7 @@ pub fn rerate(edit state: State, edit tx: Tx, airport: Airport, receipt: Str) {
   if sale.rates() == earlier.rates() { return }
 
   sale.rerated = Rerating { by: tx.user_id, at: tx.now }
-  settle(edit state, edit tx, current_month(tx), :rerating, receipt, sale)
+  settle(edit state, edit tx, airport.month_of(tx.now), :rerating, receipt, sale)
   proof if (old state).has_true_proof(earlier) and state.sales.row(receipt) is some(saved) {
     other_flights_dont_matter(old state, state, earlier)
     a_booking_has_one_journey(state, earlier, saved)
@@ -309,18 +320,18 @@ pub fn report_flight(
   if report is :rebooked(next) { check_can_move(state, reported, next) }
 
   state.flights.put(reported.key(), FlightRow { report, by: tx.user_id, at: tx.now })
-  settle_sales_on(edit state, edit tx, reported)
+  settle_sales_on(edit state, edit tx, airport, reported)
   proof all_sales_follow(old state, state, reported)
 }
 
-pub fn withdraw_report(edit state: State, edit tx: Tx, reported: Flight) {
+pub fn withdraw_report(edit state: State, edit tx: Tx, airport: Airport, reported: Flight) {
   claim if succeeds { state.report_of(reported) is none }
   claim state.flights.differs_only_at(old state.flights, reported.key())
   claim succeeds == ((old state).report_of(reported) is not none)
 
   if not state.flights.has(reported.key()) { fail error.not_found() }
   state.flights.remove(reported.key())
-  settle_sales_on(edit state, edit tx, reported)
+  settle_sales_on(edit state, edit tx, airport, reported)
   proof all_sales_follow(old state, state, reported)
 }
 
@@ -349,7 +360,7 @@ proof fn all_sales_follow(before: State, after: State, reported: Flight) {
   }
 }
 
-fn settle_sales_on(edit state: State, edit tx: Tx, reported: Flight) {
+fn settle_sales_on(edit state: State, edit tx: Tx, airport: Airport, reported: Flight) {
   // Each sale is brought up to date, unless it doesn't depend on this flight and is left alone.
   claim every receipt: Text {
     if state.sales.row(receipt) is some(sale) {
@@ -358,7 +369,7 @@ fn settle_sales_on(edit state: State, edit tx: Tx, reported: Flight) {
     }
   }
 
-  this_month = current_month(tx)
+  this_month = airport.month_of(tx.now)
   affected = state.sales.all_with_key(it => it.flight, reported.key()).to_list()
   for done, (receipt, sale) in affected {
     // The sales so far are up to date, and the others are as they were.
@@ -402,11 +413,11 @@ fn settle_sales_on(edit state: State, edit tx: Tx, reported: Flight) {
 }
 
 // The job that runs when an unproven sale's deadline ends.
-pub fn fall_due(edit state: State, edit tx: Tx, receipt: Str) {
+pub fn fall_due(edit state: State, edit tx: Tx, airport: Airport, receipt: Str) {
   claim state.sales.row(receipt) is some(saved) and (saved.is_overdue or tx.now < saved.due_at)
 
   sale = state.sales.get(receipt) else panic("a row that's due is there")
-  settle(edit state, edit tx, current_month(tx), :deadline, receipt, sale)
+  settle(edit state, edit tx, airport.month_of(tx.now), :deadline, receipt, sale)
 }
 
 fn catching_up() -> error.Error {
@@ -424,13 +435,13 @@ pub fn check_caught_up(state: State, month: YearMonth, now: Moment, this_month: 
 }
 
 // Closing a month also closes any empty ones before it.
-pub fn close_month(edit state: State, edit tx: Tx, month: YearMonth) {
+pub fn close_month(edit state: State, edit tx: Tx, airport: Airport, month: YearMonth) {
   // Closing can't be undone, so it never goes past the month that was asked for.
   claim if succeeds { ledger.is_closed(month, state.closed_through) }
   claim state.closed_through == old state.closed_through or state.closed_through == month
 
   if ledger.is_closed(month, state.closed_through) { return }
-  if month >= current_month(tx) {
+  if month >= airport.month_of(tx.now) {
     fail error.conflict("that month hasn't ended", code: "not_ended")
   }
 

@@ -1,3 +1,4 @@
+import settings
 import time { Date }
 import zone { Zone }
 import ./access { Role }
@@ -13,13 +14,13 @@ test "a month can't close until the job has reached all that fell due in it" {
   var state = State {}, tx = saved_state.fake_tx("carl", april.start_of_day(), Role.customs.number)
   state.sales.insert("r1", Sale { ..samples.sale(), deadline: march(30) })
   state.sales.insert("due-in-april", Sale { ..samples.sale(), deadline: march(31) })
-  expect close_month(edit state, edit tx, march(1).year_month()) fails error.Error {
+  expect close_month(edit state, edit tx, home(), march(1).year_month()) fails error.Error {
     status: 409,
     ..,
   }
 
-  fall_due(edit state, edit tx, "r1")
-  close_month(edit state, edit tx, march(1).year_month())
+  fall_due(edit state, edit tx, home(), "r1")
+  close_month(edit state, edit tx, home(), march(1).year_month())
   expect state.closed_through == march(1).year_month()
 }
 
@@ -34,7 +35,7 @@ test "a misdated departure that's already saved stands until it's replaced or wi
   // Neither the rules nor a later change to its sale look at it again.
   before = copy state
   report_flight(edit state, edit tx, home(), samples.flight("LH1"), :rebooked(lh400))
-  _ = rebook(edit state, edit tx, "r1", NewRebooking { to: samples.flight("LH1") })
+  _ = rebook(edit state, edit tx, home(), "r1", NewRebooking { to: samples.flight("LH1") })
   expect report_flight(edit state, edit tx, home(), lh400, misdated) fails error.Error {
     status: 400,
     ..,
@@ -46,7 +47,7 @@ test "a misdated departure that's already saved stands until it's replaced or wi
   if each(true, false) {
     report_flight(edit state, edit tx, home(), lh400, :canceled)
   } else {
-    withdraw_report(edit state, edit tx, lh400)
+    withdraw_report(edit state, edit tx, home(), lh400)
   }
 
   saved_state.run_rules(before, state, edit tx)
@@ -67,7 +68,7 @@ test "a sale that's rerated before the job reaches it falls due once, at its new
   saved_state.run_rules(before, state, edit tx)
   expect tx.broken_rule is none and state.sales.get("r1")?.standing() == :taxable
 
-  fall_due(edit state, edit tx, "r1")
+  fall_due(edit state, edit tx, home(), "r1")
   expect state.entries.all().values().map(entry => entry.tax()) == [2.10]
 }
 
@@ -160,17 +161,17 @@ fn enter_news(edit state: State, edit tx: Tx, news: News) {
     :canceled => :canceled
     :moved => :rebooked(lh401)
     :passenger_moved => {
-      _ = rebook(edit state, edit tx, "r1", NewRebooking { to: lh401 })
+      _ = rebook(edit state, edit tx, home(), "r1", NewRebooking { to: lh401 })
       return
     }
     :withdrawn => {
-      if state.report_of(lh400) is not none { withdraw_report(edit state, edit tx, lh400) }
+      if state.report_of(lh400) is not none { withdraw_report(edit state, edit tx, home(), lh400) }
       return
     }
   }
 
   if report is :departed(_) and state.report_of(lh400) is some(:canceled | :rebooked(_)) {
-    withdraw_report(edit state, edit tx, lh400)
+    withdraw_report(edit state, edit tx, home(), lh400)
   }
 
   report_flight(edit state, edit tx, home(), lh400, report)
@@ -181,7 +182,7 @@ fn enter_slips(edit state: State, edit tx: Tx, slips: [Slip]) -> List<Text> {
   slips.map(slip => {
     lines: ReturnedLines = [ReturnedLine { line: 1, quantity: slip.quantity }]
     new = NewReturn { returned_at: after_sale(slip.at), lines }
-    outcome = take_back(edit state, edit tx, "r1", "s{slip.number}", new) catch e {
+    outcome = take_back(edit state, edit tx, home(), "r1", "s{slip.number}", new) catch e {
       return "{e.code}"
     }
 
@@ -198,7 +199,7 @@ test "returns and news of a flight come to the same, in whichever order they're 
   now = march(if is_overdue { 20 } else { 2 }).start_of_day()
   ends = List.filled_by(slips.size + 1, place => {
     var state = State {}, tx = saved_state.fake_tx("ann", now, Role.operations.number)
-    settle(edit state, edit tx, current_month(tx), :sale, "r1", samples.sale())
+    settle(edit state, edit tx, home().month_of(now), :sale, "r1", samples.sale())
     report_flight(edit state, edit tx, home(), samples.flight("LH401"), departure(1, "US"))
     enter_news(edit state, edit tx, earlier)
 
@@ -245,7 +246,7 @@ test "a sale and its legs' reports come to the same, in whichever order they're 
   ends = orders.flat_map(order => List.filled_by(6, place => {
     var state = State {}, tx = saved_state.fake_tx("ann", now, Role.operations.number)
     for number in order[..place] { enter_fate(edit state, edit tx, number, fates[number]) }
-    settle(edit state, edit tx, current_month(tx), :sale, "r1", sale)
+    settle(edit state, edit tx, home().month_of(now), :sale, "r1", sale)
     for number in order[place..] { enter_fate(edit state, edit tx, number, fates[number]) }
 
     (state.sales.get("r1"), state.entries.all().values().sum(entry => entry.tax()))

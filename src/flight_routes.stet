@@ -1,7 +1,6 @@
 // What operations staff report about flights.
 import error
 import json { Json }
-import settings
 import time { Date }
 import server/http { Request, Response, SignedIn }
 import server/verbs { Verbs }
@@ -80,16 +79,15 @@ fn report(
 ) -> Response {
   reported = Flight { number, date }
   database.write(request, staff.caller, (state, tx) => {
-    airport = settings.Given<Airport>.get()
-    given = report_from(state, airport, status)
-    books.report_flight(edit state, edit tx, airport, reported, given)
+    given = report_from(state, airport.here(), status)
+    books.report_flight(edit state, edit tx, airport.here(), reported, given)
     http.json_of(200, view(state, reported))
   })
 }
 
 fn withdraw(staff: Operations, request: Request, date: Date, number: FlightNumber) -> Response {
   database.write(request, staff.caller, (state, tx) => {
-    books.withdraw_report(edit state, edit tx, Flight { number, date })
+    books.withdraw_report(edit state, edit tx, airport.here(), Flight { number, date })
     http.empty(204)
   })
 }

@@ -26,7 +26,11 @@ fn add_routes(edit router: http.Router<Text>) {
   statement_routes.add_routes(edit router)
   router.health("/healthz", () => true)
   router.background(() => {
-    jobs.when_due(database, state => state.sales.times(it => it.falls_due), books.fall_due)
+    jobs.when_due(
+      database,
+      state => state.sales.times(it => it.falls_due),
+      (state, tx, receipt) => { books.fall_due(edit state, edit tx, airport.here(), receipt) },
+    )
   })
 }
 

@@ -2,12 +2,11 @@
 import error
 import json { Json }
 import runtime
-import settings
 import time { Date }
 import server/http { Request, Response, SignedIn }
 import server/verbs { Verbs }
 import ./access { Clerk, Operations, Register }
-import ./airport { Airport }
+import ./airport
 import ./books { NewRebooking, NewReturn, NewSale, Outcome }
 import ./flight { Flight, Gap }
 import ./paging { Page, Wanted }
@@ -102,7 +101,7 @@ fn has_room_for_sales() -> Bool {
 fn submit(register: Register, request: Request, receipt: Receipt, new: NewSale) -> Response {
   has_room = has_room_for_sales()
   database.write(request, register.caller, (state, tx) => {
-    outcome = books.sell(edit state, edit tx, receipt, new)
+    outcome = books.sell(edit state, edit tx, airport.here(), receipt, new)
     if outcome is :saved and not has_room {
       full = error.new_with_cause(507, "memory is too full for new sales", :no_memory)
       fail error.with_client_message(full, "there's no room to save it")
@@ -124,7 +123,7 @@ fn take_back(
   new: NewReturn,
 ) -> Response {
   database.write(request, register.caller, (state, tx) => {
-    outcome = books.take_back(edit state, edit tx, receipt, slip, new)
+    outcome = books.take_back(edit state, edit tx, airport.here(), receipt, slip, new)
     http.json_of(status_of(outcome), view(state, receipt))
   })
 }
@@ -158,14 +157,14 @@ fn list_returns(
 
 fn rebook(staff: Operations, request: Request, receipt: Receipt, new: NewRebooking) -> Response {
   database.write(request, staff.caller, (state, tx) => {
-    outcome = books.rebook(edit state, edit tx, receipt, new)
+    outcome = books.rebook(edit state, edit tx, airport.here(), receipt, new)
     http.json_of(status_of(outcome), view(state, receipt))
   })
 }
 
 fn rerate(clerk: Clerk, request: Request, receipt: Receipt) -> Response {
   database.write(request, clerk.caller, (state, tx) => {
-    books.rerate(edit state, edit tx, settings.Given<Airport>.get(), receipt)
+    books.rerate(edit state, edit tx, airport.here(), receipt)
     http.json_of(200, view(state, receipt))
   })
 }

@@ -1,6 +1,5 @@
 // Monthly statements of the tax that's owed.
 import json { Json }
-import settings
 import time { YearMonth }
 import server/http { Request }
 import server/verbs { Verbs }
@@ -103,15 +102,14 @@ fn complete_statement(state: State, airport: Airport, now: Moment, month: YearMo
 }
 
 fn read_statement(request: Request, month: YearMonth) -> Statement {
-  airport = settings.Given<Airport>.get()
   now = Clock.now()
-  database.read(request, state => complete_statement(state, airport, now, month))
+  database.read(request, state => complete_statement(state, airport.here(), now, month))
 }
 
 // The statement is read after the change, so that other writers don't wait while it's added up.
 fn close(clerk: Clerk, request: Request, month: YearMonth) -> Statement {
   _ = database.write(request, clerk.caller, (state, tx) => {
-    books.close_month(edit state, edit tx, month)
+    books.close_month(edit state, edit tx, airport.here(), month)
     http.empty(204)
   })
 

@@ -1,15 +1,14 @@
 // Which departures can be reported. These only look at the reports that change, so one that's
 // already saved stands, and keeps the list that it was entered under.
-import settings
 import time { Date }
 import server/saved_state { Tx }
-import ../airport { Airport }
+import ../airport
 import ../state { State }
 
 pub fn guard(before: State, after: State, edit tx: Tx) {
   near_schedule = after.flights.all_changes(before.flights, ((scheduled, _), _, now) => {
     some(:departed(left)) = now?.report else return true
-    is_near_schedule(settings.Given<Airport>.get().day_of(left.at), scheduled)
+    is_near_schedule(airport.here().day_of(left.at), scheduled)
   })
 
   kept_schedule =
@@ -18,7 +17,7 @@ pub fn guard(before: State, after: State, edit tx: Tx) {
 
   in_territory = after.flights.all_changes(before.flights, (_, _, now) => {
     some(:departed(left)) = now?.report else return true
-    before.has_territory_of_its_day(left, settings.Given<Airport>.get())
+    before.has_territory_of_its_day(left, airport.here())
   })
 
   kept_territory =

@@ -1,14 +1,13 @@
 // Which month an entry is in, and when months close.
-import settings
 import time { YearMonth }
 import server/saved_state { Tx }
-import ../airport { Airport }
+import ../airport
 import ../ledger { Entry }
 import ../state { State }
 
 pub fn guard(before: State, after: State, edit tx: Tx) {
   State { entries, closed_through, .. } = after
-  this_month = settings.Given<Airport>.get().month_of(tx.now)
+  this_month = airport.here().month_of(tx.now)
 
   only_open_months = entries.all_changes(before.entries, ((month, _), _, _) => {
     not ledger.is_closed(month, before.closed_through)

@@ -1,7 +1,6 @@
 // What was sold, and on what terms.
-import settings
 import server/saved_state { Tx }
-import ../airport { Airport }
+import ../airport
 import ../sale { Rerating }
 import ../state { State }
 
@@ -16,7 +15,7 @@ pub fn guard(before: State, after: State, edit tx: Tx) {
 
   in_force = after.sales.all_changes(before.sales, (_, was, now) => {
     sold = now else return true
-    was is not none or before.has_terms_of_its_day(sold, settings.Given<Airport>.get())
+    was is not none or before.has_terms_of_its_day(sold, airport.here())
   })
 
   kept_in_force = tx.keeps_rule("a sale gets the terms that are in force on its day", in_force)
@@ -26,7 +25,7 @@ pub fn guard(before: State, after: State, edit tx: Tx) {
     earlier = was else return true
     later = now else return true
     later.rates() == earlier.rates()
-      or before.has_rates_of(settings.Given<Airport>.get().day_of(later.sold_at), later)
+      or before.has_rates_of(airport.here().day_of(later.sold_at), later)
   })
 
   kept_rates =
