@@ -424,14 +424,24 @@ fn catching_up() -> error.Error {
   error.conflict("that month's tax is still being worked out", code: "catching_up")
 }
 
-// Fails if that job has yet to reach a sale that's due, and whose entry belongs in `month`.
-pub fn check_caught_up(state: State, month: YearMonth, now: Moment, this_month: YearMonth) {
+// A statement waits for that job to reach each sale whose entry will be on it. That can be a sale
+// from a closed month, so this goes through all that are due by now, which `falls_due` has.
+pub fn check_ready_to_show(state: State, airport: Airport, now: Moment, month: YearMonth) {
+  this_month = airport.month_of(now)
   waiting = state.sales.all_by(it => it.falls_due.index).through(now)
   if waiting.any(
     row => ledger.month_for(row.value().due_in(), state.closed_through, this_month) == month
   ) {
     fail catching_up()
   }
+}
+
+// A closing waits for more, since it closes the earlier months too: for each sale whose tax falls
+// due by the month's end. That goes by its deadline, so one lookup in `unproven` finds it.
+fn check_ready_to_close(state: State, month: YearMonth) {
+  pending = Standing.pending.name
+  waiting = state.sales.all_by(it => it.unproven).under(pending).before((pending, month.last_day()))
+  if waiting.limit(1).count() > 0 { fail catching_up() }
 }
 
 // Closing a month also closes any empty ones before it.
@@ -445,10 +455,7 @@ pub fn close_month(edit state: State, edit tx: Tx, airport: Airport, month: Year
     fail error.conflict("that month hasn't ended", code: "not_ended")
   }
 
-  // After an outage, the job may not have reached all that fell due in the month.
-  pending = Standing.pending.name
-  waiting = state.sales.all_by(it => it.unproven).under(pending).before((pending, month.last_day()))
-  if waiting.limit(1).count() > 0 { fail catching_up() }
+  check_ready_to_close(state, month)
 
   var earlier = state.entries.all().before(month)
   if state.closed_through is some(last) { earlier = earlier.after(last) }

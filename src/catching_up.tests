@@ -62,3 +62,13 @@ test "tax that falls due in a closed month holds up the month that it's an adjus
     expect refusal(clerk().get("/statements/2027-04")) == "409 catching_up"
   })
 }
+
+test "a month can be shown, but not closed, while an earlier one waits for its tax" {
+  with_shop(() => {
+    expect sell("r1").status() == 201
+    runtime.simulate_memory_shortage(true)
+    go_to("2027-05-02T12:00:00Z")
+    expect refusal(clerk().get("/statements/2027-03")) == "409 catching_up"
+    expect owed("2027-04") == "0.00" and refusal(close("2027-04")) == "409 catching_up"
+  })
+}
