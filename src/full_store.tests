@@ -29,3 +29,12 @@ test "a full store refuses new sales, and still takes proofs, returns, rebooking
     expect tax_of("A") == "0.00" and tax_of("B") == "3.80" and owed("2027-01") == "3.80"
   })
 }
+
+test "a full store gives a wrong sale its own refusal" {
+  with_short_deadline(() => {
+    expect sell("A", lines: wine, on: january_7).status() == 201
+    runtime.simulate_memory_shortage(true)
+    expect refusal(sell("A", "LH401", lines: wine, on: january_7)) == "409 receipt_taken"
+    expect refusal(sell("B", lines: wine.replace("wine", "gin"), on: january_7)) == "409 no_rate"
+  })
+}

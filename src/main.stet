@@ -12,6 +12,7 @@ import ./access
 import ./airport
 import ./books
 import ./flight_routes
+import ./full_store
 import ./missing_routes
 import ./sale_routes
 import ./state { database }
@@ -47,9 +48,7 @@ fn main() {
   http_config = http.Config {
     cpu: 10s,
     max_body: 500_000,
-    // The store keeps its last room for small changes by staff, and this makes every role staff.
-    // New sales stop sooner, and the deadline job has no role, so neither can use that room up.
-    staff_role: access.Role.register.number,
+    staff_role: full_store.staff_role,
     logged_params: ["category", "from", "receipt", "slip", "date", "number", "month"],
   }
 

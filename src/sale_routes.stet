@@ -1,7 +1,6 @@
 // Sales, as registers submit them and everyone sees them.
 import error
 import json { Json }
-import runtime
 import time { Date }
 import server/http { Request, Response, SignedIn }
 import server/verbs { Verbs }
@@ -9,6 +8,7 @@ import ./access { Clerk, Operations, Register }
 import ./airport
 import ./books { NewRebooking, NewReturn, NewSale, Outcome }
 import ./flight { Flight, Gap }
+import ./full_store
 import ./paging { Page, Wanted }
 import ./sale { Rebooking, Receipt, ReturnedLine, Units }
 import ./state { database, State }
@@ -90,23 +90,11 @@ table status_of(outcome: Outcome) -> u16 {
   :repeated => 200
 }
 
-// From three quarters of its memory on, the store only takes small changes, and a flight's report
-// may not be one. So sales stop sooner, and leave room for what becomes of those that are in.
-fn has_room_for_sales() -> Bool {
-  limit = runtime.read(:memory_limit) else return true
-  used = runtime.read(:memory_long_lived) else return true
-  used < limit / 3 * 2
-}
-
 fn submit(register: Register, request: Request, receipt: Receipt, new: NewSale) -> Response {
-  has_room = has_room_for_sales()
+  has_room = full_store.has_room_for_sales()
   database.write(request, register.caller, (state, tx) => {
     outcome = books.sell(edit state, edit tx, airport.here(), receipt, new)
-    if outcome is :saved and not has_room {
-      full = error.new_with_cause(507, "memory is too full for new sales", :no_memory)
-      fail error.with_client_message(full, "there's no room to save it")
-    }
-
+    full_store.check_sale_fits(outcome, has_room)
     http.json_of(status_of(outcome), view(state, receipt))
   })
 }
