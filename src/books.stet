@@ -2,7 +2,6 @@
 // handed the airport, since a claim can name a parameter but can't read the settings.
 import error
 import json { Json }
-import settings
 import time { Date, YearMonth }
 import server/saved_state { Tx }
 import ./airport { Airport }

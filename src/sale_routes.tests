@@ -1,5 +1,4 @@
 // Submitting a sale. returns.tests, rebookings.tests and rerating.tests have the other routes.
-import tasks
 import server/scenarios
 import ./shop {
   basket, created, give_back, november_2, other_till, owed, refusal, sell, set_deadline, set_rate,

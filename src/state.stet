@@ -64,15 +64,7 @@ pub SaleIndexes is store.Indexes<Text, Sale> {
     // No unproven sale is hidden from the job that makes it overdue.
     claim if sale.gap() is not none and not sale.is_overdue { @falls_due.index.has(sale.due_at) }
 
-    for leg in 1..sale.leg_count() + 1 {
-      invariant every key: (Date, Text) {
-        @flight.has(key)
-          == ((old @flight).has(key)
-            or any done in 1..leg { flight.is_on(sale.route_of(done), key) })
-      }
-
-      add_route(edit @flight, sale.route_of(leg))
-    }
+    for leg in 1..sale.leg_count() + 1 { add_route(edit @flight, sale.route_of(leg)) }
 
     if sale.gap() is none { return }
     @unproven.add((any_standing, sale.deadline))
