@@ -138,7 +138,9 @@ pub State is saved_state.Stored {
 // Whether nothing was sold, returned or rerated, and no sale lost or changed what was fixed when it
 // was submitted. Sales may still have followed their flights, or fallen due.
 pub fn has_same_receipts(before: State, after: State) -> Bool {
-  after.returns.all_changes(before.returns, (_, _, _) => false)
+  // The sizes show a new sale without reading it.
+  after.sales.size() == before.sales.size()
+    and after.returns.all_changes(before.returns, (_, _, _) => false)
     and after.sales.all_changes(before.sales, (_, was, now) => {
       earlier = was else return false
       later = now else return false
